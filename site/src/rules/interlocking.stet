@@ -1,0 +1,162 @@
+// The interlocking, which keeps the junction's safety rules. It knows trains only by what its
+// detectors read. It can be asked for anything in any order, and refuses whatever isn't safe.
+import ./layout { Lie, Route, Section, Signal, Switch }
+
+// Once a train has passed the signal, the route gives up its sections from the front.
+pub type Stage = free | locked | cleared | in_use(released: u8)
+
+pub type Interlocking {
+  stages: [Stage; Route.all.size] = [Stage.free; Route.all.size],
+  lies: [Lie; Switch.all.size] = [Lie.normal; Switch.all.size],
+  detected: [Bool; Section.all.size] = [false; Section.all.size],
+  failed: [Bool; Section.all.size] = [false; Section.all.size],
+}
+  // No section is ever locked for two routes at once.
+  claim every section: Section {
+    every a: Route {
+      every b: Route { a == b or not (@holds(a, section) and @holds(b, section)) }
+    }
+  }
+  // A locked switch lies the way that its route needs.
+  claim every route: Route {
+    every switch: Switch {
+      not @holds(route, switch.section) or route.needs(switch) == @lie(switch)
+    }
+  }
+  // A signal is clear only while its whole route is set, locked and empty, with no failed detector.
+  claim every route: Route {
+    if @stage(route) == :cleared {
+      every switch: Switch {
+        not route.uses(switch.section) or route.needs(switch) == @lie(switch)
+      }
+        and every section: Section {
+          if route.uses(section) {
+            @holds(route, section) and not @has_train(section) and not @has_failed(section)
+          }
+        }
+    }
+  }
+  // A switch never moves while it's locked or occupied, or while its detector has failed.
+  claim every method { moves_only_free_switches(old self, self) }
+
+pub spec fn moves_only_free_switches(was: Interlocking, now: Interlocking) -> Bool {
+  every switch: Switch {
+    if now.lie(switch) != was.lie(switch) {
+      not was.has_train(switch.section)
+        and not was.has_failed(switch.section)
+        and every route: Route { not was.holds(route, switch.section) }
+    }
+  }
+}
+
+pub fn Interlocking.new() -> Interlocking { Interlocking {} }
+
+pub fn Interlocking.stage(self, route: Route) -> Stage { @stages[Int(route)] }
+
+pub fn Interlocking.lie(self, switch: Switch) -> Lie { @lies[Int(switch)] }
+
+pub fn Interlocking.has_train(self, section: Section) -> Bool { @detected[Int(section)] }
+
+pub fn Interlocking.has_failed(self, section: Section) -> Bool { @failed[Int(section)] }
+
+// A failed detector can't show that its section is empty, so it counts as occupied.
+pub fn Interlocking.reads_occupied(self, section: Section) -> Bool {
+  @has_train(section) or @has_failed(section)
+}
+
+// Whether the section is locked for this route.
+pub fn Interlocking.holds(self, route: Route, section: Section) -> Bool {
+  match @stage(route) {
+    :free => false
+    :locked | :cleared => route.uses(section)
+    :in_use(released) => route.sections.find(section) is some(at) and at >= released
+  }
+}
+
+pub fn Interlocking.holder(self, section: Section) -> Route? {
+  Route.all.first_where(route => @holds(route, section))
+}
+
+// The route that the signal is clear for, or none if it's red.
+pub fn Interlocking.cleared_route(self, signal: Signal) -> Route? {
+  Route.all.first_where(route => route.signal == signal and @stage(route) == :cleared)
+}
+
+pub fn Interlocking.is_available(self, section: Section) -> Bool {
+  not @reads_occupied(section) and Route.all.all(route => not @holds(route, section))
+}
+
+pub fn Interlocking.is_set(self, route: Route) -> Bool {
+  Switch.all.all(switch => not route.uses(switch.section) or route.needs(switch) == @lie(switch))
+}
+
+pub fn Interlocking.can_lock(self, route: Route) -> Bool {
+  @stage(route) == :free
+    and @is_set(route)
+    and route.sections.all(section => @is_available(section))
+}
+
+pub fn Interlocking.can_clear(self, route: Route) -> Bool {
+  @stage(route) == :locked and not route.sections.any(section => @reads_occupied(section))
+}
+
+// The section that the route can unlock now. A train covers the next section before it leaves the
+// last, so once the first one that's still locked reads empty, the train has gone by.
+pub fn Interlocking.releasable(self, route: Route) -> Section? {
+  :in_use(released) = @stage(route) else return none
+  section = try route.sections.get(released)
+  if @reads_occupied(section) { none } else { section }
+}
+
+// Each of the commands below returns false, and changes nothing, if it's refused.
+
+pub fn Interlocking.move_switch(edit self, switch: Switch, lie: Lie) -> Bool {
+  if not @is_available(switch.section) { return false }
+  @lies[Int(switch)] = lie
+  true
+}
+
+pub fn Interlocking.lock(edit self, route: Route) -> Bool {
+  if not @can_lock(route) { return false }
+  @stages[Int(route)] = :locked
+  true
+}
+
+pub fn Interlocking.clear_signal(edit self, route: Route) -> Bool {
+  if not @can_clear(route) { return false }
+  @stages[Int(route)] = :cleared
+  true
+}
+
+// A train passes the route's signal, which goes back to red behind it.
+pub fn Interlocking.admit_train(edit self, route: Route) -> Bool {
+  if @stage(route) != :cleared { return false }
+  @stages[Int(route)] = :in_use(0)
+  @detected[Int(route.sections[0])] = true
+  true
+}
+
+pub fn Interlocking.release(edit self, route: Route) -> Bool {
+  :in_use(released) = @stage(route) else return false
+  section = @releasable(route) else return false
+  @stages[Int(route)] = if section == route.end() { :free } else { :in_use(released + 1) }
+  true
+}
+
+// What a detector reports can't be refused.
+
+pub fn Interlocking.detect(edit self, section: Section, has_train: Bool) {
+  if has_train { @put_back_signal_over(section) }
+  @detected[Int(section)] = has_train
+}
+
+pub fn Interlocking.set_failed(edit self, section: Section, has_failed: Bool) {
+  if has_failed { @put_back_signal_over(section) }
+  @failed[Int(section)] = has_failed
+}
+
+// The route stays locked, since a driver may already have seen the signal clear.
+fn Interlocking.put_back_signal_over(edit self, section: Section) {
+  route = @holder(section) else return
+  if @stage(route) == :cleared { @stages[Int(route)] = :locked }
+}

@@ -1,0 +1,136 @@
+// Trains on the track, under the interlocking. A driver obeys signals and sees nothing else, so
+// only the interlocking keeps the trains apart.
+import ./interlocking { Interlocking, moves_only_free_switches }
+import ./layout { Lie, Route, Section, Switch }
+import ./trains { Place, Train, behind }
+
+// Everything that can change the railway once its trains are in place.
+pub type Action =
+  | move_switch(Switch, Lie)
+  | lock(Route)
+  | clear_signal(Route)
+  | release(Route)
+  | set_failed(Section, Bool)
+  | advance(Train)
+
+pub type Railway {
+  pub readonly interlocking: Interlocking = Interlocking(),
+  places: [Place; Train.all.size] = [Place.away; Train.all.size],
+}
+  // Two trains are never on the same section.
+  claim every section: Section {
+    every a: Train {
+      every b: Train {
+        a == b or not (@place(a).covers(section) and @place(b).covers(section))
+      }
+    }
+  }
+  // The interlocking knows of every section that has a train on it.
+  claim every section: Section {
+    every train: Train {
+      not @place(train).covers(section) or @interlocking.has_train(section)
+    }
+  }
+  // The track under a running train's head, and the rest of its route, stays locked for it.
+  claim every section: Section {
+    every train: Train {
+      if @place(train) is :running(route, head) and is_ahead(section, route, head) {
+        @interlocking.holds(route, section)
+      }
+    }
+  }
+  // No other train is on that track.
+  claim every section: Section {
+    every train: Train {
+      if @place(train) is :running(route, head) and is_ahead(section, route, head) {
+        every other: Train { other == train or not @place(other).covers(section) }
+      }
+    }
+  }
+  // A running train has its route to itself, and the route unlocks only behind it.
+  claim every train: Train {
+    if @place(train) is :running(route, head) {
+      head < route.sections.size
+        and @interlocking.stage(route) is :in_use(released)
+        and (released == 0 or released < head)
+        and every other: Train { other == train or @place(other).route() != route }
+    }
+  }
+
+spec fn is_ahead(section: Section, route: Route, head: u8) -> Bool {
+  route.sections.find(section) is some(at) and at >= head
+}
+
+// Leaves out a train that has already been placed, or whose section is taken.
+pub fn Railway.new(standing: [(Train, Section)]) -> Railway {
+  var railway = Railway {}
+  for (train, section) in standing { railway.put(train, section) }
+  railway
+}
+
+fn Railway.put(edit self, train: Train, section: Section) {
+  if @place(train) != :away or not @interlocking.is_available(section) { return }
+  @interlocking.detect(section, true)
+  @places[Int(train)] = :standing(section)
+}
+
+pub fn Railway.place(self, train: Train) -> Place { @places[Int(train)] }
+
+pub fn Railway.train_on(self, section: Section) -> Train? {
+  Train.all.first_where(train => @place(train).covers(section))
+}
+
+// Returns false if the interlocking refuses, or if the train can't move.
+pub fn Railway.apply(edit self, action: Action) -> Bool {
+  claim moves_only_free_switches(old @interlocking, @interlocking)
+
+  match action {
+    :move_switch(switch, lie) => @interlocking.move_switch(switch, lie)
+    :lock(route) => @interlocking.lock(route)
+    :clear_signal(route) => @interlocking.clear_signal(route)
+    :release(route) => @interlocking.release(route)
+    :set_failed(section, has_failed) => {
+      @interlocking.set_failed(section, has_failed)
+      true
+    }
+    :advance(train) => @advance(train)
+  }
+}
+
+fn Railway.advance(edit self, train: Train) -> Bool {
+  match @place(train) {
+    :away => return false
+    :standing(berth) => return @depart(train, berth)
+    :running(route, head) => @run_on(train, route, head)
+  }
+
+  true
+}
+
+// A section with no signal at its end leads out of the junction.
+fn Railway.depart(edit self, train: Train, berth: Section) -> Bool {
+  proved require @place(train) == :standing(berth)
+
+  if berth.signal() is some(signal) {
+    route = @interlocking.cleared_route(signal) else return false
+    if not @interlocking.admit_train(route) { return false }
+    @places[Int(train)] = :running(route, 0)
+  } else {
+    @interlocking.detect(berth, false)
+    @places[Int(train)] = :away
+  }
+
+  true
+}
+
+fn Railway.run_on(edit self, train: Train, route: Route, head: u8) {
+  proved require @place(train) == :running(route, head)
+
+  if behind(route, head) is some(left) { @interlocking.detect(left, false) }
+  if route.sections.get(head + 1) is some(next) {
+    @interlocking.detect(next, true)
+    @places[Int(train)] = :running(route, head + 1)
+  } else {
+    @places[Int(train)] = :standing(route.end())
+  }
+}

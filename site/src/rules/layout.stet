@@ -75,6 +75,8 @@ pub fn Route.uses(self, section: Section) -> Bool { @sections.has(section) }
 
 pub fn Route.end(self) -> Section { @sections[@sections.size - 1] }
 
+pub fn Route.switches(self) -> List<Switch> { @sections.filter_map(section => section.switch()) }
+
 // How the route needs a switch to lie, or none if it doesn't run over that switch.
 pub fn Route.needs(self, switch: Switch) -> Lie? {
   if not @uses(switch.section) { return none }

@@ -1,0 +1,101 @@
+// The junction at one step of a run, and the event that brought it there.
+import ./interlocking { moves_only_free_switches }
+import ./layout { Lie, Route, Section, Signal, Switch }
+import ./plan { Order }
+import ./railway { Action, Railway }
+import ./trains { Place, Train }
+
+pub type Event =
+  | start
+  | read(Order)
+  | check_passed(Route)
+  | check_failed(Route)
+  | switch_moved(Route, Switch, Lie)
+  | locked(Route)
+  | cleared(Route)
+  | released(Route, Section)
+  | advanced(Train, from: Place)
+  | detector(Section, has_failed: Bool)
+
+pub type Check = due | failed | passed
+
+// A request is kept from when it's read until its route is locked.
+pub data Request { route: Route, check: Check = :due }
+
+pub data Frame {
+  railway: Railway,
+  event: Event = :start,
+  requests: List<Request> = [],
+  // A train is here once for each movement that it has been given and hasn't begun.
+  movements: List<Train> = [],
+  last_to_move: Train? = none,
+  lines_read: Size = 0,
+  faults_done: Size = 0,
+}
+
+// A signal serves its requests in the order that they were made, so only this one can be set.
+pub fn Frame.first_request(self, signal: Signal) -> Request? {
+  @requests.first_where(request => request.route.signal == signal)
+}
+
+// The red signal that's stopping a train which has been told to move.
+pub fn Frame.signal_holding(self, train: Train) -> Signal? {
+  signal = try @railway.place(train).signal()
+  is_red = @railway.interlocking.cleared_route(signal) is none
+  if is_red and @movements.has(train) { signal } else { none }
+}
+
+pub fn Frame.after(self, event: Event) -> Frame {
+  claim moves_only_free_switches(@railway.interlocking, result.railway.interlocking)
+
+  var railway = @railway
+  if event.action() is some(action) and not railway.apply(action) {
+    panic("the railway refused a step that was chosen for it")
+  }
+
+  Frame { ..@noting(event), railway, event }
+}
+
+fn Event.action(self) -> Action? {
+  match self {
+    :start | :read(_) | :check_passed(_) | :check_failed(_) => none
+    :switch_moved(_, switch, lie) => :move_switch(switch, lie)
+    :locked(route) => :lock(route)
+    :cleared(route) => :clear_signal(route)
+    :released(route, _) => :release(route)
+    :advanced(train, _) => :advance(train)
+    :detector(section, has_failed) => :set_failed(section, has_failed)
+  }
+}
+
+// Keeps the books for an event, and leaves the railway alone.
+fn Frame.noting(take self, event: Event) -> Frame {
+  match event {
+    :read(order) => @accept(order)
+    :check_passed(route) => @requests[@position_of(route)].check = :passed
+    :check_failed(route) => @requests[@position_of(route)].check = :failed
+    :locked(route) => _ = @requests.remove(@position_of(route))
+    :advanced(train, from) => {
+      @last_to_move = train
+      if from.signal() is not none and @movements.find(train) is some(at) {
+        _ = @movements.remove(at)
+      }
+    }
+    :detector(_, _) => @faults_done += 1
+    :start | :switch_moved(_, _, _) | :cleared(_) | :released(_, _) => {}
+  }
+
+  self
+}
+
+fn Frame.accept(edit self, order: Order) {
+  @lines_read += 1
+  match order {
+    :request(route) => @requests.push(Request { route })
+    :move(train) => @movements.push(train)
+  }
+}
+
+fn Frame.position_of(self, route: Route) -> Size {
+  @requests.find_where(request => request.route == route) else panic("it wasn't requested")
+}

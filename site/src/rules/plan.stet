@@ -1,0 +1,18 @@
+// What the trainee decides: the list of orders, and when detectors fail and are repaired.
+import ./layout { Route, Section }
+import ./trains { Train }
+
+// A movement takes a train past one signal, as soon as that signal lets it.
+pub type Order = request(Route) | move(Train)
+
+pub data Line { key id: Int, order: Order }
+
+// A detector fails, or is repaired, at this step of the run.
+pub data Fault { step: Int, section: Section, has_failed: Bool }
+
+// The faults happen in the order that they're listed.
+pub data Plan { lines: List<Line> = [], faults: List<Fault> = [] }
+
+pub fn Plan.new(orders: [Order], faults: List<Fault> = []) -> Plan {
+  Plan { lines: List.filled_by(orders.size, id => Line { id, order: orders[id] }), faults }
+}

@@ -1,0 +1,95 @@
+// Works through a plan, one event to a step. This file only chooses what happens next. It's the
+// railway that decides whether that's safe.
+import ./frame { Event, Frame, Request }
+import ./interlocking { Interlocking, moves_only_free_switches }
+import ./layout { Route, Signal }
+import ./plan { Plan }
+import ./railway { Railway }
+import ./trains { Train }
+
+// Every step from the start until nothing more can happen.
+pub fn run(railway: Railway, plan: Plan) -> List<Frame> {
+  claim result.size > 0
+  claim every step in 1..result.size { is_safe_step(result[step - 1], result[step]) }
+
+  var frames: List<Frame> = [Frame { railway }]
+  loop {
+    invariant frames.size > 0
+    invariant every step in 1..frames.size { is_safe_step(frames[step - 1], frames[step]) }
+
+    now = frames[frames.size - 1]
+    event = next_event(now, plan, frames.size) else return frames
+    frames.push(now.after(event))
+  }
+}
+
+spec fn is_safe_step(was: Frame, now: Frame) -> Bool {
+  moves_only_free_switches(was.railway.interlocking, now.railway.interlocking)
+}
+
+// The interlocking is quicker than a train, and the next line is read once both have settled. A
+// fault that's set for after the end of the run happens at the end.
+fn next_event(now: Frame, plan: Plan, step: Int) -> Event? {
+  fault = plan.faults.get(now.faults_done)
+  if fault is some(due) and due.step <= step { return :detector(due.section, due.has_failed) }
+  if locked_route_event(now.railway.interlocking) is some(event) { return event }
+  if request_event(now) is some(event) { return event }
+  if train_event(now) is some(event) { return event }
+  if plan.lines.get(now.lines_read) is some(line) { return :read(line.order) }
+  fault.map(late => Event.detector(late.section, late.has_failed))
+}
+
+fn locked_route_event(interlocking: Interlocking) -> Event? {
+  for route in Route.all {
+    if interlocking.can_clear(route) { return :cleared(route) }
+    if interlocking.releasable(route) is some(section) { return :released(route, section) }
+  }
+
+  none
+}
+
+// The oldest request that can get any further goes first.
+fn request_event(now: Frame) -> Event? {
+  var served = List<Signal>()
+  for request in now.requests {
+    if served.has(request.route.signal) { continue }
+    served.push(request.route.signal)
+    if setting_event(now.railway.interlocking, request) is some(event) { return event }
+  }
+
+  none
+}
+
+// The track is checked again before each step, since a detector can fail at any of them.
+fn setting_event(interlocking: Interlocking, request: Request) -> Event? {
+  route = request.route
+  if not route.sections.all(section => interlocking.is_available(section)) {
+    return if request.check == :failed { none } else { :check_failed(route) }
+  }
+
+  if request.check != :passed { return :check_passed(route) }
+  for switch in route.switches() {
+    if route.needs(switch) is some(lie) and lie != interlocking.lie(switch) {
+      return :switch_moved(route, switch, lie)
+    }
+  }
+
+  :locked(route)
+}
+
+// Trains take turns, beginning after the one that moved last.
+fn train_event(now: Frame) -> Event? {
+  first = now.last_to_move.map(train => Int(train) + 1) else 0
+  for turn in 0..Train.all.size {
+    train = Train.all[(first + turn) % Train.all.size]
+    if can_advance(now, train) { return :advanced(train, now.railway.place(train)) }
+  }
+
+  none
+}
+
+fn can_advance(now: Frame, train: Train) -> Bool {
+  place = now.railway.place(train)
+  if place.signal() is none { return place != :away }
+  now.movements.has(train) and now.signal_holding(train) is none
+}

@@ -2,7 +2,7 @@
 import ../rules/layout { Lie, Route, Section, Switch }
 
 pub const width = 1140.0
-pub const height = 396.0
+pub const height = 400.0
 
 pub data Point { x: F64, y: F64 }
 

@@ -1,0 +1,26 @@
+.diagram {
+  display: block;
+  width: 100%;
+  background: var(--panel);
+  font-size: 13px;
+  user-select: none;
+}
+
+.scenery text, .legend text { fill: var(--panel-muted); }
+.scenery .east { text-anchor: end; }
+.platform { fill: #1c2335; }
+.board { fill: #f7c919; }
+.scenery .station { fill: #17130a; font-size: 17px; font-weight: 800; letter-spacing: 1px; text-anchor: middle; }
+
+.signal rect { fill: #05070c; stroke: #66718c; stroke-width: 1.5; }
+.signal .post { fill: none; stroke: #66718c; stroke-width: 2; }
+.signal text { fill: white; font-size: 14px; font-weight: 700; text-anchor: middle; }
+.signal .lamp { fill: var(--lamp); filter: drop-shadow(0 0 7px var(--lamp)); }
+
+.train { pointer-events: none; }
+.body { fill: #f1f0f6; stroke: var(--panel); stroke-width: 1.5; }
+.stripe { stroke: #7a3fc2; stroke-width: 6; }
+.cab { fill: #f7c919; stroke: var(--panel); stroke-width: 1.5; }
+.tag rect { fill: #5a2d96; }
+.tag.held rect { fill: #c22531; }
+.tag text { fill: white; font-weight: 600; text-anchor: middle; }

@@ -1,0 +1,96 @@
+// The panel that shows the junction at the current step.
+import ../rules/layout { Section, Signal, Switch }
+import ../rules/trains { Train }
+import ../rules/waits { aspect }
+import ../session
+import ./geometry { height, is_down, width }
+import ./labels { signal_point }
+import ./lights { Light }
+import ./motion { Car, cars }
+import ./track { Blade, Track }
+
+pub view Diagram() {
+  <svg class="diagram" viewBox="0 0 {width} {height}" role="group" aria-label="Track diagram">
+    <Scenery/>
+    for section in Section.all key section { <Track section={section}/> }
+    for switch in Switch.all key switch { <Blade switch={switch}/> }
+    for train in Train.all key train { <Rake train={train}/> }
+    for signal in Signal.all key signal { <SignalHead signal={signal}/> }
+    <Legend/>
+  </svg>
+}
+
+view Scenery() {
+  <g class="scenery" aria-hidden="true">
+    <rect class="platform" x="296" y="72" width="208" height="46" rx="5"/>
+    <rect class="platform" x="296" y="212" width="208" height="46" rx="5"/>
+    <rect class="board" x="872" y="22" width="244" height="36" rx="4"/>
+    <text class="station" x="994" y="46">"GULMOHAR JUNCTION"</text>
+    <text class="east" x="1126" y="110">"Main to Kalyan →"</text>
+    <text class="east" x="1126" y="265">"Harbour to Panvel →"</text>
+    <text x="14" y="250">"← City, to CSMT"</text>
+  </g>
+}
+
+view SignalHead(signal: Signal) {
+  live at = signal_point(signal)
+  live shown = aspect(session.now.railway.interlocking, signal)
+
+  // The lamp is at the end that's nearer the joint.
+  live side = if is_down(signal.berth) { 1 } else { -1 }
+
+  <g
+    class="signal"
+    data-aspect={@shown.name}
+    transform="translate({@at.x} {@at.y})"
+    aria-label="Signal {signal.label}, {@shown.name}"
+  >
+    <path class="post" d="M {28 * @side} 0 h {4 * @side} v {20 * @side}"/>
+    <rect x="-28" y="-13" width="56" height="26" rx="13"/>
+    <circle class="lamp" cx={14 * @side} r="8.5"/>
+    <text x={-10 * @side} y="5">{signal.label}</text>
+  </g>
+}
+
+view Rake(train: Train) {
+  live place = session.now.railway.place(train)
+  live shown = cars(@place, @place, 1.0)
+
+  if @shown is [rear, middle, front] {
+    // The name goes on the driver's right, away from the signals.
+    angle = middle.degrees.to_radians()
+    (x, y) = (middle.center.x - 76.0 * angle.sin(), middle.center.y + 24.0 * angle.cos())
+    <g class="train" data-train={train.name}>
+      <Coach car={rear}/>
+      <Coach car={middle}/>
+      <Coach car={front} has_cab={true}/>
+      <g
+        class="tag"
+        class.held={session.now.signal_holding(train) is not none}
+        transform="translate({x.to_fixed(1)} {y.to_fixed(1)})"
+      >
+        <rect x="-52" y="-10" width="104" height="20" rx="10"/>
+        <text y="4.5">{train.label}</text>
+      </g>
+    </g>
+  }
+}
+
+view Coach(car: Car, has_cab: Bool = false) {
+  <g transform="translate({car.center.x.to_fixed(1)} {car.center.y.to_fixed(1)}) rotate({car.degrees.to_fixed(1)})">
+    <rect class="body" x="-18" y="-9" width="36" height="18" rx="3.5"/>
+    <path class="stripe" d="M -18 0 h 36"/>
+    if has_cab { <path class="cab" d="M 10 -9 h 3 a 8 9 0 0 1 0 18 h -3 z"/> }
+  </g>
+}
+
+view Legend() {
+  <g class="legend" aria-hidden="true">
+    for i, light in Light.all key light {
+      <g transform="translate({16 + 150 * (i % 3)} {346 + 26 * (i / 3)})">
+        <path class="rail" data-light={light.name} d="M 0 0 h 28"/>
+        <text x="37" y="4.5">{light.label}</text>
+      </g>
+    }
+  </g>
+}

@@ -1,0 +1,40 @@
+// Where the diagram's signals and names go.
+import ../rules/layout { Section, Signal, Switch }
+import ./geometry { Point, is_down, stretch }
+
+pub table section_label(section: Section) -> (Int, Int) {
+  :da  => (62, 106)
+  :t1  => (258, 151)
+  :pf1 => (400, 36)
+  :pf2 => (400, 106)
+  :t2  => (545, 151)
+  :t3  => (685, 106)
+  :dm  => (960, 106)
+  :xt  => (858, 178)
+  :dh  => (960, 261)
+  :um  => (1010, 224)
+  :uh  => (1010, 374)
+  :t7  => (742, 318)
+  :t4  => (716, 178)
+  :t5  => (545, 178)
+  :pf3 => (400, 224)
+  :pf4 => (400, 294)
+  :t6  => (258, 178)
+  :ux  => (110, 224)
+}
+
+pub table switch_label(switch: Switch) -> (Int, Int) {
+  :w101 => (200, 156)
+  :w102 => (604, 156)
+  :w103 => (750, 110)
+  :w104 => (654, 227)
+  :w105 => (604, 183)
+  :w106 => (200, 183)
+}
+
+// A signal stands at the end of its berth, on the driver's left.
+pub fn signal_point(signal: Signal) -> Point {
+  end = stretch(signal.berth)[1]
+  side = if is_down(signal.berth) { -1.0 } else { 1.0 }
+  Point { x: end.x + 32.0 * side, y: end.y + 27.0 * side }
+}

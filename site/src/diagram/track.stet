@@ -1,0 +1,52 @@
+// The track, its switches and its names.
+import ../rules/layout { Section, Switch }
+import ../session
+import ./geometry { blade, leg, lies, path }
+import ./labels { section_label, switch_label }
+import ./lights { light }
+
+pub view Track(section: Section) {
+  live is_locked = session.now.railway.interlocking.holder(section) is not none
+  live label = section_label(section)
+
+  <g class="section" data-section={section.label}>
+    // The way that's set is drawn last, so that it lies on top.
+    for lie in lies(section) key lie {
+      if light(session.now, section, lie) is none {
+        <path class="unset" d={path(leg(section, lie))}/>
+      }
+    }
+    for lie in lies(section) key lie {
+      lit = light(session.now, section, lie) else continue
+      <path class="rail" data-light={lit.name} d={path(leg(section, lie))}/>
+    }
+    <g class="name" transform="translate({@label.0} {@label.1})">
+      <text y="5">{section.label}</text>
+      if @is_locked { <Padlock x={-17 - 4 * section.label.size}/> }
+    </g>
+  </g>
+}
+
+view Padlock(x: Int) {
+  <g class="padlock" transform="translate({x} 0)">
+    <path d="M 2.5 -1 v -3 a 3 3 0 0 1 6 0 v 3"/>
+    <rect y="-2" width="11" height="9" rx="2"/>
+  </g>
+}
+
+pub view Blade(switch: Switch) {
+  live is_reverse = session.now.railway.interlocking.lie(switch) == :reverse
+  live shape = blade(switch)
+  live label = switch_label(switch)
+
+  <g class="switch" class.reverse={@is_reverse} data-switch={switch.number}>
+    <g transform="translate({@shape.toe.x} {@shape.toe.y})">
+      <path
+        d="M 0 0 h 26"
+        style.rotate="{if @is_reverse { @shape.reverse } else { @shape.normal }}deg"
+      />
+      <circle r="5"/>
+    </g>
+    <text x={@label.0} y={@label.1}>"{switch.number} {if @is_reverse { "R" } else { "N" }}"</text>
+  </g>
+}

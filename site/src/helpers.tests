@@ -1,0 +1,18 @@
+import test_tabs { BrowserTab, css }
+
+pub fn step_on(tab: BrowserTab, steps: Int) {
+  for _ in 0..steps { tab.click("Next step") }
+}
+
+// The names of the sections that the diagram shows in this light.
+pub fn lit(tab: BrowserTab, light: Str) -> List<Text> {
+  tab.texts(css(".section:has([data-light={light}]) .name"))
+}
+
+pub fn padlocked(tab: BrowserTab) -> List<Text> { tab.texts(css(".section:has(.padlock) .name")) }
+
+pub fn signals_showing(tab: BrowserTab, aspect: Str) -> List<Text> {
+  tab.texts(css(".signal[data-aspect={aspect}]"))
+}
+
+pub fn reversed_switches(tab: BrowserTab) -> List<Text> { tab.texts(css(".switch.reverse")) }

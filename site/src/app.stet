@@ -1,11 +1,20 @@
+import widgets/tooltips
 import ./diagram/diagram { Diagram }
-import ./session
+import ./views/log { Log }
+import ./views/player { Player }
 
 view Page() {
-  <main>
-    <h1>"Why the Signal Stays Red"</h1>
-    <Diagram/>
-    <button on.click={session.go_to(session.step - 1)}>"Step back"</button>
-    <button on.click={session.go_to(session.step + 1)}>"Next step"</button>
-  </main>
+  <div class="desk">
+    <header class="masthead">
+      <h1><span class="lamp" data-aspect="red"></span>"Why the Signal Stays Red"</h1>
+    </header>
+    <main>
+      <section class="panel dark" aria-label="Junction">
+        <Diagram/>
+        <Player/>
+      </section>
+      <section class="card record"><Log/></section>
+    </main>
+    <tooltips.Tooltips/>
+  </div>
 }

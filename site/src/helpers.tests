@@ -16,3 +16,7 @@ pub fn signals_showing(tab: BrowserTab, aspect: Str) -> List<Text> {
 }
 
 pub fn reversed_switches(tab: BrowserTab) -> List<Text> { tab.texts(css(".switch.reverse")) }
+
+pub fn counter(tab: BrowserTab) -> Text { tab.texts(css(".counter")).join("") }
+
+pub fn narration(tab: BrowserTab) -> Text { tab.texts(css(".narration > :last-child")).join("") }

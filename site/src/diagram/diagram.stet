@@ -54,7 +54,11 @@ view SignalHead(signal: Signal) {
 
 view Rake(train: Train) {
   live place = session.now.railway.place(train)
-  live shown = cars(@place, @place, 1.0)
+  live shown = if session.now.event is :advanced(moved, from) and moved == train {
+    cars(from, @place, session.progress)
+  } else {
+    cars(@place, @place, 1.0)
+  }
 
   if @shown is [rear, middle, front] {
     // The name goes on the driver's right, away from the signals.

@@ -1,5 +1,5 @@
 import test_tabs { css, open_tab }
-import ./helpers { lit, padlocked, reversed_switches, signals_showing, step_on }
+import ../helpers { lit, padlocked, reversed_switches, signals_showing, step_on }
 
 with test_tabs
 

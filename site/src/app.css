@@ -1,0 +1,8 @@
+.desk { display: grid; gap: 12px; max-width: 1720px; margin: 0 auto; padding: 12px 16px 24px; }
+
+.masthead { display: flex; flex-wrap: wrap; align-items: center; gap: 8px 24px; }
+h1 { display: flex; align-items: center; gap: 10px; margin: 0; font-size: 1.25rem; white-space: nowrap; }
+
+main { display: grid; gap: 12px; }
+.panel { overflow: hidden; border-radius: 12px; background: var(--panel); }
+.card { min-width: 0; padding: 14px 16px; }

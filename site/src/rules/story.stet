@@ -1,0 +1,150 @@
+// What happened at a step, in words.
+import ./frame { Event, Frame }
+import ./layout { Route, Section, Signal }
+import ./trains { Place, Train, behind }
+import ./waits { Obstacle, aspect, obstacles }
+
+pub table Kind | label: Str {
+  start        | "Start"
+  order        | "Order"
+  check        | "Check"
+  wait         | "Wait"
+  set          | "Set"
+  lock         | "Lock"
+  clear        | "Clear"
+  train        | "Train"
+  release      | "Release"
+  detector     | "Detector"
+}
+
+pub table kind(event: Event) -> Kind {
+  :start                 => :start
+  :read(_)               => :order
+  :check_passed(_)       => :check
+  :check_failed(_)       => :wait
+  :switch_moved(_, _, _) => :set
+  :locked(_)             => :lock
+  :cleared(_)            => :clear
+  :advanced(_, _)        => :train
+  :released(_, _)        => :release
+  :detector(_, _)        => :detector
+}
+
+pub fn tell(frames: [Frame], step: Int) -> Text {
+  (was, now) = (frames[max(step - 1, 0)], frames[step])
+  match now.event {
+    :start => "The trains are in place, and every signal is red."
+    :read(:request(route)) => tell_request(was, route)
+    :read(:move(train)) => tell_movement(now, train)
+    :check_passed(route) =>
+      "{route.label()} passes its check: {section_names(route)} are empty and unlocked."
+    :check_failed(route) => "{route.label()} has to wait: {refusal(now, route)}."
+    :switch_moved(route, switch, lie) =>
+      "Switch {switch.number} moves to {lie.name} for {route.label()}."
+    :locked(route) =>
+      "{section_names(route)} are locked for {route.label()}, with {switch_names(route)}."
+    :cleared(route) => tell_clearing(now, route)
+    :released(_, section) => tell_release(section)
+    :advanced(train, from) => "{train.label} {journey(train, from, now.railway.place(train))}."
+    :detector(section, true) => tell_failure(was, now, section)
+    :detector(section, false) => "The detector in {section.label} is repaired."
+  }
+}
+
+fn tell_request(was: Frame, route: Route) -> Text {
+  asked = "The controller requests {route.label()}"
+  earlier = was.first_request(route.signal) else return "{asked}."
+  "{asked}, which queues behind {earlier.route.label()}."
+}
+
+fn tell_movement(now: Frame, train: Train) -> Text {
+  told = "{train.label} is told to move"
+  if now.railway.place(train) == :away { return "{told}, but it has already left." }
+  signal = now.signal_holding(train) else return "{told}."
+  "{told}, but {signal.label} is red."
+}
+
+// A switch that lies the wrong way doesn't fail a check, since the next step would move it.
+fn refusal(now: Frame, route: Route) -> Text {
+  interlocking = now.railway.interlocking
+  if interlocking.stage(route) is :locked | :cleared { return "it's still locked from last time" }
+  reasons = obstacles(interlocking, route).filter(obstacle => obstacle is not :wrong_lie(_, _))
+  first = describe(now, reasons[0])
+  if reasons.size == 1 { first } else { "{first}, and {reasons.size - 1} more" }
+}
+
+pub fn describe(now: Frame, obstacle: Obstacle) -> Text {
+  match obstacle {
+    :occupied(section) =>
+      "{section.label} is occupied by {now.railway.train_on(section)?.label else "a train"}"
+    :failed(section) => "{section.label} has a failed detector"
+    :locked(section, route) => "{section.label} is locked for {route.label()}"
+    :wrong_lie(switch, needed) => "Switch {switch.number} has to move to {needed.name}"
+  }
+}
+
+fn tell_clearing(now: Frame, route: Route) -> Text {
+  shown = aspect(now.railway.interlocking, route.signal)
+  "{route.signal.label} clears to {shown.name}, since {route.label()} is set, locked and empty."
+}
+
+fn tell_release(section: Section) -> Text {
+  unlocks = "{section.label} unlocks behind the train"
+  switch = section.switch() else return "{unlocks}."
+  "{unlocks}, and switch {switch.number} is free to move."
+}
+
+fn journey(train: Train, from: Place, to: Place) -> Text {
+  match (from, to) {
+    (:standing(_), :running(route, _)) => "passes {route.signal.label}, which goes back to red"
+    (:running(route, head), _) => {
+      left = behind(route, head)?.label else ""
+      if route.sections.get(head + 1) is some(next) {
+        return "leaves {left} and enters {next.label}"
+      }
+
+      is_platform = route.end().signal() is not none
+      "leaves {left} and {if is_platform { "stops at" } else { "runs out along" }} {route.end().label}"
+    }
+    (:standing(exit), _) if exit != train.exit =>
+      "leaves for {destination(exit)}, though it was booked for {destination(train.exit)}"
+    else => "leaves for {destination(train.exit)}"
+  }
+}
+
+fn tell_failure(was: Frame, now: Frame, section: Section) -> Text {
+  failure = "The detector in {section.label} fails, so {section.label} counts as occupied."
+  signal = signal_put_back(was, now) else return failure
+  "{failure} {signal.label} goes back to red, and its route stays locked."
+}
+
+// The signal that went back to red between two steps with no train passing it.
+pub fn signal_put_back(was: Frame, now: Frame) -> Signal? {
+  route = try Route.all.first_where(
+    route => was.railway.interlocking.stage(route) == :cleared
+      and now.railway.interlocking.stage(route) == :locked
+  )
+  route.signal
+}
+
+// Where a train goes when it leaves by this section.
+pub table destination(exit: Section) -> Str {
+  :dm  => "Kalyan"
+  :dh  => "Panvel"
+  else => "CSMT"
+}
+
+pub fn section_names(route: Route) -> Text {
+  listed(route.sections.map(section => "{section.label}"))
+}
+
+fn switch_names(route: Route) -> Text {
+  numbers = route.switches().map(switch => "{switch.number}")
+  "{if numbers.size == 1 { "switch" } else { "switches" }} {listed(numbers)}"
+}
+
+// Joins words as in "a, b and c".
+pub fn listed(words: [Text]) -> Text {
+  if words.size < 2 { return words.join("") }
+  "{words[..words.size - 1].join(", ")} and {words[words.size - 1]}"
+}

@@ -1,0 +1,52 @@
+import ./plan { Fault, Plan }
+import ./railway { Railway }
+import ./run { run }
+
+fn story(railway: Railway, plan: Plan) -> List<Text> {
+  frames = run(railway, plan)
+  List.filled_by(frames.size, step => tell(frames, step))
+}
+
+test "a train that's sent down the wrong line" {
+  plan = Plan([:move(:panvel_local), :request(:s3_main), :move(:panvel_local)])
+  expect story(Railway([(:panvel_local, :pf1)]), plan) == [
+    "The trains are in place, and every signal is red.",
+    "Panvel local is told to move, but S3 is red.",
+    "The controller requests S3 → Main.",
+    "S3 → Main passes its check: 2T, 3T and DM are empty and unlocked.",
+    "Switch 102 moves to reverse for S3 → Main.",
+    "2T, 3T and DM are locked for S3 → Main, with switches 102 and 103.",
+    "S3 clears to green, since S3 → Main is set, locked and empty.",
+    "Panvel local passes S3, which goes back to red.",
+    "Panvel local leaves PF1 and enters 3T.",
+    "Panvel local leaves 2T and enters DM.",
+    "2T unlocks behind the train, and switch 102 is free to move.",
+    "Panvel local leaves 3T and runs out along DM.",
+    "3T unlocks behind the train, and switch 103 is free to move.",
+    "Panvel local leaves for Kalyan, though it was booked for Panvel.",
+    "DM unlocks behind the train.",
+    "Panvel local is told to move, but it has already left.",
+  ]
+}
+
+test "requests that have to wait, and a detector that fails" {
+  plan = Plan([:request(:s1_pf2), :request(:s1_pf1), :request(:s1_pf2)], faults: [
+    Fault { step: 5, section: :pf2, has_failed: true },
+    Fault { step: 99, section: :pf2, has_failed: false },
+  ])
+  expect story(Railway([(:kalyan_slow, :pf1)]), plan)[3..] == [
+    "1T and PF2 are locked for S1 → PF2, with switch 101.",
+    "S1 clears to yellow, since S1 → PF2 is set, locked and empty.",
+    "The detector in PF2 fails, so PF2 counts as occupied. S1 goes back to red, and its route stays locked.",
+    "The controller requests S1 → PF1.",
+    "S1 → PF1 has to wait: 1T is locked for S1 → PF2, and 1 more.",
+    "The controller requests S1 → PF2, which queues behind S1 → PF1.",
+    "The detector in PF2 is repaired.",
+    "S1 clears to yellow, since S1 → PF2 is set, locked and empty.",
+  ]
+}
+
+test "a route that's requested twice waits for itself" {
+  told = story(Railway([]), Plan([:request(:s6_city), :request(:s6_city)]))
+  expect told.last() == "S6 → City has to wait: it's still locked from last time."
+}

@@ -26,6 +26,6 @@
 .rail[data-light="occupied"] { stroke: var(--red); }
 .rail[data-light="failed"] { stroke: var(--red); stroke-dasharray: 6 5; }
 
-body { background: light-dark(#f3f1f6, #0a0b10); }
+html, body { background: color-mix(in srgb, var(--primary) 5%, var(--background)); }
 
 span.lamp { flex: none; width: 0.75em; height: 0.75em; border-radius: 50%; background: var(--lamp); box-shadow: 0 0 0.4em var(--lamp); }

@@ -3,6 +3,6 @@
 .masthead { display: flex; flex-wrap: wrap; align-items: center; gap: 8px 24px; }
 h1 { display: flex; align-items: center; gap: 10px; margin: 0; font-size: 1.25rem; white-space: nowrap; }
 
-main { display: grid; gap: 12px; }
-.panel { overflow: hidden; border-radius: 12px; background: var(--panel); }
+main { display: grid; grid-template-columns: 6fr 5fr; gap: 12px; align-content: start; }
+.panel { grid-column: 1 / -1; overflow: hidden; border-radius: 12px; background: var(--panel); }
 .card { min-width: 0; padding: 14px 16px; }

@@ -1,5 +1,6 @@
 import widgets/tooltips
 import ./diagram/diagram { Diagram }
+import ./views/inspector { Inspector }
 import ./views/log { Log }
 import ./views/player { Player }
 
@@ -13,6 +14,7 @@ view Page() {
         <Diagram/>
         <Player/>
       </section>
+      <section class="card" aria-label="Explanation"><Inspector/></section>
       <section class="card record"><Log/></section>
     </main>
     <tooltips.Tooltips/>

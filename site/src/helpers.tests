@@ -20,3 +20,5 @@ pub fn reversed_switches(tab: BrowserTab) -> List<Text> { tab.texts(css(".switch
 pub fn counter(tab: BrowserTab) -> Text { tab.texts(css(".counter")).join("") }
 
 pub fn narration(tab: BrowserTab) -> Text { tab.texts(css(".narration > :last-child")).join("") }
+
+pub fn reasons_shown(tab: BrowserTab) -> List<Text> { tab.texts(css(".reasons strong")) }

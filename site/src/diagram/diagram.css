@@ -12,6 +12,11 @@
 .board { fill: #f7c919; }
 .scenery .station { fill: #17130a; font-size: 17px; font-weight: 800; letter-spacing: 1px; text-anchor: middle; }
 
+.awaited { fill: none; stroke: #63b3ff; stroke-opacity: 0.2; stroke-width: 24; stroke-linejoin: round; }
+
+.signal { cursor: pointer; outline: none; }
+.signal:is(:hover, [aria-pressed="true"]) rect { stroke: white; stroke-width: 2.5; }
+.signal:focus-visible rect { stroke: #8cc7ff; stroke-width: 4; }
 .signal rect { fill: #05070c; stroke: #66718c; stroke-width: 1.5; }
 .signal .post { fill: none; stroke: #66718c; stroke-width: 2; }
 .signal text { fill: white; font-size: 14px; font-weight: 700; text-anchor: middle; }

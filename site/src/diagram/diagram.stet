@@ -2,8 +2,9 @@
 import ../rules/layout { Section, Signal, Switch }
 import ../rules/trains { Train }
 import ../rules/waits { aspect }
+import ../selection
 import ../session
-import ./geometry { height, is_down, width }
+import ./geometry { height, is_down, joined, path, stretches, width }
 import ./labels { signal_point }
 import ./lights { Light }
 import ./motion { Car, cars }
@@ -12,6 +13,9 @@ import ./track { Blade, Track }
 pub view Diagram() {
   <svg class="diagram" viewBox="0 0 {width} {height}" role="group" aria-label="Track diagram">
     <Scenery/>
+    if selection.awaited is some(route) {
+      <path class="awaited" d={path(joined(stretches(route)[1..]))}/>
+    }
     for section in Section.all key section { <Track section={section}/> }
     for switch in Switch.all key switch { <Blade switch={switch}/> }
     for train in Train.all key train { <Rake train={train}/> }
@@ -43,7 +47,13 @@ view SignalHead(signal: Signal) {
     class="signal"
     data-aspect={@shown.name}
     transform="translate({@at.x} {@at.y})"
+    role="button"
+    tabindex="0"
     aria-label="Signal {signal.label}, {@shown.name}"
+    aria-pressed={selection.subject == :signal(signal)}
+    on.click={selection.select(:signal(signal))}
+    on.keydown.enter={selection.select(:signal(signal))}
+    on.keydown.space.prevent={selection.select(:signal(signal))}
   >
     <path class="post" d="M {28 * @side} 0 h {4 * @side} v {20 * @side}"/>
     <rect x="-28" y="-13" width="56" height="26" rx="13"/>

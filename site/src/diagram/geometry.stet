@@ -59,6 +59,12 @@ pub fn stretches(route: Route) -> List<List<Point>> {
   )
 }
 
+pub fn joined(parts: [List<Point>]) -> List<Point> {
+  var line: List<Point> = [parts[0][0]]
+  for part in parts { line.extend(part[1..]) }
+  line
+}
+
 fn directed(points: List<Point>, is_down: Bool) -> List<Point> {
   if is_down { points } else { points.reversed() }
 }

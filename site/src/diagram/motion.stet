@@ -1,7 +1,7 @@
 // Where a train's cars are drawn, at a step or on the way to one.
 import ../rules/layout { Route }
 import ../rules/trains { Place }
-import ./geometry { Point, length, point_along, stretch, stretches }
+import ./geometry { Point, joined, length, point_along, stretch, stretches }
 
 pub const car_length = 38.0
 
@@ -39,12 +39,6 @@ fn distance_to(place: Place, parts: [List<Point>]) -> F64 {
     :standing(_) => length(joined(parts)) - stopping_distance
     :away => length(joined(parts)) + stopping_distance
   }
-}
-
-fn joined(parts: [List<Point>]) -> List<Point> {
-  var line: List<Point> = [parts[0][0]]
-  for part in parts { line.extend(part[1..]) }
-  line
 }
 
 // A car rests on two bogies, so it swings through a bend and doesn't snap round it.

@@ -1,6 +1,7 @@
-.unset { fill: none; stroke: #333c53; stroke-width: 3; stroke-linejoin: round; }
+.unset { fill: none; stroke: #46506c; stroke-width: 3; stroke-linejoin: round; }
 
 .name text { fill: var(--panel-text); font-size: 14px; font-weight: 700; text-anchor: middle; }
+.blame { fill: #4a1620; stroke: var(--red); stroke-width: 1.5; }
 .padlock rect { fill: var(--locked); }
 .padlock path { fill: none; stroke: var(--locked); stroke-width: 1.8; }
 

@@ -1,5 +1,6 @@
 // The track, its switches and its names.
 import ../rules/layout { Section, Switch }
+import ../selection
 import ../session
 import ./geometry { blade, leg, lies, path }
 import ./labels { section_label, switch_label }
@@ -8,6 +9,7 @@ import ./lights { light }
 pub view Track(section: Section) {
   live is_locked = session.now.railway.interlocking.holder(section) is not none
   live label = section_label(section)
+  live reach = 7 + 5 * section.label.size
 
   <g class="section" data-section={section.label}>
     // The way that's set is drawn last, so that it lies on top.
@@ -21,8 +23,18 @@ pub view Track(section: Section) {
       <path class="rail" data-light={lit.name} d={path(leg(section, lie))}/>
     }
     <g class="name" transform="translate({@label.0} {@label.1})">
+      if selection.is_blamed(section) {
+        <rect
+          class="blame"
+          x={-@reach - if @is_locked { 14 } else { 0 }}
+          y="-12"
+          width={2 * @reach + if @is_locked { 14 } else { 0 }}
+          height="24"
+          rx="6"
+        />
+      }
       <text y="5">{section.label}</text>
-      if @is_locked { <Padlock x={-17 - 4 * section.label.size}/> }
+      if @is_locked { <Padlock x={-@reach - 9}/> }
     </g>
   </g>
 }

@@ -80,6 +80,10 @@ pub fn Railway.train_on(self, section: Section) -> Train? {
   Train.all.first_where(train => @place(train).covers(section))
 }
 
+pub fn Railway.train_standing_on(self, section: Section) -> Train? {
+  Train.all.first_where(train => @place(train) == :standing(section))
+}
+
 // Returns false if the interlocking refuses, or if the train can't move.
 pub fn Railway.apply(edit self, action: Action) -> Bool {
   claim moves_only_free_switches(old @interlocking, @interlocking)

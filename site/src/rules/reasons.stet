@@ -1,0 +1,89 @@
+// A route's obstacles in words, each with what would remove it.
+import ./frame { Frame }
+import ./layout { Route, Section, Signal, Switch }
+import ./story { describe, listed }
+import ./waits { Obstacle, obstacles }
+
+// `lead` is the signal to look at next, when the trouble comes from there.
+pub data Reason { obstacle: Obstacle, text: Text, detail: Text, lead: Signal? = none }
+
+// The sections that are locked for one other route share a reason.
+pub fn reasons(now: Frame, route: Route) -> List<Reason> {
+  all = obstacles(now.railway.interlocking, route)
+  all.filter_map(obstacle => {
+    text = describe(now, obstacle)
+    match obstacle {
+      :occupied(section) => occupation(now, section)
+      :failed(_) => Reason { obstacle, text, detail: "It counts as occupied until it's repaired." }
+      :wrong_lie(switch, _) => Reason { obstacle, text, detail: switch_detail(now, switch) }
+      :locked(section, other) => {
+        shared = route.sections.filter(it => all.has(:locked(it, other)))
+        if section == shared[0] { locking(now, shared, other) } else { none }
+      }
+    }
+  })
+}
+
+fn occupation(now: Frame, section: Section) -> Reason {
+  obstacle = Obstacle.occupied(section)
+  lead = if now.railway.train_standing_on(section) is none { none } else { section.signal() }
+  detail = if lead is some(signal) {
+    "That train has to leave by {signal.label} first."
+  } else {
+    "That train is on the move."
+  }
+
+  Reason { obstacle, text: describe(now, obstacle), detail, lead }
+}
+
+fn locking(now: Frame, sections: [Section], other: Route) -> Reason {
+  names = listed(sections.map(section => "{section.label}"))
+  is_in_use = now.railway.interlocking.stage(other) is :in_use(_)
+  Reason {
+    obstacle: :locked(sections[0], other),
+    text: "{names} {if sections.size == 1 { "is" } else { "are" }} locked for {other.label()}",
+    detail: lock_detail(now, other, sections[sections.size - 1]),
+    lead: if is_in_use { none } else { other.signal },
+  }
+}
+
+// What has to happen before this route gives up this section.
+pub fn lock_detail(now: Frame, route: Route, section: Section) -> Text {
+  interlocking = now.railway.interlocking
+  signal = route.signal
+  if interlocking.stage(route) is not :in_use(_) {
+    train = now.railway.train_on(signal.berth)
+      else return "Only a passing train unlocks that route, and there's none at {signal.label}."
+    return "That route unlocks behind {train.label}, which has yet to pass {signal.label}."
+  }
+
+  for earlier in route.sections {
+    if interlocking.holds(route, earlier) and interlocking.has_failed(earlier) {
+      return "That route unlocks in order, and can't get past the failed detector in {earlier.label}."
+    }
+
+    if earlier == section { break }
+  }
+
+  if interlocking.releasable(route) == section {
+    return "The train has gone by, so it's about to unlock."
+  }
+
+  "That route unlocks a section at a time, as its train leaves each one."
+}
+
+fn switch_detail(now: Frame, switch: Switch) -> Text {
+  cause =
+    immobility(now, switch) else return "It's free, and moves once the route has passed its check."
+  "It can't move while {cause}."
+}
+
+// Why the switch can't move, or none if it can.
+pub fn immobility(now: Frame, switch: Switch) -> Text? {
+  interlocking = now.railway.interlocking
+  section = switch.section
+  if interlocking.has_train(section) { return "a train is on {section.label}" }
+  if interlocking.has_failed(section) { return "{section.label} has a failed detector" }
+  if interlocking.holder(section) is not none { return "{section.label} is locked" }
+  none
+}

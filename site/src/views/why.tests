@@ -1,0 +1,52 @@
+import test_tabs { BrowserTab, css, open_tab }
+import ../helpers { reasons_shown }
+
+with test_tabs
+
+fn next_phase(tab: BrowserTab) -> List<Text> { tab.texts(css(".phases [aria-current=step]")) }
+
+test "a red signal lists what it's waiting for, and the diagram marks those sections" {
+  tab = open_tab("/")
+  tab.type("Step", "8")
+  tab.click("Signal S1, red")
+  tab.click("Signal S2, red")
+  expect tab.is_visible("Why S2 is red")
+    and tab.is_visible("Up main home. CSMT fast is being held here.")
+  expect reasons_shown(tab)
+    == ["XT is locked for S5 → Harbour", "Switch 105 has to move to reverse"]
+  expect tab.texts(css(".name:has(.blame)")) == ["XT", "5T"]
+
+  tab.click("Ask S5")
+  expect tab.is_visible("Why S5 is green") and reasons_shown(tab) == []
+  expect tab.count(css(".phases .done")) == 4 and tab.count(css(".blame")) == 0
+}
+
+test "the list shrinks as the way clears" {
+  tab = open_tab("/")
+  tab.type("Step", "12")
+  expect reasons_shown(tab) == [
+    "XT is occupied by Panvel local",
+    "XT is locked for S5 → Harbour",
+    "Switch 105 has to move to reverse",
+  ]
+  tab.type("Step", "17")
+  expect reasons_shown(tab) == ["Switch 105 has to move to reverse"]
+    and next_phase(tab) == ["check"]
+  tab.click("Next step")
+  expect next_phase(tab) == ["set"]
+  tab.click("Next step")
+  expect reasons_shown(tab) == [] and next_phase(tab) == ["lock"]
+  expect tab.has_text(css(".verdict"), "has yet to lock the route and clear the signal")
+  tab.click("Next step")
+  expect next_phase(tab) == ["clear"]
+  tab.click("Next step")
+  expect tab.is_visible("Why S2 is yellow")
+}
+
+test "a signal with no request says so, and what each of its routes would meet" {
+  tab = open_tab("/")
+  tab.press_in("Signal S1, red", "enter")
+  expect tab.has_text(css(".verdict"), "It's waiting for a request.")
+  expect reasons_shown(tab)
+    == ["Switch 101 has to move to reverse", "PF2 is occupied by Panvel local"]
+}

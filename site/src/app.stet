@@ -1,7 +1,9 @@
+import widgets/toasts
 import widgets/tooltips
 import ./diagram/diagram { Diagram }
 import ./views/inspector { Inspector }
 import ./views/log { Log }
+import ./views/orders { Orders }
 import ./views/player { Player }
 
 view Page() {
@@ -9,6 +11,7 @@ view Page() {
     <header class="masthead">
       <h1><span class="lamp" data-aspect="red"></span>"Why the Signal Stays Red"</h1>
     </header>
+    <aside><Orders/></aside>
     <main>
       <section class="panel dark" aria-label="Junction">
         <Diagram/>
@@ -17,6 +20,7 @@ view Page() {
       <section class="card" aria-label="Explanation"><Inspector/></section>
       <section class="card record"><Log/></section>
     </main>
+    <toasts.ToastList/>
     <tooltips.Tooltips/>
   </div>
 }

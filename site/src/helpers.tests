@@ -22,3 +22,12 @@ pub fn counter(tab: BrowserTab) -> Text { tab.texts(css(".counter")).join("") }
 pub fn narration(tab: BrowserTab) -> Text { tab.texts(css(".narration > :last-child")).join("") }
 
 pub fn reasons_shown(tab: BrowserTab) -> List<Text> { tab.texts(css(".reasons strong")) }
+
+pub fn lines(tab: BrowserTab) -> List<Text> { tab.texts(css(".line .order")) }
+
+// Moves a line of the list up by the keyboard.
+pub fn raise(tab: BrowserTab, line: Int, places: Int) {
+  tab.press_in(css(".orders li:nth-child({line}) > button"), "space")
+  for _ in 0..places { tab.press("up") }
+  tab.press("space")
+}

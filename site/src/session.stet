@@ -1,6 +1,12 @@
 // The drill that's open, and the step of its run that's on show.
+import extra/sortable
+import extra/undo
+import widgets/toasts
 import ./rules/drills { Drill }
+import ./rules/plan { Order, Plan }
+import ./rules/progress { last_shared_step }
 import ./rules/run { run }
+import ./rules/trains { Train }
 
 pub table Speed | label: Str | step_time: Duration {
   slow          | "1×"       | 1200ms
@@ -9,6 +15,8 @@ pub table Speed | label: Str | step_time: Duration {
 }
 
 pub var drill = Drill.diamond
+pub var plan = drills.given_plan(Drill.diamond)
+var history = undo.History<Plan>.new()
 pub var step = 0
 pub var is_playing = false
 pub var speed = Speed.slow
@@ -16,13 +24,61 @@ pub var speed = Speed.slow
 // How far a moving train has got, from 0 at the step before to 1 at this one.
 pub var progress = 1.0
 
-pub live frames = run(drills.start(@drill), drills.given_plan(@drill))
+pub live frames = run(drills.start(@drill), @plan)
 pub live last_step = @frames.size - 1
 pub live now = @frames[@step]
 pub live is_at_end = @step == @last_step
+pub live trains = Train.all.filter(train => @frames[0].railway.place(train) != :away)
+pub live can_undo = @history.can_undo()
+pub live is_changed = @plan != drills.given_plan(@drill)
+
+// A new line goes after those that have been read, so that the past stays as it was, and after any
+// that have just been added, so that they're read in the order they were given.
+var after_added: Size = 0
+pub live insertion_point = max(@now.lines_read, @after_added)
+
+pub fn add_line(order: Order) {
+  at = @insertion_point
+  change(plan => plan.insert(at, order))
+  @after_added = at + 1
+}
+
+pub fn remove_line(id: Int) { change(plan => plan.remove(id)) }
+
+pub fn reorder(move: sortable.Move<Int>) {
+  change(plan => move.apply(edit plan.lines, line => line.id))
+}
+
+pub fn reset() {
+  given = drills.given_plan(@drill)
+  change(plan => plan = copy given)
+}
+
+pub fn undo_change() {
+  var changed = copy @plan
+  if @history.undo(edit changed) { adopt(changed) }
+}
+
+fn change(make: fn(edit Plan)) {
+  var changed = copy @plan
+  @history.change(edit changed, it => make(edit it))
+  adopt(changed)
+}
+
+// If the new plan changes the past, this rewinds to just before the first difference.
+fn adopt(take plan: Plan) {
+  shared = last_shared_step(@frames, run(drills.start(@drill), plan), @step)
+  if shared < @step {
+    toasts.show("Rewound to step {shared}, since what follows has changed.")
+  }
+
+  go_to(shared)
+  @plan = plan
+}
 
 pub fn go_to(wanted: Int) {
   glide.stop()
+  @after_added = 0
   @is_playing = false
   @progress = 1.0
   @step = wanted.clamp(0, @last_step)

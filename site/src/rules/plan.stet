@@ -16,3 +16,17 @@ pub data Plan { lines: List<Line> = [], faults: List<Fault> = [] }
 pub fn Plan.new(orders: [Order], faults: List<Fault> = []) -> Plan {
   Plan { lines: List.filled_by(orders.size, id => Line { id, order: orders[id] }), faults }
 }
+
+pub fn Order.label(self) -> Text {
+  match self {
+    :request(route) => "Request {route.label()}"
+    :move(train) => "Move {train.label}"
+  }
+}
+
+pub fn Plan.insert(edit self, at: Size, order: Order) {
+  id = (@lines.map(line => line.id).max() else -1) + 1
+  @lines.insert(at, Line { id, order })
+}
+
+pub fn Plan.remove(edit self, id: Int) { @lines.retain(line => line.id != id) }

@@ -69,6 +69,13 @@ view Unrequested(signal: Signal) {
           if found.is_empty() { " has nothing in its way" } else { " would also wait for:" }
         </small>
       </h3>
+      <button
+        class="small"
+        aria-label="Add a request for {route.label()}"
+        on.click={session.add_line(:request(route))}
+      >
+        "Add a request"
+      </button>
     </div>
     if not found.is_empty() { <Reasons reasons={found}/> }
   }

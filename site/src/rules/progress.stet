@@ -1,0 +1,42 @@
+// How far a run has got with its list, and where two runs part.
+import ./frame { Frame }
+import ./plan { Order, Plan }
+
+// A line is waiting from when it's read until its route is locked, or its train passes the signal.
+pub type LineState = unread | waiting | done
+
+pub fn line_state(now: Frame, plan: Plan, index: Size) -> LineState {
+  if index >= now.lines_read { return :unread }
+
+  // Equal orders are served in turn, so those that are still waiting were read last.
+  order = plan.lines[index].order
+  read_since = plan.lines[index + 1..now.lines_read].count(line => line.order == order)
+  if read_since < count_waiting(now, order) { :waiting } else { :done }
+}
+
+fn count_waiting(now: Frame, order: Order) -> Int {
+  match order {
+    :request(route) => now.requests.count(request => request.route == route)
+    :move(train) => now.movements.count(other => other == train)
+  }
+}
+
+// The step at which this line of the list is read.
+pub fn step_reading(frames: [Frame], index: Size) -> Size {
+  frames.partition_point(frame => frame.lines_read <= index)
+}
+
+// The latest step, up to `step`, by which two runs from the same start have had the same events.
+pub fn last_shared_step(a: [Frame], b: [Frame], step: Size) -> Size {
+  require a.size > 0 and b.size > 0
+  claim result <= step and result < a.size and result < b.size
+  claim every earlier in 1..=result { a[earlier].event == b[earlier].event }
+  claim result == min(step, min(a.size, b.size) - 1) or a[result + 1].event != b[result + 1].event
+
+  last = min(step, min(a.size, b.size) - 1)
+  for next in 1..=last {
+    if a[next].event != b[next].event { return next - 1 }
+  }
+
+  last
+}

@@ -1,0 +1,16 @@
+.orders { display: grid; gap: 8px; }
+header { display: flex; align-items: center; gap: 2px; margin: 0; }
+h2 { flex: 1; margin: 0; font-size: 1rem; }
+p { margin: -6px 0 0; font-size: 0.88rem; }
+
+.orders :global(ul) { gap: 2px; }
+.orders :global(ul > li) { gap: 2px; padding: 0 2px; }
+
+.line { display: flex; flex: 1; align-items: center; gap: 2px; min-width: 0; }
+.order { flex: 1; font-weight: 600; }
+.order small { color: var(--muted-foreground); font-size: inherit; font-weight: 400; }
+.line[data-state="done"] .order { color: var(--muted-foreground); font-weight: 400; }
+.tick { display: flex; color: var(--muted-foreground); }
+.at { justify-content: end; min-width: 3.3rem; padding-inline: 3px; color: var(--muted-foreground); font-size: 0.78rem; font-weight: 400; }
+
+.additions { display: flex; flex-wrap: wrap; align-items: center; gap: 6px; }

@@ -1,0 +1,90 @@
+// The list of route requests and train movements, which the trainee can rearrange.
+import icons { Icon }
+import extra/sortable { Sortable }
+import widgets/menus { Menu, MenuItem }
+import ../rules/layout { Route }
+import ../rules/plan { Line }
+import ../rules/progress { line_state, step_reading }
+import ../session
+
+pub view Orders() {
+  <section class="card orders" aria-label="List">
+    <header>
+      <h2>"The list"</h2>
+      <button class="ghost small" disabled={not session.can_undo} on.click={session.undo_change()}>
+        <Icon name={icons.undo_2}/>
+        "Undo"
+      </button>
+      <button class="ghost small" disabled={not session.is_changed} on.click={session.reset()}>
+        "Reset"
+      </button>
+    </header>
+    if session.plan.lines.is_empty() {
+      <p class="muted">"The list is empty. Request a route, and then move a train over it."</p>
+    } else {
+      <p class="muted">"It's read from the top. Drag a line to reorder it."</p>
+    }
+    <Sortable
+      items={session.plan.lines}
+      id={line => line.id}
+      name={line => line.order.label()}
+      label="Requests and movements"
+      on.move={session.reorder(value)}
+    >
+      view row(line) { <Row line={line}/> }
+    </Sortable>
+    <Additions/>
+  </section>
+}
+
+view Row(line: Line) {
+  index = session.plan.lines.find(line) else return
+  state = line_state(session.now, session.plan, index)
+  step = step_reading(session.frames, index)
+
+  <div class="line" data-state={state.name} class.next={index == session.now.lines_read}>
+    <span class="order">
+      match line.order {
+        :request(route) => { <small>"Request "</small>{route.label()} }
+        :move(train) => { <small>"Move "</small>{train.label} }
+      }
+    </span>
+    match state {
+      :unread => if index == session.now.lines_read { <span class="badge">"next"</span> }
+      :waiting => <span class="badge danger">"waiting"</span>
+      :done => <span class="tick" role="img" aria-label="done"><Icon name={icons.check}/></span>
+    }
+    <button
+      class="ghost small at number"
+      aria-label="Go to line {index + 1}"
+      on.click={session.go_to(step)}
+    >
+      "step {step}"
+    </button>
+    <button
+      class="ghost small icon"
+      aria-label="Remove line {index + 1}"
+      on.click={session.remove_line(line.id)}
+    >
+      <Icon name={icons.x}/>
+    </button>
+  </div>
+}
+
+view Additions() {
+  <div class="additions">
+    <Menu class="small" aria-label="Add a request">
+      view label() { <Icon name={icons.plus}/>"Request" }
+      for route in Route.all key route {
+        <MenuItem on.click={session.add_line(:request(route))}>{route.label()}</MenuItem>
+      }
+    </Menu>
+    <Menu class="small" aria-label="Add a movement">
+      view label() { <Icon name={icons.plus}/>"Move" }
+      for train in session.trains key train {
+        <MenuItem on.click={session.add_line(:move(train))}>{train.label}</MenuItem>
+      }
+    </Menu>
+    <small class="muted">"goes in as line {session.insertion_point + 1}"</small>
+  </div>
+}

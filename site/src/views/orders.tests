@@ -1,0 +1,66 @@
+import test_tabs { css, open_tab, role, wait }
+import ../helpers { counter, lines, narration, raise, reasons_shown }
+
+with test_tabs
+
+test "each line shows whether it's done, waiting or next, and the step that reads it" {
+  tab = open_tab("/")
+  tab.type("Step", "8")
+  expect tab.texts(css("[data-state=done] .order")) == ["Request S5 → Harbour"]
+  expect tab.texts(css("[data-state=waiting] .order")) == ["Request S2 → PF4", "Move CSMT fast"]
+  expect tab.texts(css(".next .order")) == ["Move Panvel local"]
+  expect tab.texts(css(".line .at")) == [1, 6, 8, 9, 32, 37].map(step => "step {step}")
+  tab.click("Go to line 2")
+  expect narration(tab) == "The controller requests S2 → PF4."
+}
+
+test "reordering the past rewinds, and the other train is then the one that waits" {
+  tab = open_tab("/")
+  tab.type("Step", "8")
+  raise(tab, 2, 1)
+  expect lines(tab)[..2] == ["Request S2 → PF4", "Request S5 → Harbour"]
+  expect counter(tab) == "Step 0 of 44"
+  expect tab.is_visible("Rewound to step 0, since what follows has changed.")
+  tab.click("Go to line 3")
+  tab.click("Signal S5, red")
+  expect reasons_shown(tab) == ["Switch 103 has to move to reverse", "XT is locked for S2 → PF4"]
+}
+
+test "a drag that's canceled changes nothing" {
+  tab = open_tab("/")
+  before = lines(tab)
+  tab.press_in(css(".orders li:nth-child(2) > button"), "space")
+  tab.press("up")
+  tab.press("escape")
+  expect lines(tab) == before and tab.is_disabled("Undo")
+}
+
+test "new lines are read next, in the order they were added, and the past stays as it was" {
+  tab = open_tab("/")
+  tab.type("Step", "6")
+  tab.click("Add a request")
+  tab.click(role(:menuitem, "S4 → PF3"))
+  tab.click("Signal S3, red")
+  tab.click("Add a request for S3 → Main")
+  expect tab.is_visible("goes in as line 5")
+  expect lines(tab)[1..5]
+    == ["Request S2 → PF4", "Request S4 → PF3", "Request S3 → Main", "Move CSMT fast"]
+  expect counter(tab).starts_with("Step 6 of")
+}
+
+test "removing a line while playing pauses, and Undo and Reset bring it back" {
+  tab = open_tab("/")
+  before = lines(tab)
+  tab.type("Step", "40")
+  tab.click("Play")
+  tab.click("Remove line 6")
+  wait(3s)
+  expect counter(tab) == "Step 36 of 36" and lines(tab) == before[..5]
+  tab.click("Undo")
+  expect counter(tab) == "Step 36 of 44" and lines(tab) == before
+
+  for _ in 0..6 { tab.click("Remove line 1") }
+  expect counter(tab) == "Step 0 of 0" and tab.has_text(css(".orders"), "The list is empty.")
+  tab.click("Reset")
+  expect lines(tab) == before and tab.is_disabled("Reset")
+}

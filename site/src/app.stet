@@ -1,6 +1,7 @@
 import widgets/toasts
 import widgets/tooltips
 import ./diagram/diagram { Diagram }
+import ./views/detectors { Faults }
 import ./views/inspector { Inspector }
 import ./views/log { Log }
 import ./views/orders { Orders }
@@ -11,7 +12,7 @@ view Page() {
     <header class="masthead">
       <h1><span class="lamp" data-aspect="red"></span>"Why the Signal Stays Red"</h1>
     </header>
-    <aside><Orders/></aside>
+    <aside><Orders/><Faults/></aside>
     <main>
       <section class="panel dark" aria-label="Junction">
         <Diagram/>

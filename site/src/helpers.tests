@@ -31,3 +31,7 @@ pub fn raise(tab: BrowserTab, line: Int, places: Int) {
   for _ in 0..places { tab.press("up") }
   tab.press("space")
 }
+
+pub fn choose_section(tab: BrowserTab, label: Str) {
+  tab.click(css("[data-section='{label}'] .name"))
+}

@@ -3,7 +3,8 @@ import extra/sortable
 import extra/undo
 import widgets/toasts
 import ./rules/drills { Drill }
-import ./rules/plan { Order, Plan }
+import ./rules/layout { Section }
+import ./rules/plan { Fault, Order, Plan }
 import ./rules/progress { last_shared_step }
 import ./rules/run { run }
 import ./rules/trains { Train }
@@ -48,6 +49,16 @@ pub fn remove_line(id: Int) { change(plan => plan.remove(id)) }
 pub fn reorder(move: sortable.Move<Int>) {
   change(plan => move.apply(edit plan.lines, line => line.id))
 }
+
+// Fails or repairs the detector as the very next step, and takes that step.
+pub fn toggle_detector(section: Section) {
+  has_failed = not @now.railway.interlocking.has_failed(section)
+  (done, fault) = (@now.faults_done, Fault { step: @step + 1, section, has_failed })
+  change(plan => plan.add_fault(done, fault))
+  go_to(fault.step)
+}
+
+pub fn remove_fault(index: Size) { change(plan => plan.remove_fault(index)) }
 
 pub fn reset() {
   given = drills.given_plan(@drill)

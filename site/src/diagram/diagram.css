@@ -12,7 +12,7 @@
 .board { fill: #f7c919; }
 .scenery .station { fill: #17130a; font-size: 17px; font-weight: 800; letter-spacing: 1px; text-anchor: middle; }
 
-.awaited { fill: none; stroke: #63b3ff; stroke-opacity: 0.2; stroke-width: 24; stroke-linejoin: round; }
+.awaited { fill: none; stroke: #63b3ff; stroke-opacity: 0.2; stroke-width: 24; stroke-linejoin: round; pointer-events: none; }
 
 .signal { cursor: pointer; outline: none; }
 .signal:is(:hover, [aria-pressed="true"]) rect { stroke: white; stroke-width: 2.5; }

@@ -1,3 +1,10 @@
+.section { cursor: pointer; }
+
+/* This is wider than the rail, so that a section is easy to click. */
+.reach { fill: none; stroke: transparent; stroke-width: 26; stroke-linejoin: round; }
+.section:hover .reach { stroke: #242c42; }
+.section.chosen .reach { stroke: #343e5c; }
+
 .unset { fill: none; stroke: #46506c; stroke-width: 3; stroke-linejoin: round; }
 
 .name text { fill: var(--panel-text); font-size: 14px; font-weight: 700; text-anchor: middle; }

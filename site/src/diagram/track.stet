@@ -11,7 +11,14 @@ pub view Track(section: Section) {
   live label = section_label(section)
   live reach = 7 + 5 * section.label.size
 
-  <g class="section" data-section={section.label}>
+  // The keyboard reaches a section by the inspector's menu, which saves 18 stops of the Tab key.
+  <g
+    class="section"
+    class.chosen={selection.subject == :section(section)}
+    data-section={section.label}
+    on.click={selection.select(:section(section))}
+  >
+    for lie in lies(section) key lie { <path class="reach" d={path(leg(section, lie))}/> }
     // The way that's set is drawn last, so that it lies on top.
     for lie in lies(section) key lie {
       if light(session.now, section, lie) is none {

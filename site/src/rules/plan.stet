@@ -30,3 +30,19 @@ pub fn Plan.insert(edit self, at: Size, order: Order) {
 }
 
 pub fn Plan.remove(edit self, id: Int) { @lines.retain(line => line.id != id) }
+
+// Adds a fault after the first `done` of them. It replaces whatever was to happen to that detector
+// later, so that failures and repairs still alternate.
+pub fn Plan.add_fault(edit self, done: Size, fault: Fault) {
+  @drop_faults(done, fault.section)
+  @faults.insert(done, fault)
+}
+
+// Removes a fault, and the later ones of the same detector, which depend on it.
+pub fn Plan.remove_fault(edit self, index: Size) { @drop_faults(index, @faults[index].section) }
+
+fn Plan.drop_faults(edit self, from: Size, section: Section) {
+  later = @faults[from..].filter(fault => fault.section != section)
+  @faults.truncate(from)
+  @faults.extend(later)
+}

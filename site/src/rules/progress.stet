@@ -26,6 +26,11 @@ pub fn step_reading(frames: [Frame], index: Size) -> Size {
   frames.partition_point(frame => frame.lines_read <= index)
 }
 
+// The step at which this fault happens, which may be sooner or later than it was set for.
+pub fn step_of_fault(frames: [Frame], index: Size) -> Size {
+  frames.partition_point(frame => frame.faults_done <= index)
+}
+
 // The latest step, up to `step`, by which two runs from the same start have had the same events.
 pub fn last_shared_step(a: [Frame], b: [Frame], step: Size) -> Size {
   require a.size > 0 and b.size > 0

@@ -1,8 +1,10 @@
 // Explains whichever signal or section was chosen last.
-import ../rules/layout { Signal }
+import widgets/menus { Menu, MenuItem }
+import ../rules/layout { Section, Signal }
 import ../rules/waits { aspect }
 import ../selection
 import ../session
+import ./detectors { SectionReport }
 import ./why { Why }
 
 pub view Inspector() {
@@ -21,7 +23,18 @@ pub view Inspector() {
           {signal.label}
         </button>
       }
+      <Menu class="small" aria-label="Choose a section">
+        view label() { "Track…" }
+        for section in Section.all key section {
+          <MenuItem on.click={selection.select(:section(section))}>
+            "{section.label}: {section.title}"
+          </MenuItem>
+        }
+      </Menu>
     </div>
-    if selection.subject is :signal(signal) { <Why signal={signal}/> }
+    match selection.subject {
+      :signal(signal) => <Why signal={signal}/>
+      :section(section) => <SectionReport section={section}/>
+    }
   </div>
 }

@@ -108,6 +108,11 @@ view Reasons(reasons: [Reason]) {
           :wrong_lie(_, _) => <Icon name={icons.split}/>
         }
         <div><strong>{reason.text}</strong><small>{reason.detail}</small></div>
+        if reason.obstacle is :failed(section) {
+          <button class="small" on.click={session.toggle_detector(section)}>
+            "Repair {section.label}"
+          </button>
+        }
         if reason.lead is some(signal) and selection.subject != :signal(signal) {
           <button class="small" on.click={selection.select(:signal(signal))}>
             "Ask {signal.label}"

@@ -1,0 +1,83 @@
+// Failing and repairing track detectors.
+import icons { Icon }
+import ../rules/layout { Section }
+import ../rules/progress { step_of_fault }
+import ../rules/reasons { immobility, lock_detail }
+import ../session
+
+// What the interlocking knows about one section.
+pub view SectionReport(section: Section) {
+  live interlocking = session.now.railway.interlocking
+  live has_failed = @interlocking.has_failed(section)
+
+  <div class="report">
+    <header>
+      <h2>"{section.label}: {section.title}"</h2>
+      <button
+        class={if @has_failed { "primary" } else { "danger" }}
+        on.click={session.toggle_detector(section)}
+      >
+        if @has_failed {
+          <Icon name={icons.wrench}/>
+          "Repair the detector"
+        } else {
+          <Icon name={icons.zap_off}/>
+          "Fail the detector"
+        }
+      </button>
+    </header>
+    <dl>
+      <dt>"Detector"</dt>
+      <dd>{reading(section)}</dd>
+      <dt>"Lock"</dt>
+      if @interlocking.holder(section) is some(route) {
+        <dd>"Locked for {route.label()}. {lock_detail(session.now, route, section)}"</dd>
+      } else {
+        <dd>"Not locked."</dd>
+      }
+      if section.switch() is some(switch) {
+        freedom = immobility(session.now, switch).map(cause => "can't move while {cause}")
+          else "is free to move"
+        <dt>"Switch"</dt>
+        <dd>"It lies {@interlocking.lie(switch).name}, and {freedom}."</dd>
+      }
+    </dl>
+  </div>
+}
+
+fn reading(section: Section) -> Text {
+  railway = session.now.railway
+  match (railway.interlocking.has_failed(section), railway.train_on(section)) {
+    (true, some(train)) =>
+      "Failed, so it counts as occupied, and will after {train.label} has left."
+    (true, none) => "Failed, so it counts as occupied, though no train is there."
+    (false, some(train)) => "Occupied by {train.label}."
+    (false, none) => "Empty."
+  }
+}
+
+// The failures and repairs in this run.
+pub view Faults() {
+  <section class="card faults" aria-label="Detector faults" tabindex="-1">
+    <h3>"Detector faults"</h3>
+    if session.plan.faults.is_empty() {
+      <p class="muted">"There are none. Click any stretch of track to fail its detector."</p>
+    }
+    for index, fault in session.plan.faults key index {
+      step = step_of_fault(session.frames, index)
+      <div class="fault" class.muted={step > session.step}>
+        <Icon name={if fault.has_failed { icons.zap_off } else { icons.wrench }}/>
+        <button class="link" on.click={session.go_to(step)}>
+          "{fault.section.label} {if fault.has_failed { "fails" } else { "is repaired" }} at step {step}"
+        </button>
+        <button
+          class="ghost small icon end"
+          aria-label="Remove the fault at step {step}"
+          on.click={session.remove_fault(index)}
+        >
+          <Icon name={icons.x}/>
+        </button>
+      </div>
+    }
+  </section>
+}

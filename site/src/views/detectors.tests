@@ -1,0 +1,58 @@
+import test_tabs { BrowserTab, css, open_tab, role }
+import ../helpers {
+  choose_section, counter, lit, narration, padlocked, reasons_shown, signals_showing,
+}
+
+with test_tabs
+
+fn faults(tab: BrowserTab) -> List<Text> { tab.texts(css(".fault .link")) }
+
+test "failing a detector in a clear route puts its signal back to red, until it's repaired" {
+  tab = open_tab("/")
+  tab.type("Step", "5")
+  choose_section(tab, "3T")
+  tab.click("Fail the detector")
+  expect signals_showing(tab, "green") == [] and lit(tab, "failed") == ["3T"]
+  expect padlocked(tab) == ["2T", "3T", "XT", "DH"]
+  expect narration(tab).ends_with("S5 goes back to red, and its route stays locked.")
+  expect tab.texts(css(".report dd")) == [
+    "Failed, so it counts as occupied, though no train is there.",
+    "Locked for S5 → Harbour. That route unlocks behind Panvel local, which has yet to pass S5.",
+    "It lies reverse, and can't move while 3T has a failed detector.",
+  ]
+
+  tab.click("Signal S5, red")
+  expect reasons_shown(tab) == ["3T has a failed detector"]
+  tab.click("Repair 3T")
+  tab.click("Next step")
+  expect signals_showing(tab, "green") == ["S5"]
+  expect faults(tab) == ["3T fails at step 6", "3T is repaired at step 7"]
+}
+
+test "rewinding undoes a failure, and failing it sooner replaces the later one" {
+  tab = open_tab("/")
+  tab.type("Step", "5")
+  tab.click("Choose a section")
+  tab.click(role(:menuitem, "XT: Diamond crossing"))
+  tab.click("Fail the detector")
+  tab.click("Repair the detector")
+  tab.type("Step", "2")
+  expect lit(tab, "failed") == []
+  tab.click("Fail the detector")
+  expect faults(tab) == ["XT fails at step 3"]
+  tab.click("Next step")
+  expect narration(tab) == "S5 → Harbour has to wait: XT has a failed detector."
+}
+
+test "removing a failure removes its repair, and leaves other detectors alone" {
+  tab = open_tab("/")
+  tab.type("Step", "5")
+  for label in ["UX", "DM", "UX"] {
+    choose_section(tab, label)
+    tab.click(css(".report header button"))
+  }
+
+  expect faults(tab) == ["UX fails at step 6", "DM fails at step 7", "UX is repaired at step 8"]
+  tab.click("Remove the fault at step 6")
+  expect faults(tab) == ["DM fails at step 7"] and counter(tab).starts_with("Step 5 of")
+}

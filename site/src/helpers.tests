@@ -1,4 +1,11 @@
-import test_tabs { BrowserTab, css }
+import test_tabs { BrowserTab, css, open_tab }
+
+// Opens the first drill, rewound to its start.
+pub fn open_at_start() -> BrowserTab {
+  tab = open_tab("/")
+  tab.click("Rewind")
+  tab
+}
 
 pub fn step_on(tab: BrowserTab, steps: Int) {
   for _ in 0..steps { tab.click("Next step") }

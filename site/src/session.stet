@@ -2,12 +2,12 @@
 import extra/sortable
 import extra/undo
 import widgets/toasts
+import ./selection
 import ./rules/drills { Drill }
 import ./rules/layout { Section }
 import ./rules/plan { Fault, Order, Plan }
 import ./rules/progress { last_shared_step }
 import ./rules/run { run }
-import ./rules/trains { Train }
 
 pub table Speed | label: Str | step_time: Duration {
   slow          | "1×"       | 1200ms
@@ -18,7 +18,7 @@ pub table Speed | label: Str | step_time: Duration {
 pub var drill = Drill.diamond
 pub var plan = drills.given_plan(Drill.diamond)
 var history = undo.History<Plan>.new()
-pub var step = 0
+pub var step: Int = Drill.diamond.opening_step
 pub var is_playing = false
 pub var speed = Speed.slow
 
@@ -29,9 +29,21 @@ pub live frames = run(drills.start(@drill), @plan)
 pub live last_step = @frames.size - 1
 pub live now = @frames[@step]
 pub live is_at_end = @step == @last_step
-pub live trains = Train.all.filter(train => @frames[0].railway.place(train) != :away)
+
+pub live is_solved =
+  @is_at_end and drills.goals_of(@drill).all(goal => goal.judge(@frames, @step) == :met)
+
 pub live can_undo = @history.can_undo()
 pub live is_changed = @plan != drills.given_plan(@drill)
+
+pub fn open(drill: Drill) {
+  go_to(0)
+  @drill = drill
+  @plan = drills.given_plan(drill)
+  @history.clear()
+  go_to(drill.opening_step)
+  selection.select(:signal(drill.signal))
+}
 
 // A new line goes after those that have been read, so that the past stays as it was, and after any
 // that have just been added, so that they're read in the order they were given.

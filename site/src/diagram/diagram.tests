@@ -1,11 +1,11 @@
-import test_tabs { css, open_tab }
-import ../helpers { lit, padlocked, reversed_switches, signals_showing, step_on }
+import test_tabs { css }
+import ../helpers { open_at_start, lit, padlocked, reversed_switches, signals_showing, step_on }
 
 with test_tabs
 
 test "the diagram shows a route being checked, set, locked and cleared" {
-  tab = open_tab("/")
-  expect lit(tab, "occupied") == ["DA", "PF2", "UM"]
+  tab = open_at_start()
+  expect lit(tab, "occupied") == ["PF2", "UM"]
   step_on(tab, 2)
   expect lit(tab, "checked") == ["2T", "3T", "XT", "DH"] and reversed_switches(tab) == []
   step_on(tab, 1)
@@ -18,9 +18,9 @@ test "the diagram shows a route being checked, set, locked and cleared" {
 }
 
 test "the diagram shows sections unlocking behind the train" {
-  tab = open_tab("/")
+  tab = open_at_start()
   step_on(tab, 12)
-  expect lit(tab, "occupied") == ["DA", "3T", "XT", "UM"] and signals_showing(tab, "green") == []
+  expect lit(tab, "occupied") == ["3T", "XT", "UM"] and signals_showing(tab, "green") == []
   expect padlocked(tab) == ["2T", "3T", "XT", "DH"]
   expect tab.texts(css(".tag.held")) == ["CSMT fast"]
   step_on(tab, 1)

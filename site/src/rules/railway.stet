@@ -76,6 +76,9 @@ fn Railway.put(edit self, train: Train, section: Section) {
 
 pub fn Railway.place(self, train: Train) -> Place { @places[Int(train)] }
 
+// The trains that are in the junction.
+pub fn Railway.trains(self) -> List<Train> { Train.all.filter(train => @place(train) != :away) }
+
 pub fn Railway.train_on(self, section: Section) -> Train? {
   Train.all.first_where(train => @place(train).covers(section))
 }

@@ -81,7 +81,7 @@ view Additions() {
     </Menu>
     <Menu class="small" aria-label="Add a movement">
       view label() { <Icon name={icons.plus}/>"Move" }
-      for train in session.trains key train {
+      for train in session.frames[0].railway.trains() key train {
         <MenuItem on.click={session.add_line(:move(train))}>{train.label}</MenuItem>
       }
     </Menu>

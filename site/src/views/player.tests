@@ -1,10 +1,10 @@
-import test_tabs { css, open_tab, wait }
-import ../helpers { counter, narration, padlocked, step_on }
+import test_tabs { css, wait }
+import ../helpers { open_at_start, counter, narration, padlocked, step_on }
 
 with test_tabs
 
 test "playing takes a step at a time, and pausing stops it" {
-  tab = open_tab("/")
+  tab = open_at_start()
   tab.click("Play")
   wait(2500ms)
   expect counter(tab) == "Step 3 of 44"
@@ -15,7 +15,7 @@ test "playing takes a step at a time, and pausing stops it" {
 }
 
 test "playing stops at the end, and can start over" {
-  tab = open_tab("/")
+  tab = open_at_start()
   tab.type("Step", "40")
   tab.click("4×")
   tab.click("Play")
@@ -26,7 +26,7 @@ test "playing stops at the end, and can start over" {
 }
 
 test "stepping back undoes a step, and stops the playing" {
-  tab = open_tab("/")
+  tab = open_at_start()
   step_on(tab, 3)
   tab.click("Play")
   expect padlocked(tab).size == 4
@@ -38,7 +38,7 @@ test "stepping back undoes a step, and stops the playing" {
 }
 
 test "a train glides to its place, and a rewind cuts that short" {
-  tab = open_tab("/")
+  tab = open_at_start()
   tag = css("[data-train=panvel_local] .tag")
   tab.type("Step", "9")
   tab.click("Next step")
@@ -53,7 +53,7 @@ test "a train glides to its place, and a rewind cuts that short" {
 }
 
 test "the log lists the steps so far, and rewinds to one" {
-  tab = open_tab("/")
+  tab = open_at_start()
   step_on(tab, 2)
   expect tab.texts(css(".log .kind")) == ["Check", "Order", "Start"]
   tab.click(css(".log .words", text: "The controller requests S5 → Harbour."))

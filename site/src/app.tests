@@ -1,0 +1,52 @@
+import test_tabs { BrowserTab, css, open_tab, role, wait }
+import ./helpers { counter, lines, raise, reasons_shown }
+
+with test_tabs
+
+fn goals(tab: BrowserTab, verdict: Str) -> List<Text> { tab.texts(css(".goal.{verdict} strong")) }
+
+test "the page opens on a held train, and reordering solves the first drill" {
+  tab = open_tab("/")
+  expect counter(tab) == "Step 8 of 44" and tab.is_visible("Why S2 is red")
+  expect goals(tab, "missed") == ["CSMT fast is never held at a red signal"]
+
+  raise(tab, 2, 1)
+  expect goals(tab, "missed") == [] and tab.count(css(".solved")) == 0
+  tab.set_frame_rate(4)
+  tab.click("4×")
+  tab.click("Play")
+  wait(15s)
+  expect goals(tab, "met").size == 2 and tab.has_text(css(".solved"), "Solved.")
+
+  tab.click("Next drill")
+  expect tab.is_visible("Why S3 is red") and tab.is_disabled("Undo")
+}
+
+test "the missing request can be added from the signal that wants it" {
+  tab = open_tab("/")
+  tab.click(role(:tab, "Nobody asked"))
+  tab.click("Add a request for S3 → Main")
+  expect lines(tab)[4] == "Request S3 → Main"
+  tab.click("Play")
+  wait(40s)
+  expect tab.count(css(".solved")) == 1
+}
+
+test "in the gridlock, one signal leads to the next as far as the cause" {
+  tab = open_tab("/")
+  tab.click(role(:tab, "Gridlock"))
+  expect reasons_shown(tab).has("PF4 is occupied by Ladies special")
+  tab.click("Ask S8")
+  expect reasons_shown(tab)[0] == "6T and UX are locked for S6 → City"
+  tab.click("Ask S6")
+  expect tab.is_visible("Platform 3 starter. No train is here.")
+}
+
+test "changing drill while playing stops, and opens the new one at its own step" {
+  tab = open_tab("/")
+  tab.type("Step", "40")
+  tab.click("Play")
+  tab.click(role(:tab, "Dead detector"))
+  wait(5s)
+  expect counter(tab) == "Step 4 of 9" and reasons_shown(tab) == ["PF3 has a failed detector"]
+}

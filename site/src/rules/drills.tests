@@ -1,0 +1,85 @@
+import ./frame { Frame }
+import ./goals { Verdict }
+import ./plan { Order }
+import ./run { run }
+
+fn verdicts(drill: Drill, plan: Plan) -> List<Verdict> {
+  frames = run(start(drill), plan)
+  goals_of(drill).map(goal => goal.judge(frames, frames.size - 1))
+}
+
+fn opening(drill: Drill) -> Frame { run(start(drill), given_plan(drill))[drill.opening_step] }
+
+// The change that each drill's brief leads to.
+fn solution(drill: Drill) -> Plan {
+  var plan = given_plan(drill)
+  match drill {
+    :diamond => plan.lines.swap(0, 1)
+    :forgotten => plan.insert(4, :request(:s3_main))
+    :dead_detector => {
+      plan.lines[0].order = :request(:s2_pf4)
+      plan.lines[2].order = :request(:s8_city)
+    }
+    :wrong_line => plan.lines.swap(0, 2)
+    :put_back => {
+      plan.add_fault(0, Fault { step: 9, section: :t3, has_failed: true })
+      plan.add_fault(1, Fault { step: 10, section: :t3, has_failed: false })
+    }
+    :gridlock => plan.lines[2].order = :request(:s1_pf1)
+    :free_play => plan = Plan(one_at_a_time)
+  }
+
+  plan
+}
+
+const one_at_a_time: List<Order> = [
+  :request(:s3_main), :move(:kalyan_slow), :request(:s5_harbour), :move(:panvel_local),
+  :request(:s1_pf2), :move(:kalyan_fast), :request(:s5_main), :move(:kalyan_fast),
+  :request(:s8_city), :move(:ladies_special), :request(:s2_pf3), :move(:csmt_fast),
+  :request(:s4_pf4), :move(:csmt_slow), :request(:s6_city), :move(:csmt_fast),
+  :request(:s8_city), :move(:csmt_slow),
+]
+
+test "every drill can be solved" {
+  drill = each(Drill.all)
+  expect verdicts(drill, solution(drill)).all(verdict => verdict == :met)
+}
+
+test "no drill is solved as it's given, and each says why" {
+  expect Drill.all.map(drill => verdicts(drill, given_plan(drill))[0]) == [
+    :missed("S2 holds it at step 8."),
+    :missed("Kalyan slow is still here."),
+    :met,
+    :missed("Kalyan fast has gone to Panvel."),
+    :missed("None was put back."),
+    :missed("Kalyan slow, Panvel local, CSMT fast, CSMT slow and Ladies special are still here."),
+    :missed(
+      "Kalyan slow, Kalyan fast, Panvel local, CSMT fast, CSMT slow and Ladies special are still here."
+    ),
+  ]
+  expect verdicts(:dead_detector, given_plan(:dead_detector))[1]
+    == :missed("Ladies special is still here.")
+}
+
+test "each drill opens on what its brief describes" {
+  expect opening(:diamond).signal_holding(:csmt_fast) == Signal.s2
+  expect opening(:forgotten).signal_holding(:kalyan_slow) == Signal.s3
+  expect opening(:dead_detector).signal_holding(:ladies_special) == Signal.s2
+  expect opening(:wrong_line).railway.interlocking.cleared_route(:s5) is some(:s5_main)
+  expect opening(:put_back).event == :cleared(:s1_pf2)
+  stuck = opening(:gridlock)
+  expect stuck.railway.trains().count(train => stuck.signal_holding(train) is not none) == 5
+  expect run(start(:gridlock), given_plan(:gridlock)).last() == stuck
+}
+
+test "repairing the dead detector, or removing its failure, doesn't count" {
+  var repaired = given_plan(:dead_detector), removed = given_plan(:dead_detector)
+  repaired.add_fault(1, Fault { step: 5, section: :pf3, has_failed: false })
+  removed.remove_fault(0)
+  expect verdicts(:dead_detector, each(repaired, removed))
+    == [:missed("Its detector is working."), :met]
+}
+
+test "a train that's never told to move doesn't count as never held" {
+  expect verdicts(:diamond, Plan([]))[0] == :missed("It never gets through.")
+}

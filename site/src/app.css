@@ -6,4 +6,5 @@ h1 { display: flex; align-items: center; gap: 10px; margin: 0; font-size: 1.25re
 .drill { display: grid; grid-template-columns: 22.5rem minmax(0, 1fr); gap: 12px; align-items: start; margin: 0; padding: 0; }
 .preparation { display: grid; gap: 12px; }
 .operation { display: grid; grid-template-columns: minmax(0, 6fr) minmax(0, 5fr); gap: 12px; }
+.record { display: grid; gap: 12px; align-content: start; }
 .panel { grid-column: 1 / -1; overflow: hidden; border-radius: 12px; background: var(--panel); }

@@ -7,6 +7,7 @@ import ./session
 import ./views/brief { Brief }
 import ./views/detectors { Faults }
 import ./views/inspector { Inspector }
+import ./views/lanes { Lanes }
 import ./views/log { Log }
 import ./views/orders { Orders }
 import ./views/player { Player }
@@ -43,6 +44,6 @@ view Workspace() {
       <Player/>
     </section>
     <section class="card explanation" aria-label="Explanation"><Inspector/></section>
-    <section class="card record"><Log/></section>
+    <section class="card record" aria-label="Record"><Lanes/><Log/></section>
   </div>
 }

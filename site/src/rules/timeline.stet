@@ -1,0 +1,33 @@
+// What each train does over a whole run.
+import ./frame { Frame }
+import ./trains { Train }
+
+pub type Activity = standing | held | running | gone
+
+// The steps from `from` up to, but not including, `to`.
+pub data Span { activity: Activity, from: Int, to: Int }
+
+pub fn activity(now: Frame, train: Train) -> Activity {
+  place = now.railway.place(train)
+  if place == :away { return :gone }
+  if place.signal() is none { return :running }
+  if now.signal_holding(train) is none { :standing } else { :held }
+}
+
+pub fn spans(frames: [Frame], train: Train) -> List<Span> {
+  var found = List<Span>()
+  for step, frame in frames {
+    doing = activity(frame, train)
+    if edit found.last() is some(span) and span.activity == doing {
+      span.to = step + 1
+    } else {
+      found.push(Span { activity: doing, from: step, to: step + 1 })
+    }
+  }
+
+  found
+}
+
+pub fn steps_held(frames: [Frame], train: Train) -> Int {
+  frames.count(frame => activity(frame, train) == :held)
+}

@@ -1,8 +1,10 @@
+import icons { Icon }
 import widgets/tabs
 import widgets/toasts
 import widgets/tooltips
 import ./diagram/diagram { Diagram }
 import ./rules/drills { Drill }
+import ./saved
 import ./session
 import ./views/brief { Brief }
 import ./views/detectors { Faults }
@@ -23,7 +25,14 @@ view Page() {
         selected={session.drill}
         on.select={if value != session.drill { session.open(value) }}
       >
-        view label(drill) { {drill.title} }
+        view label(drill) {
+          {drill.title}
+          if saved.is_solved(drill) {
+            <span class="done" role="img" aria-label="solved">
+              <Icon name={icons.circle_check}/>
+            </span>
+          }
+        }
       </tabs.Tabs>
     </header>
     <main><tabs.Panel id="drills" class="drill"><Workspace/></tabs.Panel></main>

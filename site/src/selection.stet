@@ -1,11 +1,12 @@
 // The signal or section that the trainee is asking about.
 import ./rules/layout { Route, Section, Signal }
 import ./rules/waits { obstacles, status }
+import ./saved
 import ./session
 
 pub type Subject = signal(Signal) | section(Section)
 
-pub var subject = Subject.signal(:s2)
+pub var subject = Subject.signal(saved.last_drill().signal)
 
 // The route that the chosen signal is waiting for.
 pub live awaited: Route? = if @subject is :signal(signal)

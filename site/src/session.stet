@@ -2,6 +2,7 @@
 import extra/sortable
 import extra/undo
 import widgets/toasts
+import ./saved
 import ./selection
 import ./rules/drills { Drill }
 import ./rules/layout { Section }
@@ -15,10 +16,10 @@ pub table Speed | label: Str | step_time: Duration {
   fast          | "4×"       | 300ms
 }
 
-pub var drill = Drill.diamond
-pub var plan = drills.given_plan(Drill.diamond)
+pub var drill = saved.last_drill()
+pub var plan = saved.plan_for(saved.last_drill())
 var history = undo.History<Plan>.new()
-pub var step: Int = Drill.diamond.opening_step
+pub var step: Int = first_step(saved.last_drill())
 pub var is_playing = false
 pub var speed = Speed.slow
 
@@ -39,10 +40,22 @@ pub live is_changed = @plan != drills.given_plan(@drill)
 pub fn open(drill: Drill) {
   go_to(0)
   @drill = drill
-  @plan = drills.given_plan(drill)
+  @plan = saved.plan_for(drill)
   @history.clear()
-  go_to(drill.opening_step)
+  go_to(first_step(drill))
   selection.select(:signal(drill.signal))
+  saved.keep_drill(drill)
+}
+
+// The opening step is only meaningful with the plan that was given.
+fn first_step(drill: Drill) -> Int {
+  if saved.plan_for(drill) == drills.given_plan(drill) { drill.opening_step } else { 0 }
+}
+
+task note_solved {
+  run while @is_solved
+
+  saved.keep_solved(@drill)
 }
 
 // A new line goes after those that have been read, so that the past stays as it was, and after any
@@ -96,6 +109,7 @@ fn adopt(take plan: Plan) {
   }
 
   go_to(shared)
+  saved.keep_plan(@drill, plan)
   @plan = plan
 }
 

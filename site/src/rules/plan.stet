@@ -1,4 +1,5 @@
 // What the trainee decides: the list of orders, and when detectors fail and are repaired.
+import json { Json }
 import ./layout { Route, Section }
 import ./trains { Train }
 
@@ -12,6 +13,11 @@ pub data Fault { step: Int, section: Section, has_failed: Bool }
 
 // The faults happen in the order that they're listed.
 pub data Plan { lines: List<Line> = [], faults: List<Fault> = [] }
+
+pub Order is Json
+pub Line is Json
+pub Fault is Json
+pub Plan is Json
 
 pub fn Plan.new(orders: [Order], faults: List<Fault> = []) -> Plan {
   Plan { lines: List.filled_by(orders.size, id => Line { id, order: orders[id] }), faults }

@@ -1,0 +1,33 @@
+// What the browser remembers between visits.
+import json { Json }
+import storage
+import ./rules/drills { Drill, given_plan }
+import ./rules/plan { Plan }
+
+// `plans` has only the drills whose plans the trainee has changed.
+data Work { drill: Drill = :diamond, plans: Map<Drill, Plan> = Map(), solved: List<Drill> = [] }
+Work is Json
+
+live work = storage.slot("why-the-signal-stays-red", Work {})
+
+pub fn last_drill() -> Drill { @work.value.drill }
+
+pub fn plan_for(drill: Drill) -> Plan { @work.value.plans.get(drill) else given_plan(drill) }
+
+pub fn is_solved(drill: Drill) -> Bool { @work.value.solved.has(drill) }
+
+pub fn keep_drill(drill: Drill) { @work.change(it => it.drill = drill) }
+
+pub fn keep_plan(drill: Drill, plan: Plan) {
+  @work.change(it => {
+    if plan == given_plan(drill) {
+      _ = it.plans.swap_remove(drill)
+    } else {
+      it.plans[drill] = copy plan
+    }
+  })
+}
+
+pub fn keep_solved(drill: Drill) {
+  @work.change(it => if not it.solved.has(drill) { it.solved.push(drill) })
+}

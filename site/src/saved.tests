@@ -1,0 +1,49 @@
+import test_tabs { css, open_tab, role }
+import ./helpers { choose_section, counter, lines }
+
+with test_tabs
+
+test "each drill keeps its own changes, through a change of drill and a reload" {
+  tab = open_tab("/")
+  tab.click("Remove line 1")
+  tab.click(role(:tab, "Back to red"))
+  choose_section(tab, "DM")
+  tab.click("Fail the detector")
+
+  tab.reload()
+  expect tab.texts(css(".fault .link")) == ["DM fails at step 9"] and lines(tab).size == 4
+  expect counter(tab).starts_with("Step 0 of") and tab.is_visible("Why S1 is red")
+  tab.click(role(:tab, "The diamond"))
+  expect lines(tab)[0] == "Request S2 → PF4" and tab.count(css(".fault")) == 0
+
+  tab.click("Reset")
+  tab.reload()
+  expect counter(tab) == "Step 8 of 44"
+}
+
+test "a drill is marked once it has been solved and played to the end" {
+  tab = open_tab("/")
+  tab.click(role(:tab, "Nobody asked"))
+  tab.click("Add a request for S3 → Main")
+  expect tab.count(css("[role=tab] .done")) == 0
+  tab.press_in("Step", "end")
+  tab.reload()
+  expect tab.texts(css("[role=tab]:has(.done)")) == ["Nobody asked"]
+}
+
+test "two tabs on different drills don't erase each other's work" {
+  (first, second) = (open_tab("/"), open_tab("/"))
+  second.click(role(:tab, "Gridlock"))
+  second.click("Remove line 1")
+  first.click("Remove line 1")
+  expect lines(first).size == 5
+  first.click(role(:tab, "Gridlock"))
+  expect lines(first).size == 15
+}
+
+test "saved work that can't be read gives the first drill" {
+  tab = open_tab("/")
+  tab.store(:local, "why-the-signal-stays-red", `{"drill": "no_such_drill"}`)
+  tab.reload()
+  expect counter(tab) == "Step 8 of 44"
+}

@@ -30,4 +30,6 @@ html, body { background: color-mix(in srgb, var(--primary) 5%, var(--background)
 
 .card { min-width: 0; padding: 14px 16px; }
 
+dialog.broad { width: min(50rem, calc(100vw - 2rem)); max-width: none; }
+
 span.lamp { flex: none; width: 0.75em; height: 0.75em; border-radius: 50%; background: var(--lamp); box-shadow: 0 0 0.4em var(--lamp); }

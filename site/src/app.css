@@ -2,6 +2,7 @@
 
 .masthead { display: flex; flex-wrap: wrap; align-items: center; gap: 4px 28px; }
 h1 { display: flex; align-items: center; gap: 10px; margin: 0; font-size: 1.25rem; white-space: nowrap; }
+.references { display: flex; margin-inline-start: auto; }
 .done { display: flex; color: #16a35a; }
 
 .drill { display: grid; grid-template-columns: 22.5rem minmax(0, 1fr); gap: 12px; align-items: start; margin: 0; padding: 0; }

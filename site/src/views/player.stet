@@ -41,6 +41,7 @@ view Buttons() {
       class="icon"
       aria-label="Rewind"
       data-tip="Rewind"
+      data-tip-keys="R"
       disabled={session.step == 0}
       on.click={session.go_to(0)}
     >
@@ -50,6 +51,7 @@ view Buttons() {
       class="icon"
       aria-label="Step back"
       data-tip="Step back"
+      data-tip-keys="B"
       disabled={session.step == 0}
       on.click={session.go_to(session.step - 1)}
     >

@@ -10,3 +10,23 @@ h1 { display: flex; align-items: center; gap: 10px; margin: 0; font-size: 1.25re
 .operation { display: grid; grid-template-columns: minmax(0, 6fr) minmax(0, 5fr); gap: 12px; }
 .record { display: grid; gap: 12px; align-content: start; }
 .panel { grid-column: 1 / -1; overflow: hidden; border-radius: 12px; background: var(--panel); }
+
+/* The zoom buttons move to the corner that has no track in it. */
+.plan :global(div:has(> button)) { inset: 8px auto auto 8px; }
+
+/* With no room for a side column, the drill's task comes first, and then the junction. */
+@media (max-width: 1100px) {
+  .drill { grid-template-columns: repeat(2, minmax(0, 1fr)); }
+  .preparation, .operation { display: contents; }
+  .task { grid-column: 1 / -1; order: -3; }
+  .panel { order: -2; }
+  .explanation { order: -1; }
+  .drills { order: 1; flex: 1 1 100%; min-width: 0; }
+}
+
+@media (max-width: 700px) {
+  .desk { padding-inline: 8px; }
+  .drill { grid-template-columns: minmax(0, 1fr); gap: 8px; }
+  .references { margin-inline-start: -8px; }
+  .plan :global(.diagram) { box-sizing: content-box; padding-block: 48px 24px; }
+}

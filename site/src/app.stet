@@ -1,4 +1,5 @@
 import icons { Icon }
+import extra/zoomable { Zoomable }
 import widgets/shortcuts
 import widgets/tabs
 import widgets/toasts
@@ -75,13 +76,13 @@ view References() {
 
 view Workspace() {
   <div class="preparation" key={session.drill}>
-    <Brief/>
+    <div class="task"><Brief/></div>
     <Orders/>
     <Faults/>
   </div>
   <div class="operation">
     <section class="panel dark" aria-label="Junction">
-      <Diagram/>
+      <Zoomable class="plan" label="Junction plan" most={4.0}><Diagram/></Zoomable>
       <Player/>
     </section>
     <section class="card explanation" aria-label="Explanation"><Inspector/></section>

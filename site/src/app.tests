@@ -50,3 +50,22 @@ test "changing drill while playing stops, and opens the new one at its own step"
   wait(5s)
   expect counter(tab) == "Step 4 of 9" and reasons_shown(tab) == ["PF3 has a failed detector"]
 }
+
+test "the page fits a phone, a tablet and a laptop" {
+  tab = open_tab("/")
+  tab.click(role(:tab, "Gridlock"))
+  for width in [360, 820, 1280] {
+    tab.resize(width, 800)
+    expect not tab.overflows_horizontally(css("html"))
+  }
+}
+
+test "a real click or tap on the diagram reaches a signal or a rail" {
+  tab = open_tab("/")
+  tab.tap("Signal S4, red")
+  expect tab.is_visible("Why S4 is red")
+  tab.point_at(css(".diagram"), 1000.0, 138.0)
+  tab.pointer_down()
+  tab.pointer_up()
+  expect tab.is_visible("DM: Down main")
+}

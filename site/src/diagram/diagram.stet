@@ -55,7 +55,7 @@ view SignalHead(signal: Signal) {
     on.keydown.enter={selection.select(:signal(signal))}
     on.keydown.space.prevent={selection.select(:signal(signal))}
   >
-    <path class="post" d="M {28 * @side} 0 h {4 * @side} v {20 * @side}"/>
+    <path class="post" d="M {28 * @side} 0 h {4 * @side} v {17 * @side}"/>
     <rect x="-28" y="-13" width="56" height="26" rx="13"/>
     <circle class="lamp" cx={14 * @side} r="8.5"/>
     <text x={-10 * @side} y="5">{signal.label}</text>
@@ -73,7 +73,7 @@ view Rake(train: Train) {
   if @shown is [rear, middle, front] {
     // The name goes on the driver's right, away from the signals.
     angle = middle.degrees.to_radians()
-    (x, y) = (middle.center.x - 76.0 * angle.sin(), middle.center.y + 24.0 * angle.cos())
+    (x, y) = (middle.center.x - 76.0 * angle.sin(), middle.center.y + 22.0 * angle.cos())
     <g class="train" data-train={train.name}>
       <Coach car={rear}/>
       <Coach car={middle}/>
@@ -83,7 +83,7 @@ view Rake(train: Train) {
         class.held={session.now.signal_holding(train) is not none}
         transform="translate({x.to_fixed(1)} {y.to_fixed(1)})"
       >
-        <rect x="-52" y="-10" width="104" height="20" rx="10"/>
+        <rect x="-52" y="-9.5" width="104" height="19" rx="9.5"/>
         <text y="4.5">{train.label}</text>
       </g>
     </g>
@@ -101,10 +101,14 @@ view Coach(car: Car, has_cab: Bool = false) {
 view Legend() {
   <g class="legend" aria-hidden="true">
     for i, light in Light.all key light {
-      <g transform="translate({16 + 150 * (i % 3)} {346 + 26 * (i / 3)})">
+      <g transform="translate({16 + 140 * (i % 3)} {350 + 26 * (i / 3)})">
         <path class="rail" data-light={light.name} d="M 0 0 h 28"/>
         <text x="37" y="4.5">{light.label}</text>
       </g>
     }
+    <g transform="translate(456 376)">
+      <path class="awaited" d="M 0 0 h 28"/>
+      <text x="37" y="4.5">"Awaited route"</text>
+    </g>
   </g>
 }

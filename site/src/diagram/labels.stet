@@ -36,5 +36,5 @@ pub table switch_label(switch: Switch) -> (Int, Int) {
 pub fn signal_point(signal: Signal) -> Point {
   end = stretch(signal.berth)[1]
   side = if is_down(signal.berth) { -1.0 } else { 1.0 }
-  Point { x: end.x + 32.0 * side, y: end.y + 27.0 * side }
+  Point { x: end.x + 32.0 * side, y: end.y + 24.0 * side }
 }

@@ -10,7 +10,7 @@
 
 .kind {
   flex: none;
-  width: 4.9rem;
+  width: 5.2rem;
   padding: 2px 0;
   border-radius: 5px;
   background: #c4cadb;

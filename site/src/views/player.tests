@@ -43,13 +43,13 @@ test "a train glides to its place, and a rewind cuts that short" {
   tab.type("Step", "9")
   tab.click("Next step")
   wait(250ms)
-  expect tab.attribute(tag, "transform") != "translate(440.0 154.0)"
-  expect tab.attribute(tag, "transform") != "translate(510.0 154.0)"
+  expect tab.attribute(tag, "transform") != "translate(440.0 152.0)"
+  expect tab.attribute(tag, "transform") != "translate(510.0 152.0)"
   tab.click("Step back")
-  expect tab.attribute(tag, "transform") == "translate(440.0 154.0)"
+  expect tab.attribute(tag, "transform") == "translate(440.0 152.0)"
   tab.click("Next step")
   wait(1s)
-  expect tab.attribute(tag, "transform") == "translate(510.0 154.0)"
+  expect tab.attribute(tag, "transform") == "translate(510.0 152.0)"
 }
 
 test "the log lists the steps so far, and rewinds to one" {

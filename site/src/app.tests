@@ -69,3 +69,10 @@ test "a real click or tap on the diagram reaches a signal or a rail" {
   tab.pointer_up()
   expect tab.is_visible("DM: Down main")
 }
+
+test "nothing that's clicked at random breaks the page" {
+  set_time_limit(2m)
+  tab = open_tab("/")
+  tab.click(role(:tab, each("Gridlock", "Free play")))
+  tab.run_random_steps(80)
+}

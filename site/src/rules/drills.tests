@@ -53,9 +53,7 @@ test "no drill is solved as it's given, and each says why" {
     :missed("Kalyan fast has gone to Panvel."),
     :missed("None was put back."),
     :missed("Kalyan slow, Panvel local, CSMT fast, CSMT slow and Ladies special are still here."),
-    :missed(
-      "Kalyan slow, Kalyan fast, Panvel local, CSMT fast, CSMT slow and Ladies special are still here."
-    ),
+    :open,
   ]
   expect verdicts(:dead_detector, given_plan(:dead_detector))[1]
     == :missed("Ladies special is still here.")
@@ -81,5 +79,5 @@ test "repairing the dead detector, or removing its failure, doesn't count" {
 }
 
 test "a train that's never told to move doesn't count as never held" {
-  expect verdicts(:diamond, Plan([]))[0] == :missed("It never gets through.")
+  expect verdicts(:diamond, Plan([:request(:s2_pf4)]))[0] == :missed("It never gets through.")
 }

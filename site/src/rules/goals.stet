@@ -19,6 +19,8 @@ pub fn Goal.label(self) -> Text {
 
 // The verdict on a run as far as this step.
 pub fn Goal.judge(self, frames: [Frame], step: Size) -> Verdict {
+  // With an empty plan, there's nothing to judge yet.
+  if frames.size == 1 { return :open }
   seen = frames[..step + 1]
   is_over = seen.size == frames.size
   match self {

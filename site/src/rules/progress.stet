@@ -26,6 +26,11 @@ pub fn step_reading(frames: [Frame], index: Size) -> Size {
   frames.partition_point(frame => frame.lines_read <= index)
 }
 
+// The first step after this one at which such an order is read.
+pub fn step_of_next(frames: [Frame], step: Size, order: Order) -> Int? {
+  step + 1 + (try frames[step + 1..].find_where(frame => frame.event == :read(order)))
+}
+
 // The step at which this fault happens, which may be sooner or later than it was set for.
 pub fn step_of_fault(frames: [Frame], index: Size) -> Size {
   frames.partition_point(frame => frame.faults_done <= index)

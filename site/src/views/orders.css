@@ -3,7 +3,7 @@ header { display: flex; align-items: center; gap: 2px; margin: 0; }
 h2 { flex: 1; margin: 0; font-size: 1rem; }
 p { margin: -6px 0 0; font-size: 0.88rem; }
 
-.orders :global(ul) { gap: 2px; }
+.orders :global(ul) { gap: 2px; min-height: 0; }
 .orders :global(ul > li) { gap: 2px; padding: 0 2px; }
 
 .line { display: flex; flex: 1; align-items: center; gap: 2px; min-width: 0; }

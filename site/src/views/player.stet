@@ -67,7 +67,7 @@ view Buttons() {
         "Pause"
       } else {
         <Icon name={icons.play}/>
-        if session.is_at_end { "Replay" } else { "Play" }
+        if session.is_at_end and session.step > 0 { "Replay" } else { "Play" }
       }
     </button>
     <button disabled={session.is_at_end} on.click={session.step_forward()}>

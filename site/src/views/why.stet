@@ -1,6 +1,7 @@
 // Everything that a signal is waiting for.
 import icons { Icon }
 import ../rules/layout { Route, Signal }
+import ../rules/progress { step_of_next }
 import ../rules/reasons { Reason, reasons }
 import ../rules/waits { Phase, aspect, status }
 import ../selection
@@ -69,15 +70,28 @@ view Unrequested(signal: Signal) {
           if found.is_empty() { " has nothing in its way" } else { " would also wait for:" }
         </small>
       </h3>
-      <button
-        class="small"
-        aria-label="Add a request for {route.label()}"
-        on.click={session.add_line(:request(route))}
-      >
-        "Add a request"
-      </button>
+      <RequestButton route={route}/>
     </div>
     if not found.is_empty() { <Reasons reasons={found}/> }
+  }
+}
+
+// A request that's still to be read is pointed out, so that it isn't added twice.
+view RequestButton(route: Route) {
+  live due = step_of_next(session.frames, session.step, :request(route))
+
+  if @due is some(step) {
+    <button class="small" on.click={session.go_to(step)}>
+      "Requested at step {step}"<Icon name={icons.chevron_right}/>
+    </button>
+  } else {
+    <button
+      class="small"
+      aria-label="Add a request for {route.label()}"
+      on.click={session.add_line(:request(route))}
+    >
+      "Add a request"
+    </button>
   }
 }
 

@@ -50,3 +50,15 @@ test "a signal with no request says so, and what each of its routes would meet" 
   expect reasons_shown(tab)
     == ["Switch 101 has to move to reverse", "PF2 is occupied by Panvel local"]
 }
+
+test "a request that's still to come is pointed out, and can't be added twice by mistake" {
+  tab = open_tab("/")
+  tab.click("Signal S8, red")
+  tab.click("Requested at step 32")
+  expect next_phase(tab) == ["check"]
+
+  tab.click("Free play")
+  expect tab.is_disabled("Play") and tab.count(css(".goal.missed")) == 0
+  tab.click("Add a request for S2 → PF3")
+  expect tab.is_visible("Requested at step 1") and not tab.is_visible("Add a request for S2 → PF3")
+}

@@ -123,6 +123,14 @@ pub fn status(now: Frame, signal: Signal) -> Status {
   )
 }
 
+// The signal's other requests, which come after the route that its status is about.
+pub fn queued(now: Frame, signal: Signal) -> List<Route> {
+  requested = now.requests.map(request => request.route).filter(route => route.signal == signal)
+  is_serving =
+    signal.routes().any(route => now.railway.interlocking.stage(route) is :locked | :cleared)
+  if is_serving or requested.is_empty() { requested } else { requested[1..] }
+}
+
 pub type Aspect = red | yellow | green
 
 // Yellow warns a driver that the next signal is red.

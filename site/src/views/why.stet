@@ -3,12 +3,14 @@ import icons { Icon }
 import ../rules/layout { Route, Signal }
 import ../rules/progress { step_of_next }
 import ../rules/reasons { Reason, reasons }
-import ../rules/waits { Phase, aspect, status }
+import ../rules/story { listed }
+import ../rules/waits { Phase, aspect, queued, status }
 import ../selection
 import ../session
 
 pub view Why(signal: Signal) {
   live shown = aspect(session.now.railway.interlocking, signal)
+  live queue = queued(session.now, signal).map(route => route.label())
 
   <div class="why">
     <hgroup>
@@ -25,6 +27,11 @@ pub view Why(signal: Signal) {
           if @shown == :yellow { " Yellow warns the driver that the next signal is red." }
         </p>
       }
+    }
+    if not @queue.is_empty() {
+      <p class="queue muted">
+        "Queued behind it: {listed(@queue)}. A signal serves its requests in order."
+      </p>
     }
   </div>
 }

@@ -1,4 +1,4 @@
-import test_tabs { BrowserTab, css, open_tab }
+import test_tabs { BrowserTab, css, open_tab, role }
 import ../helpers { reasons_shown }
 
 with test_tabs
@@ -61,4 +61,18 @@ test "a request that's still to come is pointed out, and can't be added twice by
   expect tab.is_disabled("Play") and tab.count(css(".goal.missed")) == 0
   tab.click("Add a request for S2 → PF3")
   expect tab.is_visible("Requested at step 1") and not tab.is_visible("Add a request for S2 → PF3")
+}
+
+test "a signal names the requests that are queued behind its own" {
+  tab = open_tab("/")
+  expect tab.count(css(".queue")) == 0
+  tab.click("Safe, but wrong")
+  tab.click("Next step")
+  expect tab.has_text(css(".queue"), "Queued behind it: S5 → Harbour.")
+
+  tab.click("Dead detector")
+  tab.click("Add a request")
+  tab.click(role(:menuitem, "S2 → PF4"))
+  tab.click("Next step")
+  expect tab.has_text(css(".queue"), "Queued behind it: S2 → PF4.")
 }

@@ -1,4 +1,4 @@
-.section { cursor: pointer; }
+.section { cursor: pointer; outline: none; }
 
 /* This is wider than the rail, so that a section is easy to click. */
 .reach { fill: none; stroke: transparent; stroke-width: 26; stroke-linejoin: round; }

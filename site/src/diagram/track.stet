@@ -16,7 +16,11 @@ pub view Track(section: Section) {
     class="section"
     class.chosen={selection.subject == :section(section)}
     data-section={section.label}
+    role="button"
+    tabindex="-1"
+    aria-label="Section {section.label}"
     on.click={selection.select(:section(section))}
+    on.keydown.enter={selection.select(:section(section))}
   >
     for lie in lies(section) key lie { <path class="reach" d={path(leg(section, lie))}/> }
     // The way that's set is drawn last, so that it lies on top.

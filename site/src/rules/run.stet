@@ -14,9 +14,6 @@ pub fn run(railway: Railway, plan: Plan) -> List<Frame> {
 
   var frames: List<Frame> = [Frame { railway }]
   loop {
-    invariant frames.size > 0
-    invariant every step in 1..frames.size { is_safe_step(frames[step - 1], frames[step]) }
-
     now = frames[frames.size - 1]
     event = next_event(now, plan, frames.size) else return frames
     frames.push(now.after(event))

@@ -23,17 +23,20 @@ pub type Interlocking {
       not @holds(route, switch.section) or route.needs(switch) == @lie(switch)
     }
   }
-  // A signal is clear only while its whole route is set, locked and empty, with no failed detector.
+  // A signal is clear only while its whole route is set.
   claim every route: Route {
-    if @stage(route) == :cleared {
-      every switch: Switch {
-        not route.uses(switch.section) or route.needs(switch) == @lie(switch)
+    every switch: Switch {
+      if @stage(route) == :cleared and route.uses(switch.section) {
+        route.needs(switch) == @lie(switch)
       }
-        and every section: Section {
-          if route.uses(section) {
-            @holds(route, section) and not @has_train(section) and not @has_failed(section)
-          }
-        }
+    }
+  }
+  // And only while its whole route is locked and empty, with no failed detector.
+  claim every route: Route {
+    every section: Section {
+      if @stage(route) == :cleared and route.uses(section) {
+        @holds(route, section) and not @has_train(section) and not @has_failed(section)
+      }
     }
   }
   // A switch never moves while it's locked or occupied, or while its detector has failed.

@@ -1,6 +1,8 @@
-import ./plan { Fault, Plan }
+import ./drills
+import ./plan { Fault, Order, Plan }
 import ./railway { Railway }
 import ./run { run }
+import ./story { tell }
 
 fn told(now: Frame, route: Route) -> List<Text> {
   reasons(now, route).map(reason => "{reason.text}. {reason.detail}")
@@ -47,4 +49,29 @@ test "a train at a platform leads to its starter" {
     "PF1 is occupied by Kalyan slow. That train has to leave by S3 first.",
   ]
   expect reasons(now, :s1_pf1)[1].lead == Signal.s3
+}
+
+test "at every step of a busy run, the words leave no obstacle out" (
+  orders: List<Order>,
+  faults: List<(u8, Section, Bool)>,
+  route: Route,
+) {
+  var plan = Plan(orders)
+  plan.lines.extend(drills.given_plan(:gridlock).lines[3..])
+  plan.faults = faults.map(((step, section, has_failed)) => Fault { step, section, has_failed })
+  frames = run(drills.start(:free_play), plan)
+  for step, now in frames {
+    expect tell(frames, step).ends_with(".")
+    texts = reasons(now, route).map(reason => reason.text)
+    for obstacle in obstacles(now.railway.interlocking, route) {
+      expect match obstacle {
+        :locked(section, other) => texts.any(
+          text => text.cut_text(" locked for ") is (names, some(holder))
+            and names.contains(section.label)
+            and holder == other.label()
+        )
+        else => texts.has(describe(now, obstacle))
+      }
+    }
+  }
 }

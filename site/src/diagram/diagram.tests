@@ -26,3 +26,14 @@ test "the diagram shows sections unlocking behind the train" {
   step_on(tab, 1)
   expect padlocked(tab) == ["3T", "XT", "DH"]
 }
+
+test "only the route's own way over the diamond is lit, and the blade points along it" {
+  tab = open_at_start()
+  (diagonal, blade) = ("M 776.4 166.4 L 853.6 243.6", css("[data-switch='103'] path"))
+  step_on(tab, 2)
+  expect tab.attribute(css("[data-section=XT] [data-light=checked]"), "d") == diagonal
+  expect tab.attribute(blade, "style") == "rotate: 0deg;"
+  step_on(tab, 2)
+  expect tab.attribute(css("[data-section=XT] .rail"), "d") == diagonal
+  expect tab.attribute(blade, "style") == "rotate: 45deg;"
+}

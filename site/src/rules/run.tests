@@ -87,3 +87,13 @@ test "any plan comes to an end, with every line read and no train left halfway" 
   expect end.lines_read == orders.size and end.faults_done == faults.size
   expect Train.all.all(train => end.railway.place(train).route() is none)
 }
+
+test "two trains that are let go together take turns" {
+  plan = Plan([:request(:s5_harbour), :request(:s2_pf3), :move(:csmt_fast), :move(:panvel_local)])
+  frames = run(Railway([(:panvel_local, :pf2), (:csmt_fast, :um)]), plan)
+  movers = frames[step_of(frames, :cleared(:s2_pf3))..].filter_map(frame => {
+    if frame.event is :advanced(train, _) { train } else { none }
+  })
+
+  expect movers[..3] == [:csmt_fast, :panvel_local, :csmt_fast]
+}

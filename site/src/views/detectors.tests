@@ -56,3 +56,16 @@ test "removing a failure removes its repair, and leaves other detectors alone" {
   tab.click("Remove the fault at step 6")
   expect faults(tab) == ["DM fails at step 7"] and counter(tab).starts_with("Step 5 of")
 }
+
+test "a section says what's on it, and whether it's locked" {
+  tab = open_tab("/")
+  choose_section(tab, "UM")
+  expect tab.texts(css(".report dd")) == ["Occupied by CSMT fast.", "Not locked."]
+  choose_section(tab, "1T")
+  expect tab.texts(css(".report dd"))
+    == ["Empty.", "Not locked.", "It lies normal, and is free to move."]
+  choose_section(tab, "2T")
+  tab.type("Step", "12")
+  expect tab.texts(css(".report dd"))[1]
+    == "Locked for S5 → Harbour. The train has gone by, so it's about to unlock."
+}

@@ -76,3 +76,13 @@ test "a signal names the requests that are queued behind its own" {
   tab.click("Next step")
   expect tab.has_text(css(".queue"), "Queued behind it: S2 → PF4.")
 }
+
+test "a signal says what its train is doing" {
+  tab = open_tab("/")
+  tab.click("S5")
+  expect tab.is_visible("Platform 2 starter. Panvel local is here, and hasn't been told to move.")
+  tab.click("Next step")
+  expect tab.is_visible("Platform 2 starter. Panvel local is about to leave.")
+  tab.click("Next step")
+  expect tab.is_visible("Platform 2 starter. Panvel local is on the move.")
+}

@@ -64,3 +64,10 @@ test "removing a line while playing pauses, and Undo and Reset bring it back" {
   tab.click("Reset")
   expect lines(tab) == before and tab.is_disabled("Reset")
 }
+
+test "a line can be dragged with the mouse" {
+  tab = open_tab("/")
+  tab.drag(css(".orders li:nth-child(2) .order"), css(".orders li:nth-child(1) .order"))
+  wait(1s)
+  expect lines(tab)[..2] == ["Request S2 → PF4", "Request S5 → Harbour"]
+}

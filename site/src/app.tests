@@ -1,5 +1,5 @@
 import test_tabs { BrowserTab, css, open_tab, role, wait }
-import ./helpers { counter, lines, raise, reasons_shown }
+import ./helpers { counter, lines, narration, raise, reasons_shown }
 
 with test_tabs
 
@@ -20,6 +20,21 @@ test "the page opens on a held train, and reordering solves the first drill" {
 
   tab.click("Next drill")
   expect tab.is_visible("Why S3 is red") and tab.is_disabled("Undo")
+}
+
+test "telling the fast to move later doesn't hide that it's held" {
+  tab = open_tab("/")
+  raise(tab, 4, 1)
+  expect tab.texts(css(".lane .total")) == ["not held", "held 10 steps"]
+  tab.type("Step", "10")
+  expect tab.is_visible("Up main home. CSMT fast is being held here.")
+  expect tab.texts(css(".tag.held")) == ["CSMT fast"]
+  expect tab.texts(css(".who small")) == ["running", "held at S2"]
+  tab.type("Step", "24")
+  expect narration(tab) == "CSMT fast passes S2, which goes back to red."
+  tab.press_in("Step", "end")
+  expect goals(tab, "missed") == ["CSMT fast is never held at a red signal"]
+  expect tab.count(css(".solved")) == 0
 }
 
 test "the missing request can be added from the signal that wants it" {

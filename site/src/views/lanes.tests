@@ -37,3 +37,12 @@ test "a train that's still held when the run ends has no count" {
   tab.click(role(:tab, "Nobody asked"))
   expect tab.texts(css(".lane .total")) == ["held for good", "not held"]
 }
+
+test "a train whose route is blocked for good is held for good, though it's never told to move" {
+  tab = open_tab("/")
+  tab.click(role(:tab, "Free play"))
+  tab.click("Add a request for S2 → PF4")
+  expect tab.texts(css("[data-lane=csmt_fast] .total")) == ["held for good"]
+  expect tab.is_visible("CSMT fast is held from step 1")
+  expect tab.count(css(".total", text: "not held")) == 5
+}

@@ -20,6 +20,12 @@ Pick a drill. There are six puzzles, and a free play with six trains.
 
 The browser remembers each drill's list, and which drills are solved. If two tabs change the same drill, the later change wins.
 
+## What "held" means
+
+A train that's standing at a red signal is held if it has been told to move. It's also held, told or not, at any step at which the route that this signal is serving has a train, a failed detector or a lock in its way. A switch that only has yet to move doesn't count, and nor does a signal with no route asked of it. A signal serves the route that's locked for it, or else its oldest request.
+
+The lanes, their totals, the train's tag on the diagram, the signal's explanation and the goals all use this one meaning. Held or not, a train passes a signal only when it's told to.
+
 ## The rules
 
 These are proved, for every order of requests, movements and detector failures.
@@ -30,11 +36,13 @@ These are proved, for every order of requests, movements and detector failures.
 - Two trains are never on the same section, though a driver obeys nothing but signals.
 - A running train's route stays locked under it and ahead of it, with its switches lying the right way.
 - The obstacles that are found for a route are exactly the trains, failed detectors, other locks and wrongly lying switches on it. A free route can be locked, and a locked one cleared, just when there are none.
+- The route that's explained for a red signal is the one that it's serving.
+- At any one step, a train is found to be held just when it is, in the meaning above.
 
 The proofs take the route table in `layout.stet` as given. That its routes match the track in the drawing is only tested. So are these:
 
 - Routes do get set and released, in the order below, and every run comes to an end.
-- The page picks the right route to explain for a signal, and puts its obstacles into the right words.
+- The page puts a route's obstacles into the right words.
 - The diagram, the list, the train lanes, the route table and the goals show what the run holds.
 - Every drill can be solved, and none is solved as it's given.
 

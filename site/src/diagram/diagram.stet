@@ -1,7 +1,7 @@
 // The panel that shows the junction at the current step.
 import ../rules/layout { Section, Signal, Switch }
 import ../rules/trains { Train }
-import ../rules/waits { aspect }
+import ../rules/waits { aspect, signal_holding }
 import ../selection
 import ../session
 import ./geometry { height, is_down, joined, path, stretches, width }
@@ -80,7 +80,7 @@ view Rake(train: Train) {
       <Coach car={front} has_cab={true}/>
       <g
         class="tag"
-        class.held={session.now.signal_holding(train) is not none}
+        class.held={signal_holding(session.now, train) is not none}
         transform="translate({x.to_fixed(1)} {y.to_fixed(1)})"
       >
         <rect x="-52" y="-9.5" width="104" height="19" rx="9.5"/>

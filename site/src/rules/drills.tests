@@ -2,6 +2,7 @@ import ./frame { Frame }
 import ./goals { Verdict }
 import ./plan { Order }
 import ./run { run }
+import ./waits { signal_holding }
 
 fn verdicts(drill: Drill, plan: Plan) -> List<Verdict> {
   frames = run(start(drill), plan)
@@ -47,7 +48,7 @@ test "every drill can be solved" {
 
 test "no drill is solved as it's given, and each says why" {
   expect Drill.all.map(drill => verdicts(drill, given_plan(drill))[0]) == [
-    :missed("S2 holds it at step 8."),
+    :missed("S2 holds it at step 6."),
     :missed("Kalyan slow is still here."),
     :met,
     :missed("Kalyan fast has gone to Panvel."),
@@ -60,13 +61,13 @@ test "no drill is solved as it's given, and each says why" {
 }
 
 test "each drill opens on what its brief describes" {
-  expect opening(:diamond).signal_holding(:csmt_fast) == Signal.s2
-  expect opening(:forgotten).signal_holding(:kalyan_slow) == Signal.s3
-  expect opening(:dead_detector).signal_holding(:ladies_special) == Signal.s2
+  expect signal_holding(opening(:diamond), :csmt_fast) == Signal.s2
+  expect signal_holding(opening(:forgotten), :kalyan_slow) == Signal.s3
+  expect signal_holding(opening(:dead_detector), :ladies_special) == Signal.s2
   expect opening(:wrong_line).railway.interlocking.cleared_route(:s5) is some(:s5_main)
   expect opening(:put_back).event == :cleared(:s1_pf2)
   stuck = opening(:gridlock)
-  expect stuck.railway.trains().count(train => stuck.signal_holding(train) is not none) == 5
+  expect stuck.railway.trains().count(train => signal_holding(stuck, train) is not none) == 5
   expect run(start(:gridlock), given_plan(:gridlock)).last() == stuck
 }
 

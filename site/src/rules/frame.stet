@@ -1,5 +1,5 @@
 // The junction at one step of a run, and the event that brought it there.
-import ./interlocking { Interlocking, moves_only_free_switches }
+import ./interlocking { moves_only_free_switches }
 import ./layout { Lie, Route, Section, Signal, Switch }
 import ./plan { Order }
 import ./railway { Action, Railway }
@@ -36,47 +36,6 @@ pub data Frame {
 // A signal serves its requests in the order that they were made, so only this one can be set.
 pub fn Frame.first_request(self, signal: Signal) -> Request? {
   @requests.first_where(request => request.route.signal == signal)
-}
-
-// The red signal that's stopping a train which has been told to move.
-pub fn Frame.signal_holding(self, train: Train) -> Signal? {
-  claim every signal: Signal { (result == signal) == is_held_at(self, train, signal) }
-
-  signal = try @railway.place(train).signal()
-  is_red = @railway.interlocking.cleared_route(signal) is none
-  if is_red and @movements.has(train) { signal } else { none }
-}
-
-spec fn is_held_at(now: Frame, train: Train, signal: Signal) -> Bool {
-  interlocking = now.railway.interlocking
-  now.railway.place(train) == :standing(signal.berth)
-    and (every route: Route {
-      route.signal != signal or interlocking.stage(route) != :cleared
-    })
-    and (now.movements.has(train) or any route: Route {
-      is_serving(now, signal, route) and is_blocked(interlocking, route)
-    })
-}
-
-// A signal serves the route that's locked for it, or else its oldest request.
-spec fn is_serving(now: Frame, signal: Signal, route: Route) -> Bool {
-  interlocking = now.railway.interlocking
-  if any other: Route {
-    other.signal == signal and interlocking.stage(other) == :locked
-  } {
-    route.signal == signal and interlocking.stage(route) == :locked
-  } else {
-    now.first_request(signal)?.route == route
-  }
-}
-
-// The interlocking could get no further with the route, however its switches lay.
-spec fn is_blocked(interlocking: Interlocking, route: Route) -> Bool {
-  if interlocking.stage(route) == :locked {
-    not interlocking.can_clear(route)
-  } else {
-    not route.sections.all(section => interlocking.is_available(section))
-  }
 }
 
 pub fn Frame.after(self, event: Event) -> Frame {

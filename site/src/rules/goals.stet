@@ -3,6 +3,7 @@ import ./frame { Frame }
 import ./layout { Section }
 import ./story { destination, listed, signal_put_back }
 import ./trains { Train }
+import ./waits { signal_holding }
 
 pub type Goal = all_home | never_held(Train) | stays_failed(Section) | signal_put_back
 
@@ -55,7 +56,7 @@ fn judge_all_home(seen: [Frame], is_over: Bool) -> Verdict {
 
 fn judge_never_held(seen: [Frame], is_over: Bool, train: Train) -> Verdict {
   for step, frame in seen {
-    if frame.signal_holding(train) is some(signal) {
+    if signal_holding(frame, train) is some(signal) {
       return :missed("{signal.label} holds it at step {step}.")
     }
   }

@@ -87,6 +87,6 @@ fn train_event(now: Frame) -> Event? {
 
 fn can_advance(now: Frame, train: Train) -> Bool {
   place = now.railway.place(train)
-  if place.signal() is none { return place != :away }
-  now.movements.has(train) and now.signal_holding(train) is none
+  signal = place.signal() else return place != :away
+  now.movements.has(train) and now.railway.interlocking.cleared_route(signal) is not none
 }

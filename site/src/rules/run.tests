@@ -1,5 +1,6 @@
 import ./layout { Section }
 import ./plan { Fault, Order }
+import ./waits { signal_holding }
 
 fn events(frames: [Frame]) -> List<Event> { frames[1..].map(frame => frame.event) }
 
@@ -35,7 +36,7 @@ test "a request that has to wait is checked again when the diamond unlocks" {
     Plan([:request(:s5_harbour), :request(:s2_pf3), :move(:csmt_fast), :move(:panvel_local)]),
   )
   expect frames[7].event == :check_failed(:s2_pf3)
-  expect frames[8].signal_holding(:csmt_fast) == Signal.s2
+  expect signal_holding(frames[8], :csmt_fast) == Signal.s2
   expect step_of(frames, :check_passed(:s2_pf3)) == step_of(frames, :released(:s5_harbour, :xt)) + 1
   expect step_of(frames, :cleared(:s2_pf3)) < step_of(frames, :released(:s5_harbour, :dh))
 }

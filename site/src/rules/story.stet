@@ -2,7 +2,7 @@
 import ./frame { Event, Frame }
 import ./layout { Route, Section, Signal }
 import ./trains { Place, Train, behind }
-import ./waits { Obstacle, aspect, obstacles }
+import ./waits { Obstacle, aspect, blockages, signal_holding }
 
 pub table Kind | label: Str {
   start        | "Start"
@@ -60,15 +60,14 @@ fn tell_request(was: Frame, route: Route) -> Text {
 fn tell_movement(now: Frame, train: Train) -> Text {
   told = "{train.label} is told to move"
   if now.railway.place(train) == :away { return "{told}, but it has already left." }
-  signal = now.signal_holding(train) else return "{told}."
+  signal = signal_holding(now, train) else return "{told}."
   "{told}, but {signal.label} is red."
 }
 
-// A switch that lies the wrong way doesn't fail a check, since the next step would move it.
 fn refusal(now: Frame, route: Route) -> Text {
   interlocking = now.railway.interlocking
   if interlocking.stage(route) is :locked | :cleared { return "it's still locked from last time" }
-  reasons = obstacles(interlocking, route).filter(obstacle => obstacle is not :wrong_lie(_, _))
+  reasons = blockages(interlocking, route)
   first = describe(now, reasons[0])
   if reasons.size == 1 { first } else { "{first}, and {reasons.size - 1} more" }
 }

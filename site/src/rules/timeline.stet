@@ -1,6 +1,7 @@
 // What each train does over a whole run.
 import ./frame { Frame }
 import ./trains { Train }
+import ./waits { signal_holding }
 
 pub type Activity = standing | held | running | gone
 
@@ -11,7 +12,7 @@ pub fn activity(now: Frame, train: Train) -> Activity {
   place = now.railway.place(train)
   if place == :away { return :gone }
   if place.signal() is none { return :running }
-  if now.signal_holding(train) is none { :standing } else { :held }
+  if signal_holding(now, train) is none { :standing } else { :held }
 }
 
 pub fn spans(frames: [Frame], train: Train) -> List<Span> {

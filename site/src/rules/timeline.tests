@@ -28,7 +28,7 @@ test "a failure that puts a signal back holds its train, before that's told to m
   plan.add_fault(0, Fault { step: 9, section: :t1, has_failed: true })
   frames = run(start(:put_back), plan)
   expect frames.find_where(frame => frame.event == :read(:move(:kalyan_fast))) == 10
-  expect frames[9].signal_holding(:kalyan_fast) is some(:s1)
+  expect signal_holding(frames[9], :kalyan_fast) is some(:s1)
   expect spells_held(:put_back, plan, :kalyan_fast) == [(9, frames.size - 1)]
 }
 

@@ -2,6 +2,7 @@
 import ./frame { Frame }
 import ./interlocking { Interlocking }
 import ./layout { Lie, Route, Section, Signal, Switch }
+import ./trains { Train }
 
 // Something on the track that keeps a route's signal at red.
 pub type Obstacle =
@@ -36,6 +37,36 @@ pub fn obstacles(interlocking: Interlocking, route: Route) -> List<Obstacle> {
   }
 
   found
+}
+
+// The trains, failed detectors and locks in the route's way. A switch that lies the wrong way isn't
+// one of those, since the interlocking moves it as soon as they've gone.
+pub fn blockages(interlocking: Interlocking, route: Route) -> List<Obstacle> {
+  claim if interlocking.stage(route) != :cleared {
+    result.is_empty() != is_blocked(interlocking, route)
+  }
+
+  found = obstacles(interlocking, route).filter(obstacle => obstacle is not :wrong_lie(_, _))
+  if not found.is_empty() {
+    prove obstructs(found[0], interlocking, route)
+  } else {
+    prove every section: Section { not obstructs(:occupied(section), interlocking, route) }
+    prove every section: Section { not obstructs(:failed(section), interlocking, route) }
+    prove every section: Section {
+      every other: Route { not obstructs(:locked(section, other), interlocking, route) }
+    }
+  }
+
+  found
+}
+
+// The interlocking could get no further with the route, however its switches lay.
+spec fn is_blocked(interlocking: Interlocking, route: Route) -> Bool {
+  if interlocking.stage(route) == :locked {
+    not interlocking.can_clear(route)
+  } else {
+    not route.sections.all(section => interlocking.is_available(section))
+  }
 }
 
 // A route is never refused without a reason, or let through when there is one.
@@ -107,9 +138,20 @@ pub type Phase = check | set | lock | clear
 pub type Status = unrequested | waiting(Route, next: Phase) | clear(Route)
 
 pub fn status(now: Frame, signal: Signal) -> Status {
+  claim (result is :clear(_)) != is_red(now.railway.interlocking, signal)
+  claim every route: Route {
+    (result is :waiting(awaited, _) and awaited == route)
+      == (is_red(now.railway.interlocking, signal) and is_serving(now, signal, route))
+  }
+
   interlocking = now.railway.interlocking
   if interlocking.cleared_route(signal) is some(route) { return :clear(route) }
   if signal.routes().first_where(route => interlocking.stage(route) == :locked) is some(route) {
+    // A signal's routes begin on the same section, so no other of them can be locked.
+    prove every other: Route {
+      if other.signal == signal { other.uses(route.sections[0]) }
+    }
+
     return :waiting(route, :clear)
   }
 
@@ -121,6 +163,49 @@ pub fn status(now: Frame, signal: Signal) -> Status {
     route,
     if not is_checked { :check } else if interlocking.is_set(route) { :lock } else { :set },
   )
+}
+
+spec fn is_red(interlocking: Interlocking, signal: Signal) -> Bool {
+  every route: Route {
+    route.signal != signal or interlocking.stage(route) != :cleared
+  }
+}
+
+// A signal serves the route that's locked for it, or else its oldest request.
+spec fn is_serving(now: Frame, signal: Signal, route: Route) -> Bool {
+  interlocking = now.railway.interlocking
+  if any other: Route {
+    other.signal == signal and interlocking.stage(other) == :locked
+  } {
+    route.signal == signal and interlocking.stage(route) == :locked
+  } else {
+    now.first_request(signal)?.route == route
+  }
+}
+
+// The red signal that's holding the train. One that hasn't been told to move is held only while
+// the signal's route is blocked.
+pub fn signal_holding(now: Frame, train: Train) -> Signal? {
+  claim every signal: Signal { (result == signal) == is_held_at(now, train, signal) }
+
+  signal = try now.railway.place(train).signal()
+  is_told = now.movements.has(train)
+  is_held = match status(now, signal) {
+    :clear(_) => false
+    :unrequested => is_told
+    :waiting(route, _) => is_told or not blockages(now.railway.interlocking, route).is_empty()
+  }
+
+  if is_held { signal } else { none }
+}
+
+spec fn is_held_at(now: Frame, train: Train, signal: Signal) -> Bool {
+  interlocking = now.railway.interlocking
+  now.railway.place(train) == :standing(signal.berth)
+    and is_red(interlocking, signal)
+    and (now.movements.has(train) or any route: Route {
+      is_serving(now, signal, route) and is_blocked(interlocking, route)
+    })
 }
 
 // The signal's other requests, which come after the route that its status is about.

@@ -3,6 +3,7 @@ import ../rules/goals { exit_taken }
 import ../rules/story { destination }
 import ../rules/timeline { Span, activity, spans, steps_held }
 import ../rules/trains { Train }
+import ../rules/waits { signal_holding }
 import ../session
 
 pub view Lanes() {
@@ -58,5 +59,5 @@ fn whereabouts(train: Train) -> Text {
   }
 
   signal = session.now.railway.place(train).signal() else return "running"
-  "{if session.now.signal_holding(train) is none { "at" } else { "held at" }} {signal.label}"
+  "{if signal_holding(session.now, train) is none { "at" } else { "held at" }} {signal.label}"
 }

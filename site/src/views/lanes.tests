@@ -3,11 +3,11 @@ import ../helpers { counter }
 
 with test_tabs
 
-// The fast is told to move at step 8, and S2 clears at step 21.
+// The fast's route is requested at step 6, when XT is already locked, and S2 clears at step 21.
 test "a lane shows how long its train is held, and where it is now" {
   tab = open_tab("/")
   expect tab.texts(css(".lane strong")) == ["Panvel local", "CSMT fast"]
-  expect tab.texts(css(".lane .total")) == ["not held", "held 13 steps"]
+  expect tab.texts(css(".lane .total")) == ["not held", "held 15 steps"]
   expect tab.texts(css(".who small")) == ["at S5", "held at S2"]
 
   tab.click("Panvel local is running from step 10")
@@ -20,9 +20,9 @@ test "a lane shows how long its train is held, and where it is now" {
 test "a held span covers its share of the lane" {
   tab = open_tab("/")
   bar = tab.bounding_box(css("[data-lane=csmt_fast] .bar"))
-  span = tab.bounding_box("CSMT fast is held from step 8")
-  expect ((span.x - bar.x) / bar.width * 45.0).round() == 8.0
-  expect (span.width / bar.width * 45.0).round() == 13.0
+  span = tab.bounding_box("CSMT fast is held from step 6")
+  expect ((span.x - bar.x) / bar.width * 45.0).round() == 6.0
+  expect (span.width / bar.width * 45.0).round() == 15.0
 }
 
 test "a lane says where a train really went" {

@@ -4,7 +4,7 @@ import ../rules/layout { Route, Signal }
 import ../rules/progress { step_of_next }
 import ../rules/reasons { Reason, reasons }
 import ../rules/story { listed }
-import ../rules/waits { Phase, aspect, queued, status }
+import ../rules/waits { Phase, aspect, queued, signal_holding, status }
 import ../selection
 import ../session
 
@@ -40,7 +40,7 @@ fn train_note(signal: Signal) -> Text {
   railway = session.now.railway
   train = railway.train_on(signal.berth) else return "No train is here."
   if railway.place(train).signal() != signal { return "{train.label} is on the move." }
-  if session.now.signal_holding(train) is not none { return "{train.label} is being held here." }
+  if signal_holding(session.now, train) is not none { return "{train.label} is being held here." }
   if session.now.movements.has(train) { return "{train.label} is about to leave." }
   "{train.label} is here, and hasn't been told to move."
 }

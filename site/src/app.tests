@@ -37,6 +37,16 @@ test "telling the fast to move later doesn't hide that it's held" {
   expect tab.count(css(".solved")) == 0
 }
 
+test "sending the local across before the fast's route is asked for doesn't solve the diamond" {
+  tab = open_tab("/")
+  raise(tab, 4, 2)
+  expect tab.texts(css(".lane .total")) == ["not held", "not held"]
+  tab.type("Step", "23")
+  expect narration(tab) == "CSMT fast passes S2, which goes back to red."
+  tab.press_in("Step", "end")
+  expect tab.count(css(".solved")) == 0 and tab.count(css("[role=tab] .done")) == 0
+}
+
 test "the missing request can be added from the signal that wants it" {
   tab = open_tab("/")
   tab.click(role(:tab, "Nobody asked"))

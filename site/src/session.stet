@@ -31,8 +31,7 @@ pub live last_step = @frames.size - 1
 pub live now = @frames[@step]
 pub live is_at_end = @step == @last_step
 
-pub live is_solved =
-  @is_at_end and drills.goals_of(@drill).all(goal => goal.judge(@frames, @step) == :met)
+pub live is_solved = @is_at_end and @drill.is_solved_by(@frames)
 
 pub live can_undo = @history.can_undo()
 pub live is_changed = @plan != drills.given_plan(@drill)

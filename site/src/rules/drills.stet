@@ -1,8 +1,10 @@
 // The exercises: where the trains begin, the list that the trainee is handed, and what's wanted.
+import ./frame { Frame }
 import ./goals { Goal }
 import ./layout { Signal }
 import ./plan { Fault, Plan }
 import ./railway { Railway }
+import ./trains { Place }
 
 // A drill opens at the step where its trouble shows, with the signal that's in question chosen.
 pub table Drill | title: Str        | opening_step: Size | signal: Signal {
@@ -104,3 +106,23 @@ pub table given_plan(drill: Drill) -> Plan {
 }
 
 pub fn Drill.next(self) -> Drill? { Drill.all.get(Int(self) + 1) }
+
+// Whether a whole run meets all of the drill's goals.
+pub fn Drill.is_solved_by(self, frames: [Frame]) -> Bool {
+  require frames.size > 0
+
+  // The diamond is never solved by a run in which the Panvel local crosses first.
+  claim if self == :diamond and result {
+    every step in 0..frames.size {
+      if is_crossing_to_harbour(frames[step].railway.place(:panvel_local)) {
+        any earlier in 0..step { frames[earlier].railway.place(:csmt_fast).covers(:xt) }
+      }
+    }
+  }
+
+  goals_of(self).all(goal => goal.judge(frames, frames.size - 1) == :met)
+}
+
+spec fn is_crossing_to_harbour(place: Place) -> Bool {
+  place.covers(:xt) and place is :running(route, _) and route.uses(:dh)
+}

@@ -2,6 +2,7 @@ import ./frame { Frame }
 import ./goals { Verdict }
 import ./plan { Order }
 import ./run { run }
+import ./trains { Train }
 import ./waits { signal_holding }
 
 fn verdicts(drill: Drill, plan: Plan) -> List<Verdict> {
@@ -81,4 +82,34 @@ test "repairing the dead detector, or removing its failure, doesn't count" {
 
 test "a train that's never told to move doesn't count as never held" {
   expect verdicts(:diamond, Plan([:request(:s2_pf4)]))[0] == :missed("It never gets through.")
+}
+
+fn every_order_of(orders: [Order]) -> List<List<Order>> {
+  if orders.is_empty() { return [[]] }
+  every_order_of(orders[1..])
+    .flat_map(rest => List.filled_by(orders.size, at => { rest[..at] + [orders[0]] + rest[at..] }))
+}
+
+fn first_on_diamond(frames: [Frame]) -> Train? {
+  frames.filter_map(frame => frame.railway.train_on(:xt)).first()
+}
+
+fn step_passing_s2(frames: [Frame]) -> Int {
+  frames.find_where(frame => frame.event == :advanced(:csmt_fast, :standing(:um)))
+    else panic("it never passed")
+}
+
+test "every order of the diamond's lines that solves it gets the fast across first, and sooner" {
+  given = given_plan(:diamond)
+  to_beat = step_passing_s2(run(start(:diamond), given))
+  var solutions = 0
+  for orders in every_order_of(given.lines.map(line => line.order)) {
+    frames = run(start(:diamond), Plan(orders))
+    if not Drill.diamond.is_solved_by(frames) { continue }
+    solutions += 1
+    expect first_on_diamond(frames) == Train.csmt_fast
+    expect step_passing_s2(frames) < to_beat
+  }
+
+  expect solutions > 0
 }

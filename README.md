@@ -38,12 +38,14 @@ These are proved, for every order of requests, movements and detector failures.
 - The obstacles that are found for a route are exactly the trains, failed detectors, other locks and wrongly lying switches on it. A free route can be locked, and a locked one cleared, just when there are none.
 - The route that's explained for a red signal is the one that it's serving.
 - At any one step, a train is found to be held just when it is, in the meaning above.
+- The diamond is never solved by a run in which the Panvel local is on the diamond, bound for the harbour line, before the CSMT fast has been on it.
 
 The proofs take the route table in `layout.stet` as given. That its routes match the track in the drawing is only tested. So are these:
 
 - Routes do get set and released, in the order below, and every run comes to an end.
 - The page puts a route's obstacles into the right words.
 - The diagram, the list, the train lanes, the route table and the goals show what the run holds.
+- When a goal is missed, and the words that say why.
 - Every drill can be solved, and none is solved as it's given.
 
 ## What was decided
@@ -57,6 +59,8 @@ The brief leaves these open.
 - Sections unlock in order, each once it reads empty behind the train. So a platform stays locked until its train leaves, and a failed detector keeps the rest of the route locked.
 - A failure in a clear route puts the signal back to red and keeps the route locked. The signal clears again by itself after the repair.
 - A fault keeps its step when the list is reordered. If the run ends sooner, it happens at the end.
+- "CSMT fast is first over the diamond" is met from the step at which that train passes S2. It's missed if, before then, XT is locked for another signal's route, even one that no train takes, or if the run ends with neither.
+- A run with no lines and no faults isn't judged. A drill keeps its tick once it has been solved, whatever becomes of its list or its goals.
 - There are no overlaps, flank protection or cancelling of routes. This teaches the idea, and isn't any railway's rule book.
 
 ## The code

@@ -3,20 +3,27 @@ import ./helpers { counter, lines, narration, raise, reasons_shown }
 
 with test_tabs
 
+const never_held = "CSMT fast is never held at a red signal"
+const first_over = "CSMT fast is first over the diamond"
+
 fn goals(tab: BrowserTab, verdict: Str) -> List<Text> { tab.texts(css(".goal.{verdict} strong")) }
 
 test "the page opens on a held train, and reordering solves the first drill" {
   tab = open_tab("/")
   expect counter(tab) == "Step 8 of 44" and tab.is_visible("Why S2 is red")
-  expect goals(tab, "missed") == ["CSMT fast is never held at a red signal"]
+  expect goals(tab, "missed") == [never_held, first_over]
+  expect tab.texts(css(".goal small"))
+    == ["S2 holds it at step 6.", "XT is locked for S5 → Harbour at step 4."]
 
   raise(tab, 2, 1)
   expect goals(tab, "missed") == [] and tab.count(css(".solved")) == 0
+  expect tab.texts(css(".lane .total")) == ["held 6 steps", "not held"]
   tab.set_frame_rate(4)
   tab.click("4×")
   tab.click("Play")
   wait(15s)
-  expect goals(tab, "met").size == 2 and tab.has_text(css(".solved"), "Solved.")
+  expect goals(tab, "met").size == 3 and tab.has_text(css(".solved"), "Solved.")
+  expect counter(tab) == "Step 44 of 44"
 
   tab.click("Next drill")
   expect tab.is_visible("Why S3 is red") and tab.is_disabled("Undo")
@@ -33,7 +40,7 @@ test "telling the fast to move later doesn't hide that it's held" {
   tab.type("Step", "24")
   expect narration(tab) == "CSMT fast passes S2, which goes back to red."
   tab.press_in("Step", "end")
-  expect goals(tab, "missed") == ["CSMT fast is never held at a red signal"]
+  expect goals(tab, "missed") == [never_held, first_over]
   expect tab.count(css(".solved")) == 0
 }
 
@@ -44,6 +51,7 @@ test "sending the local across before the fast's route is asked for doesn't solv
   tab.type("Step", "23")
   expect narration(tab) == "CSMT fast passes S2, which goes back to red."
   tab.press_in("Step", "end")
+  expect goals(tab, "missed") == [first_over]
   expect tab.count(css(".solved")) == 0 and tab.count(css("[role=tab] .done")) == 0
 }
 

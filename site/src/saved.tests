@@ -31,6 +31,23 @@ test "a drill is marked once it has been solved and played to the end" {
   expect tab.texts(css("[role=tab]:has(.done)")) == ["Nobody asked"]
 }
 
+// An earlier version of the page took this list, with lines 3 and 4 swapped, for a solution.
+const once_solved =
+  `{"drill":"diamond","solved":["diamond"],"plans":[["diamond",{"faults":[],"lines":[`
+    + `{"id":0,"order":{"request":"s5_harbour"}},{"id":1,"order":{"request":"s2_pf4"}},`
+    + `{"id":3,"order":{"move":"panvel_local"}},{"id":2,"order":{"move":"csmt_fast"}},`
+    + `{"id":4,"order":{"request":"s8_city"}},{"id":5,"order":{"move":"csmt_fast"}}]}]]}`
+
+test "a tick that was earned stays, though its list no longer solves the drill" {
+  tab = open_tab("/")
+  tab.store(:local, "why-the-signal-stays-red", once_solved)
+  tab.reload()
+  tab.press_in("Step", "end")
+  expect lines(tab)[2..4] == ["Move Panvel local", "Move CSMT fast"]
+  expect tab.count(css(".goal.missed")) == 2 and tab.count(css(".solved")) == 0
+  expect tab.texts(css("[role=tab]:has(.done)")) == ["The diamond"]
+}
+
 test "two tabs on different drills don't erase each other's work" {
   (first, second) = (open_tab("/"), open_tab("/"))
   second.click(role(:tab, "Gridlock"))

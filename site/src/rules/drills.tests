@@ -84,6 +84,33 @@ test "a train that's never told to move doesn't count as never held" {
   expect verdicts(:diamond, Plan([:request(:s2_pf4)]))[0] == :missed("It never gets through.")
 }
 
+// The verdict on "CSMT fast is first over the diamond" at each step.
+fn crossing_verdicts(plan: Plan) -> List<Verdict> {
+  frames = run(start(:diamond), plan)
+  List.filled_by(frames.size, step => goals_of(:diamond)[2].judge(frames, step))
+}
+
+test "being first over the diamond is missed from when XT is locked for another signal" {
+  missed = Verdict.missed("XT is locked for S5 → Harbour at step 4.")
+  expect crossing_verdicts(given_plan(:diamond))
+    == List.filled(4, Verdict.open) + List.filled(41, missed)
+
+  // That counts even with no train at the other signal.
+  expect crossing_verdicts(Plan([:request(:s3_harbour)])).last()
+    == Verdict.missed("XT is locked for S3 → Harbour at step 5.")
+}
+
+test "it's met from when the fast passes S2, and stays met when the local follows" {
+  expect crossing_verdicts(solution(:diamond))
+    == List.filled(9, Verdict.open) + List.filled(36, Verdict.met)
+}
+
+test "it's missed at the end of a run in which neither happens, but an empty list isn't judged" {
+  expect crossing_verdicts(Plan([:request(:s2_pf3)]))
+    == List.filled(4, Verdict.open) + [Verdict.missed("It never passes S2.")]
+  expect verdicts(:diamond, Plan([])) == [:open, :open, :open]
+}
+
 fn every_order_of(orders: [Order]) -> List<List<Order>> {
   if orders.is_empty() { return [[]] }
   every_order_of(orders[1..])

@@ -13,7 +13,7 @@ It's written in Stet, whose pages are experimental. It has been tried only in Ch
 
 Pick a drill. There are six puzzles, and a free play with six trains.
 
-- **Click a signal** to list everything that it's waiting for. Where the trouble comes from another signal, "Ask" follows the trail there.
+- **Click a signal** to list everything that it's waiting for. What's blocking its route comes first, in red, and is boxed on the diagram. A switch that has to move, and whose section has no train, failed detector or lock, comes after that in blue, with no box. Each group is in the order that a train meets them. Where the trouble comes from another signal, "Ask" follows the trail there.
 - **Play, step or rewind** with the buttons, the slider, or the keys P, N, B and R.
 - **Drag, add or remove lines** in the list of requests and movements. If that changes the past, the page rewinds to just before the first difference.
 - **Click a stretch of track** to fail or repair its detector, as the next step.
@@ -43,7 +43,7 @@ These are proved, for every order of requests, movements and detector failures.
 The proofs take the route table in `layout.stet` as given. That its routes match the track in the drawing is only tested. So are these:
 
 - Routes do get set and released, in the order below, and every run comes to an end.
-- The page puts a route's obstacles into the right words.
+- The page puts a route's obstacles into the right words, order and colours, and leaves none out.
 - The diagram, the list, the train lanes, the route table and the goals show what the run holds.
 - When a goal is missed, and the words that say why.
 - Every drill can be solved, and none is solved as it's given.

@@ -1,6 +1,6 @@
 // The signal or section that the trainee is asking about.
 import ./rules/layout { Route, Section, Signal }
-import ./rules/waits { obstacles, status }
+import ./rules/waits { blockages, status }
 import ./saved
 import ./session
 
@@ -18,8 +18,8 @@ pub live awaited: Route? = if @subject is :signal(signal)
 
 pub fn select(subject: Subject) { @subject = subject }
 
-// Whether the section has something on it that's keeping the chosen signal red.
+// Whether a train, a failed detector or a lock on the section is keeping the chosen signal red.
 pub fn is_blamed(section: Section) -> Bool {
   route = @awaited else return false
-  obstacles(session.now.railway.interlocking, route).any(obstacle => obstacle.section() == section)
+  blockages(session.now.railway.interlocking, route).any(obstacle => obstacle.section() == section)
 }

@@ -5,23 +5,37 @@ import ./story { describe, listed }
 import ./waits { Obstacle, obstacles }
 
 // `lead` is the signal to look at next, when the trouble comes from there.
-pub data Reason { obstacle: Obstacle, text: Text, detail: Text, lead: Signal? = none }
+pub data Reason {
+  obstacle: Obstacle,
+  text: Text,
+  detail: Text,
+  lead: Signal? = none,
+  is_free_switch: Bool = false,
+}
 
-// The sections that are locked for one other route share a reason.
+// The sections that are locked for one other route share a reason. Switches that are free to move
+// hold nothing up, so they come last. Otherwise the order is that in which a train meets them.
 pub fn reasons(now: Frame, route: Route) -> List<Reason> {
   all = obstacles(now.railway.interlocking, route)
-  all.filter_map(obstacle => {
+  found = all.filter_map(obstacle => {
     text = describe(now, obstacle)
     match obstacle {
       :occupied(section) => occupation(now, section)
       :failed(_) => Reason { obstacle, text, detail: "It counts as occupied until it's repaired." }
-      :wrong_lie(switch, _) => Reason { obstacle, text, detail: switch_detail(now, switch) }
+      :wrong_lie(switch, _) => Reason {
+        obstacle,
+        text,
+        detail: switch_detail(now, switch),
+        is_free_switch: immobility(now, switch) is none,
+      }
       :locked(section, other) => {
         shared = route.sections.filter(it => all.has(:locked(it, other)))
         if section == shared[0] { locking(now, shared, other) } else { none }
       }
     }
   })
+
+  found.sorted_by(reason => reason.is_free_switch)
 }
 
 fn occupation(now: Frame, section: Section) -> Reason {

@@ -3,6 +3,7 @@ import ./plan { Fault, Order, Plan }
 import ./railway { Railway }
 import ./run { run }
 import ./story { tell }
+import ./waits { blockages }
 
 fn told(now: Frame, route: Route) -> List<Text> {
   reasons(now, route).map(reason => "{reason.text}. {reason.detail}")
@@ -11,6 +12,13 @@ fn told(now: Frame, route: Route) -> List<Text> {
 fn end_of(railway: Railway, plan: Plan) -> Frame {
   frames = run(railway, plan)
   frames[frames.size - 1]
+}
+
+fn busy_run(orders: [Order], faults: [(u8, Section, Bool)]) -> List<Frame> {
+  var plan = Plan(orders)
+  plan.lines.extend(drills.given_plan(:gridlock).lines[3..])
+  plan.faults = faults.map(((step, section, has_failed)) => Fault { step, section, has_failed })
+  run(drills.start(:free_play), plan)
 }
 
 test "the locks of one route are told together, and lead to its signal" {
@@ -45,10 +53,21 @@ test "a failed detector keeps the sections beyond it locked after the train has 
 test "a train at a platform leads to its starter" {
   now = end_of(Railway([(:kalyan_slow, :pf1)]), Plan([]))
   expect told(now, :s1_pf1) == [
-    "Switch 101 has to move to reverse. It's free, and moves once the route has passed its check.",
     "PF1 is occupied by Kalyan slow. That train has to leave by S3 first.",
+    "Switch 101 has to move to reverse. It's free, and moves once the route has passed its check.",
   ]
-  expect reasons(now, :s1_pf1)[1].lead == Signal.s3
+  expect reasons(now, :s1_pf1)[0].lead == Signal.s3
+}
+
+test "a switch that can't move keeps its place, and a free one goes after the other reasons" {
+  plan = Plan([], faults: [Fault { step: 1, section: :t5, has_failed: true }])
+  now = end_of(Railway([(:ladies_special, :pf4)]), plan)
+  expect reasons(now, :s4_pf4).map(reason => (reason.obstacle, reason.is_free_switch)) == [
+    (:failed(:t5), false),
+    (:wrong_lie(:w105, :reverse), false),
+    (:occupied(:pf4), false),
+    (:wrong_lie(:w104, :reverse), true),
+  ]
 }
 
 test "at every step of a busy run, the words leave no obstacle out" (
@@ -56,10 +75,7 @@ test "at every step of a busy run, the words leave no obstacle out" (
   faults: List<(u8, Section, Bool)>,
   route: Route,
 ) {
-  var plan = Plan(orders)
-  plan.lines.extend(drills.given_plan(:gridlock).lines[3..])
-  plan.faults = faults.map(((step, section, has_failed)) => Fault { step, section, has_failed })
-  frames = run(drills.start(:free_play), plan)
+  frames = busy_run(orders, faults)
   for step, now in frames {
     expect tell(frames, step).ends_with(".")
     texts = reasons(now, route).map(reason => reason.text)
@@ -73,5 +89,29 @@ test "at every step of a busy run, the words leave no obstacle out" (
         else => texts.has(describe(now, obstacle))
       }
     }
+  }
+}
+
+test "at every step of a busy run, just the free switches are set apart, and the rest are blamed" (
+  orders: List<Order>,
+  faults: List<(u8, Section, Bool)>,
+  route: Route,
+) {
+  for now in busy_run(orders, faults) {
+    interlocking = now.railway.interlocking
+    blamed = blockages(interlocking, route).map(obstacle => obstacle.section())
+    found = reasons(now, route)
+    for reason in found {
+      section = reason.obstacle.section()
+      expect reason.is_free_switch == interlocking.is_available(section)
+      expect reason.is_free_switch != blamed.has(section)
+    }
+
+    places = found.map(reason => {
+      at = route.sections.find(reason.obstacle.section()) else panic("it's off the route")
+      (reason.is_free_switch, at)
+    })
+
+    expect places == places.sorted()
   }
 }

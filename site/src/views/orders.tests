@@ -23,7 +23,7 @@ test "reordering the past rewinds, and the other train is then the one that wait
   expect tab.is_visible("Rewound to step 0, since what follows has changed.")
   tab.click("Go to line 3")
   tab.click("Signal S5, red")
-  expect reasons_shown(tab) == ["Switch 103 has to move to reverse", "XT is locked for S2 → PF4"]
+  expect reasons_shown(tab) == ["XT is locked for S2 → PF4", "Switch 103 has to move to reverse"]
 }
 
 test "a drag that's canceled changes nothing" {

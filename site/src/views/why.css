@@ -25,7 +25,7 @@ h3 small { color: var(--muted-foreground); font-size: inherit; font-weight: 400;
 .phases .done { background: color-mix(in srgb, var(--green) 25%, var(--card)); color: var(--foreground); }
 .phases [aria-current="step"] { background: var(--foreground); color: var(--background); }
 
-.reasons { display: grid; gap: 4px; margin: 0; padding: 0; list-style: none; }
+.reasons { --calm: #3f8cd6; display: grid; gap: 4px; margin: 0; padding: 0; list-style: none; }
 .reasons li {
   display: flex;
   align-items: center;
@@ -36,6 +36,8 @@ h3 small { color: var(--muted-foreground); font-size: inherit; font-weight: 400;
   background: color-mix(in srgb, var(--red) 9%, var(--card));
 }
 .reasons li > :global(svg) { flex: none; width: 20px; height: 20px; color: var(--destructive); }
+.reasons .calm { background: color-mix(in srgb, var(--calm) 10%, var(--card)); }
+.reasons .calm > :global(svg) { color: var(--calm); }
 .reasons div { display: grid; flex: 1; }
 .reasons small { color: var(--muted-foreground); font-size: 0.88rem; }
 .reasons button { flex: none; background: var(--card); }

@@ -121,7 +121,7 @@ view Phases(route: Route, next: Phase?) {
 view Reasons(reasons: [Reason]) {
   <ul class="reasons">
     for reason in reasons key reason.text {
-      <li>
+      <li class.calm={reason.is_free_switch}>
         match reason.obstacle {
           :occupied(_) => <Icon name={icons.train_front}/>
           :failed(_) => <Icon name={icons.triangle_alert}/>

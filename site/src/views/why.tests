@@ -1,9 +1,11 @@
 import test_tabs { BrowserTab, css, open_tab, role }
-import ../helpers { reasons_shown }
+import ../helpers { choose_section, reasons_shown }
 
 with test_tabs
 
 fn next_phase(tab: BrowserTab) -> List<Text> { tab.texts(css(".phases [aria-current=step]")) }
+
+fn calm_reasons(tab: BrowserTab) -> List<Text> { tab.texts(css(".reasons .calm strong")) }
 
 test "a red signal lists what it's waiting for, and the diagram marks those sections" {
   tab = open_tab("/")
@@ -14,11 +16,45 @@ test "a red signal lists what it's waiting for, and the diagram marks those sect
     and tab.is_visible("Up main home. CSMT fast is being held here.")
   expect reasons_shown(tab)
     == ["XT is locked for S5 → Harbour", "Switch 105 has to move to reverse"]
-  expect tab.texts(css(".name:has(.blame)")) == ["XT", "5T"]
+  expect tab.texts(css(".name:has(.blame)")) == ["XT"]
 
   tab.click("Ask S5")
   expect tab.is_visible("Why S5 is green") and reasons_shown(tab) == []
   expect tab.count(css(".phases .done")) == 4 and tab.count(css(".blame")) == 0
+}
+
+test "the real cause comes first, and a switch is red only if it can't move" {
+  tab = open_tab("/")
+  tab.click(role(:tab, "Gridlock"))
+  expect reasons_shown(tab) == [
+    "PF4 is occupied by Ladies special",
+    "Switch 104 has to move to reverse",
+    "Switch 105 has to move to reverse",
+  ]
+  expect calm_reasons(tab) == reasons_shown(tab)[1..]
+  expect tab.texts(css(".name:has(.blame)")) == ["PF4"]
+
+  tab.click("S5")
+  expect reasons_shown(tab) == [
+    "2T and 3T are locked for S3 → Harbour",
+    "Switch 102 has to move to normal",
+    "Switch 103 has to move to normal",
+  ]
+  expect calm_reasons(tab) == [] and tab.texts(css(".name:has(.blame)")) == ["2T", "3T"]
+}
+
+test "a switch turns red when its detector fails, and calm again once that's repaired" {
+  tab = open_tab("/")
+  tab.click(role(:tab, "Gridlock"))
+  choose_section(tab, "4T")
+  tab.click("Fail the detector")
+  tab.click("S4")
+  expect calm_reasons(tab) == ["Switch 105 has to move to reverse"]
+  expect tab.texts(css(".name:has(.blame)")) == ["4T", "PF4"]
+  tab.click("Repair 4T")
+  expect calm_reasons(tab)
+    == ["Switch 104 has to move to reverse", "Switch 105 has to move to reverse"]
+  expect tab.texts(css(".name:has(.blame)")) == ["PF4"]
 }
 
 test "the list shrinks as the way clears" {
@@ -49,6 +85,7 @@ test "a signal with no request says so, and what each of its routes would meet" 
   expect tab.has_text(css(".verdict"), "It's waiting for a request.")
   expect reasons_shown(tab)
     == ["Switch 101 has to move to reverse", "PF2 is occupied by Panvel local"]
+  expect calm_reasons(tab) == ["Switch 101 has to move to reverse"]
 }
 
 test "a request that's still to come is pointed out, and can't be added twice by mistake" {

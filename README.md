@@ -38,6 +38,7 @@ These are proved, for every order of requests, movements and detector failures.
 - The obstacles that are found for a route are exactly the trains, failed detectors, other locks and wrongly lying switches on it. A free route can be locked, and a locked one cleared, just when there are none.
 - The route that's explained for a red signal is the one that it's serving.
 - At any one step, a train is found to be held just when it is, in the meaning above.
+- The step that's chosen next never takes a train past a signal unless it has a movement waiting.
 - The diamond is never solved by a run in which the Panvel local is on the diamond, bound for the harbour line, before the CSMT fast has been on it.
 
 The proofs take the route table in `layout.stet` as given. That its routes match the track in the drawing is only tested. So are these:

@@ -47,6 +47,11 @@ test "every drill can be solved" {
   expect verdicts(drill, solution(drill)).all(verdict => verdict == :met)
 }
 
+test "free play can be done without holding a single train, as its lesson asks" {
+  frames = run(start(:free_play), solution(:free_play))
+  expect frames.all(now => Train.all.all(train => signal_holding(now, train) is none))
+}
+
 test "no drill is solved as it's given, and each says why" {
   expect Drill.all.map(drill => verdicts(drill, given_plan(drill))[0]) == [
     :missed("S2 holds it at step 6."),

@@ -27,6 +27,11 @@ spec fn is_safe_step(was: Frame, now: Frame) -> Bool {
 // The interlocking is quicker than a train, and the next line is read once both have settled. A
 // fault that's set for after the end of the run happens at the end.
 fn next_event(now: Frame, plan: Plan, step: Int) -> Event? {
+  // A train passes a signal only when it has been told to move.
+  claim if result is some(:advanced(train, _)) and now.railway.place(train).signal() is not none {
+    now.movements.has(train)
+  }
+
   fault = plan.faults.get(now.faults_done)
   if fault is some(due) and due.step <= step { return :detector(due.section, due.has_failed) }
   if locked_route_event(now.railway.interlocking) is some(event) { return event }

@@ -22,7 +22,7 @@ The browser remembers each drill's list, and which drills are solved. If two tab
 
 ## What "held" means
 
-A train that's standing at a red signal is held if it has been told to move. It's also held, told or not, at any step at which the route that this signal is serving has a train, a failed detector or a lock in its way. A switch that only has yet to move doesn't count, and nor does a signal with no route asked of it. A signal serves the route that's locked for it, or else its oldest request.
+A train that's standing at a red signal is held if it has been told to move. It's also held, told or not, at any step at which the route that this signal is serving has a train, a failed detector or a lock in its way. A switch that only has yet to move doesn't count, and nor does a signal with no route asked of it. A signal serves the route that's locked for its next train, or else its oldest request.
 
 The lanes, their totals, the train's tag on the diagram, the signal's explanation and the goals all use this one meaning. Held or not, a train passes a signal only when it's told to.
 
@@ -36,7 +36,7 @@ These are proved, for every order of requests, movements and detector failures.
 - Two trains are never on the same section, though a driver obeys nothing but signals.
 - A running train's route stays locked under it and ahead of it, with its switches lying the right way.
 - The obstacles that are found for a route are exactly the trains, failed detectors, other locks and wrongly lying switches on it. A free route can be locked, and a locked one cleared, just when there are none.
-- The route that's explained for a red signal is the one that it's serving.
+- The route that's explained for a red signal is the one that it's serving. Which of its requests is the oldest is only tested.
 - At any one step, a train is found to be held just when it is, in the meaning above.
 - The step that's chosen next never takes a train past a signal unless it has a movement waiting.
 - The diamond is never solved by a run in which the Panvel local is on the diamond, bound for the harbour line, before the CSMT fast has been on it.
@@ -46,12 +46,12 @@ The proofs take the route table in `layout.stet` as given. That its routes match
 - Routes do get set and released, in the order below, and every run comes to an end.
 - The page puts a route's obstacles into the right words, order and colours, and leaves none out.
 - The diagram, the list, the train lanes, the route table and the goals show what the run holds.
-- When a goal is missed, and the words that say why.
+- Each goal is missed at the right step, and says why.
 - Every drill can be solved, and none is solved as it's given.
 
 ## What was decided
 
-The brief leaves these open.
+The brief leaves these open. The owner has confirmed three of them: a signal clears again by itself after a repair, a platform stays locked until its train leaves, and there are no overlaps, flank protection or cancelling.
 
 - A step is one event. A fault that's due comes first, then the interlocking's work, and then the trains, which take turns. The next line is read once all of those have settled. Steps aren't seconds.
 - A request that fails its check waits, and is taken up as soon as it can pass. One signal's requests are served in order, but another signal's may overtake them.
@@ -70,7 +70,7 @@ The brief leaves these open.
 |-|-|
 | rules/layout, interlocking, trains, railway | The junction, and the safety rules with their claims |
 | rules/plan, frame, run | Turning a list into a run of steps |
-| rules/waits, reasons, story | Why a signal is red and what has just happened, as data and in words |
+| rules/waits, reasons, story | Why a signal is red, which trains are held and what has just happened, as data and in words |
 | rules/drills, goals, progress, timeline | The exercises, and reading a run back |
 | session, selection, saved, commands | The page's state and keys |
 | diagram/, views/ | The drawing, and the panels round it |

@@ -39,6 +39,10 @@ pub type Interlocking {
       }
     }
   }
+  // A route that has given up its last section is free.
+  claim every route: Route {
+    if @stage(route) is :in_use(released) { released < route.sections.size }
+  }
   // A switch never moves while it's locked or occupied, or while its detector has failed.
   claim every method { moves_only_free_switches(old self, self) }
 
@@ -48,6 +52,34 @@ pub spec fn moves_only_free_switches(was: Interlocking, now: Interlocking) -> Bo
       not was.has_train(switch.section)
         and not was.has_failed(switch.section)
         and every route: Route { not was.holds(route, switch.section) }
+    }
+  }
+}
+
+// The claims above ask `holds` what's locked, as the code does, so this says what it has to answer.
+pub proof fn holds_what_is_not_released(interlocking: Interlocking, route: Route, at: Size) {
+  require at < route.sections.size
+
+  claim interlocking.holds(route, route.sections[at]) == match interlocking.stage(route) {
+    :free => false
+    :locked | :cleared => true
+    :in_use(released) => at >= released
+  }
+
+  claim every section: Section {
+    if interlocking.holds(route, section) { route.sections.has(section) }
+  }
+}
+
+// Without asking `holds`: no other route that's locked or clear crosses one that's clear, and nor
+// does what's left of one that's in use.
+pub proof fn clear_routes_are_not_crossed(interlocking: Interlocking, clear: Route, other: Route) {
+  require interlocking.stage(clear) == :cleared and other != clear
+
+  claim every at in 0..other.sections.size {
+    if clear.sections.has(other.sections[at]) {
+      interlocking.stage(other) == :free
+        or (interlocking.stage(other) is :in_use(released) and at < released)
     }
   }
 }
@@ -149,11 +181,19 @@ pub fn Interlocking.release(edit self, route: Route) -> Bool {
 // What a detector reports can't be refused.
 
 pub fn Interlocking.detect(edit self, section: Section, has_train: Bool) {
+  claim every other: Section {
+    @has_train(other) == if other == section { has_train } else { old @has_train(other) }
+  }
+
   if has_train { @put_back_signal_over(section) }
   @detected[Int(section)] = has_train
 }
 
 pub fn Interlocking.set_failed(edit self, section: Section, has_failed: Bool) {
+  claim every other: Section {
+    @has_failed(other) == if other == section { has_failed } else { old @has_failed(other) }
+  }
+
   if has_failed { @put_back_signal_over(section) }
   @failed[Int(section)] = has_failed
 }

@@ -31,6 +31,10 @@ pub type Railway {
       not @place(train).covers(section) or @interlocking.has_train(section)
     }
   }
+  // And it sees no train where there's none.
+  claim every section: Section {
+    not @interlocking.has_train(section) or any train: Train { @place(train).covers(section) }
+  }
   // The track under a running train's head, and the rest of its route, stays locked for it.
   claim every section: Section {
     every train: Train {
@@ -133,11 +137,36 @@ fn Railway.depart(edit self, train: Train, berth: Section) -> Bool {
 fn Railway.run_on(edit self, train: Train, route: Route, head: u8) {
   proved require @place(train) == :running(route, head)
 
+  // The train moves only onto track that's ahead of it, where no other train can be.
+  prove every at in head..route.sections.size { is_ahead(route.sections[at], route, head) }
+  prove every at in head..route.sections.size {
+    every other: Train {
+      other == train or not @place(other).covers(route.sections[at])
+    }
+  }
+
+  // Nor is that track ahead of another train, since it can't be locked for both.
+  prove every other: Train {
+    if other != train and @place(other) is :running(its_route, its_head) {
+      every at in head..route.sections.size {
+        not is_ahead(route.sections[at], its_route, its_head)
+      }
+    }
+  }
+
+  spec was = self
+
   if behind(route, head) is some(left) { @interlocking.detect(left, false) }
   if route.sections.get(head + 1) is some(next) {
     @interlocking.detect(next, true)
     @places[Int(train)] = :running(route, head + 1)
   } else {
     @places[Int(train)] = :standing(route.end())
+  }
+
+  prove every other: Train { other == train or @place(other) == was.place(other) }
+  prove every section: Section {
+    @place(train).covers(section)
+      == (route.sections[head] == section or route.sections.get(head + 1) == section)
   }
 }

@@ -28,6 +28,16 @@ pub fn behind(route: Route, head: u8) -> Section? {
   if head == 0 { route.signal.berth } else { route.sections.get(head - 1) }
 }
 
+// The claims that keep trains apart ask `covers`, so this says what it has to answer on a route.
+claim every route: Route {
+  every head in 0..route.sections.size {
+    way = [route.signal.berth] + route.sections
+    every section: Section {
+      Place.running(route, u8(head)).covers(section) == way[head..head + 2].has(section)
+    }
+  }
+}
+
 // The signal that the train is standing at, if any.
 pub fn Place.signal(self) -> Signal? {
   :standing(berth) = self else return none

@@ -1,8 +1,7 @@
 // The junction at one step of a run, and the event that brought it there.
-import ./interlocking { moves_only_free_switches }
 import ./layout { Lie, Route, Section, Signal, Switch }
 import ./plan { Order }
-import ./railway { Action, Railway }
+import ./railway { Action, Railway, is_safe_change }
 import ./trains { Place, Train }
 
 pub type Event =
@@ -39,7 +38,7 @@ pub fn Frame.first_request(self, signal: Signal) -> Request? {
 }
 
 pub fn Frame.after(self, event: Event) -> Frame {
-  claim moves_only_free_switches(@railway.interlocking, result.railway.interlocking)
+  claim is_safe_change(@railway, result.railway)
 
   var railway = @railway
   if event.action() is some(action) and not railway.apply(action) {

@@ -45,6 +45,11 @@ pub type Interlocking {
   }
   // A switch never moves while it's locked or occupied, or while its detector has failed.
   claim every method { moves_only_free_switches(old self, self) }
+  // A route's locks go only once a train has passed its signal, in order, and never from a section
+  // that has a train or a failed detector.
+  claim every method { unlocks_in_order(old self, self) }
+  // A route is in use only after its signal was clear, and one that's put back to red stays locked.
+  claim every method { keeps_stages_in_order(old self, self) }
 
 pub spec fn moves_only_free_switches(was: Interlocking, now: Interlocking) -> Bool {
   every switch: Switch {
@@ -52,6 +57,36 @@ pub spec fn moves_only_free_switches(was: Interlocking, now: Interlocking) -> Bo
       not was.has_train(switch.section)
         and not was.has_failed(switch.section)
         and every route: Route { not was.holds(route, switch.section) }
+    }
+  }
+}
+
+pub spec fn unlocks_in_order(was: Interlocking, now: Interlocking) -> Bool {
+  every route: Route {
+    every at in 0..route.sections.size {
+      section = route.sections[at]
+      if was.holds(route, section) and not now.holds(route, section) {
+        was.stage(route) is :in_use(_)
+          and not was.has_train(section)
+          and not was.has_failed(section)
+          and every earlier in 0..at { not was.holds(route, route.sections[earlier]) }
+      }
+    }
+  }
+}
+
+pub spec fn keeps_stages_in_order(was: Interlocking, now: Interlocking) -> Bool {
+  every route: Route {
+    stage = now.stage(route)
+    match was.stage(route) {
+      :free => stage is :free | :locked
+      :locked => stage is :locked | :cleared
+      :cleared => stage is :cleared | :locked | :in_use(0)
+      :in_use(released) => if stage is :in_use(next) {
+        released <= next <= released + 1
+      } else {
+        stage == :free and released == route.sections.size - 1
+      }
     }
   }
 }
@@ -192,6 +227,12 @@ pub fn Interlocking.detect(edit self, section: Section, has_train: Bool) {
 pub fn Interlocking.set_failed(edit self, section: Section, has_failed: Bool) {
   claim every other: Section {
     @has_failed(other) == if other == section { has_failed } else { old @has_failed(other) }
+  }
+
+  // A failure puts back the signal that's clear over it, and changes no other route.
+  claim every route: Route {
+    is_put_back = has_failed and route.uses(section) and old @stage(route) == :cleared
+    @stage(route) == if is_put_back { Stage.locked } else { old @stage(route) }
   }
 
   if has_failed { @put_back_signal_over(section) }

@@ -1,7 +1,9 @@
 // Trains on the track, under the interlocking. A driver obeys signals and sees nothing else, so
 // only the interlocking keeps the trains apart.
-import ./interlocking { Interlocking, moves_only_free_switches }
-import ./layout { Lie, Route, Section, Switch }
+import ./interlocking {
+  Interlocking, keeps_stages_in_order, moves_only_free_switches, unlocks_in_order,
+}
+import ./layout { Lie, Route, Section, Signal, Switch }
 import ./trains { Place, Train, behind }
 
 // Everything that can change the railway once its trains are in place.
@@ -65,6 +67,58 @@ spec fn is_ahead(section: Section, route: Route, head: u8) -> Bool {
   route.sections.find(section) is some(at) and at >= head
 }
 
+// The rules for any one change to the railway.
+pub spec fn is_safe_change(was: Railway, now: Railway) -> Bool {
+  moves_only_free_switches(was.interlocking, now.interlocking)
+    and unlocks_in_order(was.interlocking, now.interlocking)
+    and keeps_stages_in_order(was.interlocking, now.interlocking)
+    and moves_trains_by_signals(was, now)
+    and uses_routes_only_for_trains(was, now)
+}
+
+// A train passes only a clear signal, and then takes that route to its end, a section at a time.
+spec fn moves_trains_by_signals(was: Railway, now: Railway) -> Bool {
+  every train: Train {
+    place = now.place(train)
+    place == was.place(train) or match was.place(train) {
+      :away => false
+      :standing(berth) => if place is :running(route, 0) {
+        route.signal.berth == berth and was.interlocking.stage(route) == :cleared
+      } else {
+        place == :away and every signal: Signal { signal.berth != berth }
+      }
+      :running(route, head) => if head + 1 < route.sections.size {
+        place is :running(same, next) and same == route and next == head + 1
+      } else {
+        place == :standing(route.sections[route.sections.size - 1])
+      }
+    }
+  }
+}
+
+// A route comes into use, and so begins to unlock, only as a train passes its signal.
+spec fn uses_routes_only_for_trains(was: Railway, now: Railway) -> Bool {
+  every route: Route {
+    if was.interlocking.stage(route) is not :in_use(_)
+        and now.interlocking.stage(route) is :in_use(_) {
+      any train: Train {
+        was.place(train) == :standing(route.signal.berth) and now.place(train) == :running(route, 0)
+      }
+    }
+  }
+}
+
+// No lock goes from a section that the route's train is on, or has yet to reach.
+pub proof fn unlocks_only_behind_trains(was: Railway, now: Railway, train: Train) {
+  require is_safe_change(was, now)
+
+  claim if was.place(train) is :running(route, head) {
+    every at in 0..route.sections.size {
+      if at >= head - 1 { now.interlocking.holds(route, route.sections[at]) }
+    }
+  }
+}
+
 // Leaves out a train that has already been placed, or whose section is taken.
 pub fn Railway.new(standing: [(Train, Section)]) -> Railway {
   var railway = Railway {}
@@ -93,7 +147,7 @@ pub fn Railway.train_standing_on(self, section: Section) -> Train? {
 
 // Returns false if the interlocking refuses, or if the train can't move.
 pub fn Railway.apply(edit self, action: Action) -> Bool {
-  claim moves_only_free_switches(old @interlocking, @interlocking)
+  claim is_safe_change(old self, self)
 
   match action {
     :move_switch(switch, lie) => @interlocking.move_switch(switch, lie)

@@ -1,10 +1,10 @@
 // Works through a plan, one event to a step. This file only chooses what happens next. It's the
 // railway that decides whether that's safe.
 import ./frame { Event, Frame, Request }
-import ./interlocking { Interlocking, moves_only_free_switches }
+import ./interlocking { Interlocking }
 import ./layout { Route, Signal }
 import ./plan { Plan }
-import ./railway { Railway }
+import ./railway { Railway, is_safe_change }
 import ./trains { Train }
 
 // Every step from the start until nothing more can happen.
@@ -20,9 +20,7 @@ pub fn run(railway: Railway, plan: Plan) -> List<Frame> {
   }
 }
 
-spec fn is_safe_step(was: Frame, now: Frame) -> Bool {
-  moves_only_free_switches(was.railway.interlocking, now.railway.interlocking)
-}
+spec fn is_safe_step(was: Frame, now: Frame) -> Bool { is_safe_change(was.railway, now.railway) }
 
 // The interlocking is quicker than a train, and the next line is read once both have settled. A
 // fault that's set for after the end of the run happens at the end.

@@ -224,6 +224,13 @@ pub fn aspect(interlocking: Interlocking, signal: Signal) -> Aspect {
     route.signal == signal and interlocking.stage(route) == :cleared
   }
 
+  // Green is shown just when the signal at the end of the route is clear too, or there's none.
+  claim (result == :green) == any route: Route {
+    route.signal == signal and interlocking.stage(route) == :cleared and every next: Signal {
+      not route.sections.has(next.berth) or not is_red(interlocking, next)
+    }
+  }
+
   route = interlocking.cleared_route(signal) else return :red
   next = route.end().signal() else return :green
   if interlocking.cleared_route(next) is none { :yellow } else { :green }

@@ -35,6 +35,15 @@ test "a home signal is yellow until the starter beyond it clears" {
   expect aspect(through[through.size - 1].railway.interlocking, :s1) == :green
 }
 
+test "a green home signal drops to yellow at the step when the starter is put back" {
+  plan = Plan([:request(:s5_main), :request(:s1_pf2)], faults: [
+    Fault { step: 9, section: :dm, has_failed: true },
+  ])
+  shown = run(Railway([]), plan)
+    .map(now => (aspect(now.railway.interlocking, :s1), aspect(now.railway.interlocking, :s5)))
+  expect shown[7..] == [(:red, :green), (:green, :green), (:yellow, :red)]
+}
+
 test "once a run has settled, no requested signal is red without a reason" (
   berths: List<(Train, Signal)>,
   orders: List<Order>,

@@ -21,23 +21,48 @@ pub type Check = due | failed | passed
 // A request is kept from when it's read until its route is locked.
 pub data Request { route: Route, check: Check = :due }
 
-pub data Frame {
-  railway: Railway,
-  event: Event = :start,
-  requests: List<Request> = [],
+pub type Frame {
+  pub readonly railway: Railway,
+  pub readonly event: Event = :start,
+  pub readonly requests: List<Request> = [],
   // A train is here once for each movement that it has been given and hasn't begun.
-  movements: List<Train> = [],
-  last_to_move: Train? = none,
-  lines_read: Size = 0,
-  faults_done: Size = 0,
+  pub readonly movements: List<Train> = [],
+  pub readonly last_to_move: Train? = none,
+  pub readonly lines_read: Size = 0,
+  pub readonly faults_done: Size = 0,
 }
+  // A check fails only for a reason that's there to be seen.
+  claim if @event is :check_failed(route) {
+    not route.sections.all(section => @railway.interlocking.is_available(section))
+  }
+
+pub fn Frame.new(railway: Railway) -> Frame { Frame { railway } }
 
 // A signal serves its requests in the order that they were made, so only this one can be set.
 pub fn Frame.first_request(self, signal: Signal) -> Request? {
   @requests.first_where(request => request.route.signal == signal)
 }
 
+// Whether the event can be the next step.
+pub spec fn Frame.allows(self, event: Event) -> Bool {
+  (event.action() is not some(action) or @railway.allows(action)) and match event {
+    :start => false
+    :read(_) => @lines_read < Size.largest()
+    :check_passed(route) | :switch_moved(route, _, _) | :locked(route) =>
+      @first_request(route.signal)?.route == route
+    :check_failed(route) => @first_request(route.signal)?.route == route
+      and not route.sections.all(section => @railway.interlocking.is_available(section))
+    :cleared(_) => true
+    :released(route, section) => @railway.interlocking.releasable(route) == section
+    :advanced(train, from) =>
+      from == @railway.place(train) and (from.signal() is none or @movements.has(train))
+    :detector(_, _) => @faults_done < Size.largest()
+  }
+}
+
 pub fn Frame.after(self, event: Event) -> Frame {
+  proved require @allows(event)
+  claim never panics
   claim is_safe_change(@railway, result.railway)
 
   var railway = @railway
@@ -62,6 +87,8 @@ fn Event.action(self) -> Action? {
 
 // Keeps the books for an event, and leaves the railway alone.
 fn Frame.noting(take self, event: Event) -> Frame {
+  proved require @allows(event)
+
   match event {
     :read(order) => @accept(order)
     :check_passed(route) => @requests[@position_of(route)].check = :passed
@@ -89,5 +116,8 @@ fn Frame.accept(edit self, order: Order) {
 }
 
 fn Frame.position_of(self, route: Route) -> Size {
+  proved require @requests.any(request => request.route == route)
+  claim never panics
+
   @requests.find_where(request => request.route == route) else panic("it wasn't requested")
 }

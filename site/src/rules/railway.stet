@@ -145,9 +145,27 @@ pub fn Railway.train_standing_on(self, section: Section) -> Train? {
   Train.all.first_where(train => @place(train) == :standing(section))
 }
 
+pub spec fn Railway.allows(self, action: Action) -> Bool {
+  match action {
+    :move_switch(switch, _) => @interlocking.is_available(switch.section)
+    :lock(route) => @interlocking.can_lock(route)
+    :clear_signal(route) => @interlocking.can_clear(route)
+    :release(route) => @interlocking.releasable(route) is not none
+    :set_failed(_, _) => true
+    :advance(train) => if @place(train).signal() is some(signal) {
+      @interlocking.cleared_route(signal) is not none
+    } else {
+      @place(train) != :away
+    }
+  }
+}
+
 // Returns false if the interlocking refuses, or if the train can't move.
 pub fn Railway.apply(edit self, action: Action) -> Bool {
   claim is_safe_change(old self, self)
+  claim result == (old self).allows(action)
+  claim result or self == old self
+  claim never panics
 
   match action {
     :move_switch(switch, lie) => @interlocking.move_switch(switch, lie)

@@ -16,6 +16,8 @@ pub data Reason {
 // The sections that are locked for one other route share a reason. Switches that are free to move
 // hold nothing up, so they come last. Otherwise the order is that in which a train meets them.
 pub fn reasons(now: Frame, route: Route) -> List<Reason> {
+  claim never panics
+
   all = obstacles(now.railway.interlocking, route)
   found = all.filter_map(obstacle => {
     text = describe(now, obstacle)

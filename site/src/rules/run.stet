@@ -2,17 +2,18 @@
 // railway that decides whether that's safe.
 import ./frame { Event, Frame, Request }
 import ./interlocking { Interlocking }
-import ./layout { Route, Signal }
+import ./layout { Route, Signal, Switch }
 import ./plan { Plan }
 import ./railway { Railway, is_safe_change }
 import ./trains { Train }
 
 // Every step from the start until nothing more can happen.
 pub fn run(railway: Railway, plan: Plan) -> List<Frame> {
+  claim never panics
   claim result.size > 0
   claim every step in 1..result.size { is_safe_step(result[step - 1], result[step]) }
 
-  var frames: List<Frame> = [Frame { railway }]
+  var frames: List<Frame> = [Frame(railway)]
   loop {
     now = frames[frames.size - 1]
     event = next_event(now, plan, frames.size) else return frames
@@ -25,6 +26,8 @@ spec fn is_safe_step(was: Frame, now: Frame) -> Bool { is_safe_change(was.railwa
 // The interlocking is quicker than a train, and the next line is read once both have settled. A
 // fault that's set for after the end of the run happens at the end.
 fn next_event(now: Frame, plan: Plan, step: Int) -> Event? {
+  claim if result is some(event) { now.allows(event) }
+
   // A train passes a signal only when it has been told to move.
   claim if result is some(:advanced(train, _)) and now.railway.place(train).signal() is not none {
     now.movements.has(train)
@@ -50,19 +53,26 @@ fn locked_route_event(interlocking: Interlocking) -> Event? {
 
 // The oldest request that can get any further goes first.
 fn request_event(now: Frame) -> Event? {
+  claim if result is some(event) { now.allows(event) }
+
   var served = List<Signal>()
-  for request in now.requests {
+  for at, request in now.requests {
+    invariant every earlier in 0..at { served.has(now.requests[earlier].route.signal) }
+
     if served.has(request.route.signal) { continue }
     served.push(request.route.signal)
-    if setting_event(now.railway.interlocking, request) is some(event) { return event }
+    if setting_event(now, request) is some(event) { return event }
   }
 
   none
 }
 
 // The track is checked again before each step, since a detector can fail at any of them.
-fn setting_event(interlocking: Interlocking, request: Request) -> Event? {
-  route = request.route
+fn setting_event(now: Frame, request: Request) -> Event? {
+  proved require now.first_request(request.route.signal) == request
+  claim if result is some(event) { now.allows(event) }
+
+  (interlocking, route) = (now.railway.interlocking, request.route)
   if not route.sections.all(section => interlocking.is_available(section)) {
     return if request.check == :failed { none } else { :check_failed(route) }
   }
@@ -74,6 +84,14 @@ fn setting_event(interlocking: Interlocking, request: Request) -> Event? {
     }
   }
 
+  // A route that isn't free still holds its last section.
+  prove not interlocking.holds(route, route.end())
+  prove interlocking.stage(route) == :free
+  prove every switch: Switch {
+    if route.uses(switch.section) { route.switches().has(switch) }
+  }
+
+  prove interlocking.is_set(route)
   :locked(route)
 }
 

@@ -31,6 +31,9 @@ pub table kind(event: Event) -> Kind {
 }
 
 pub fn tell(frames: [Frame], step: Int) -> Text {
+  require 0 <= step < frames.size
+  claim never panics
+
   (was, now) = (frames[max(step - 1, 0)], frames[step])
   match now.event {
     :start => "The trains are in place, and every signal is red."
@@ -65,6 +68,9 @@ fn tell_movement(now: Frame, train: Train) -> Text {
 }
 
 fn refusal(now: Frame, route: Route) -> Text {
+  proved require now.event == :check_failed(route)
+  claim never panics
+
   interlocking = now.railway.interlocking
   if interlocking.stage(route) is :locked | :cleared { return "it's still locked from last time" }
   reasons = blockages(interlocking, route)

@@ -1,4 +1,5 @@
 // The junction at one step of a run, and the event that brought it there.
+import ./history { is_passing_signal, is_true_to_event }
 import ./layout { Lie, Route, Section, Signal, Switch }
 import ./plan { Order }
 import ./railway { Action, Railway, is_safe_change }
@@ -64,6 +65,13 @@ pub fn Frame.after(self, event: Event) -> Frame {
   proved require @allows(event)
   claim never panics
   claim is_safe_change(@railway, result.railway)
+  claim result.event == event and is_true_to_event(self, result)
+  claim result.lines_read == @lines_read + if event is :read(_) { 1 } else { 0 }
+  claim every train: Train {
+    given = if event == :read(:move(train)) { 1 } else { 0 }
+    used = if is_passing_signal(event, train) { 1 } else { 0 }
+    result.movements.count_of(train) == @movements.count_of(train) + given - used
+  }
 
   var railway = @railway
   if event.action() is some(action) and not railway.apply(action) {

@@ -1,6 +1,7 @@
 // Works through a plan, one event to a step. This file only chooses what happens next. It's the
 // railway that decides whether that's safe.
 import ./frame { Event, Frame, Request }
+import ./history { accounts_for_movements, is_passing_signal, is_true_to_event }
 import ./interlocking { Interlocking }
 import ./layout { Route, Signal, Switch }
 import ./plan { Plan }
@@ -13,20 +14,44 @@ pub fn run(railway: Railway, plan: Plan) -> List<Frame> {
   claim result.size > 0
   claim every step in 1..result.size { is_safe_step(result[step - 1], result[step]) }
 
+  // Each signal that a train passes uses up exactly one movement.
+  claim every step in 0..result.size {
+    every train: Train {
+      accounts_for_movements(result[..step + 1], plan.lines, train)
+    }
+  }
+
+  // So at no step has it passed more signals than it has been told to.
+  claim every step in 0..result.size {
+    every train: Train {
+      result[..step + 1].count(frame => is_passing_signal(frame.event, train))
+        <= plan.lines[..result[step].lines_read].count(line => line.order == :move(train))
+    }
+  }
+
   var frames: List<Frame> = [Frame(railway)]
   loop {
+    invariant every step in 0..frames.size {
+      every train: Train {
+        accounts_for_movements(frames[..step + 1], plan.lines, train)
+      }
+    }
+
     now = frames[frames.size - 1]
     event = next_event(now, plan, frames.size) else return frames
     frames.push(now.after(event))
   }
 }
 
-spec fn is_safe_step(was: Frame, now: Frame) -> Bool { is_safe_change(was.railway, now.railway) }
+spec fn is_safe_step(was: Frame, now: Frame) -> Bool {
+  is_safe_change(was.railway, now.railway) and is_true_to_event(was, now)
+}
 
 // The interlocking is quicker than a train, and the next line is read once both have settled. A
 // fault that's set for after the end of the run happens at the end.
 fn next_event(now: Frame, plan: Plan, step: Int) -> Event? {
   claim if result is some(event) { now.allows(event) }
+  claim if result is some(:read(order)) { plan.lines.get(now.lines_read)?.order == order }
 
   // A train passes a signal only when it has been told to move.
   claim if result is some(:advanced(train, _)) and now.railway.place(train).signal() is not none {
@@ -54,6 +79,8 @@ fn locked_route_event(interlocking: Interlocking) -> Event? {
 // The oldest request that can get any further goes first.
 fn request_event(now: Frame) -> Event? {
   claim if result is some(event) { now.allows(event) }
+  claim result is none
+    | some(:check_passed(_) | :check_failed(_) | :switch_moved(_, _, _) | :locked(_))
 
   var served = List<Signal>()
   for at, request in now.requests {

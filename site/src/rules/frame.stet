@@ -1,5 +1,7 @@
 // The junction at one step of a run, and the event that brought it there.
-import ./history { is_passing_signal, is_true_to_event }
+import ./history {
+  asked_of, is_passing_signal, is_true_to_event, locked_for, takes_from_front, waiting_for,
+}
 import ./layout { Lie, Route, Section, Signal, Switch }
 import ./plan { Order }
 import ./railway { Action, Railway, is_safe_change }
@@ -41,6 +43,8 @@ pub fn Frame.new(railway: Railway) -> Frame { Frame { railway } }
 
 // A signal serves its requests in the order that they were made, so only this one can be set.
 pub fn Frame.first_request(self, signal: Signal) -> Request? {
+  claim result?.route == waiting_for(signal, @requests).first()
+
   @requests.first_where(request => request.route.signal == signal)
 }
 
@@ -73,12 +77,21 @@ pub fn Frame.after(self, event: Event) -> Frame {
     result.movements.count_of(train) == @movements.count_of(train) + given - used
   }
 
+  claim every signal: Signal { keeps_queue(self, result, event, signal) }
+
   var railway = @railway
   if event.action() is some(action) and not railway.apply(action) {
     panic("the railway refused a step that was chosen for it")
   }
 
   Frame { ..@noting(event), railway, event }
+}
+
+// A request joins the back of its signal's queue, and leaves the front when its route is locked.
+spec fn keeps_queue(was: Frame, now: Frame, event: Event, signal: Signal) -> Bool {
+  asked = if event is :read(order) { asked_of(signal, order) } else { [] }
+  locked_for(signal, event) + waiting_for(signal, now.requests)
+    == waiting_for(signal, was.requests) + asked
 }
 
 fn Event.action(self) -> Action? {
@@ -96,12 +109,23 @@ fn Event.action(self) -> Action? {
 // Keeps the books for an event, and leaves the railway alone.
 fn Frame.noting(take self, event: Event) -> Frame {
   proved require @allows(event)
+  claim every signal: Signal { keeps_queue(old self, result, event, signal) }
 
   match event {
     :read(order) => @accept(order)
     :check_passed(route) => @requests[@position_of(route)].check = :passed
     :check_failed(route) => @requests[@position_of(route)].check = :failed
-    :locked(route) => _ = @requests.remove(@position_of(route))
+    :locked(route) => {
+      at = @position_of(route)
+      prove every signal: Signal {
+        locked_for(signal, event) + waiting_for(signal, @requests.without(at))
+          == waiting_for(signal, @requests)
+      } by {
+        takes_from_front(@requests, at, signal)
+      }
+
+      _ = @requests.remove(at)
+    }
     :advanced(train, from) => {
       @last_to_move = train
       if from.signal() is not none and @movements.find(train) is some(at) {

@@ -1,7 +1,7 @@
 // What has to hold over a whole run. Only claims use this file.
-import ./frame { Event, Frame }
+import ./frame { Event, Frame, Request }
 import ./layout { Route, Section, Signal, Switch }
-import ./plan { Line, Plan }
+import ./plan { Line, Order }
 import ./trains { Place, Train }
 
 // A step's event says all that changed on the railway, so a run can be read from its events.
@@ -39,4 +39,44 @@ pub spec fn accounts_for_movements(seen: [Frame], lines: [Line], train: Train) -
     and now.lines_read <= lines.size
     and seen.count(frame => is_passing_signal(frame.event, train)) + now.movements.count_of(train)
       == lines[..now.lines_read].count(line => line.order == :move(train))
+}
+
+// The routes that have been locked for the signal, and then those still waiting, are just those
+// that it has been asked for, in the same order. So none is lost, made up or overtaken.
+pub spec fn serves_in_order(seen: [Frame], lines: [Line], signal: Signal) -> Bool {
+  seen.last() is some(now)
+    and now.lines_read <= lines.size
+    and seen.flat_map(frame => locked_for(signal, frame.event)) + waiting_for(signal, now.requests)
+      == lines[..now.lines_read].flat_map(line => asked_of(signal, line.order))
+}
+
+pub spec fn asked_of(signal: Signal, order: Order) -> [Route] {
+  if order is :request(route) and route.signal == signal { [route] } else { [] }
+}
+
+pub spec fn locked_for(signal: Signal, event: Event) -> [Route] {
+  if event is :locked(route) and route.signal == signal { [route] } else { [] }
+}
+
+pub spec fn waiting_for(signal: Signal, requests: [Request]) -> [Route] {
+  requests.flat_map(request => if request.route.signal == signal { [request.route] } else { [] })
+}
+
+// Taking out a signal's oldest request takes the front off its queue, and leaves the others alone.
+pub proof fn takes_from_front(requests: [Request], at: Size, signal: Signal) {
+  require at < requests.size
+  require every earlier in 0..at { requests[earlier].route.signal != requests[at].route.signal }
+  claim locked_for(signal, :locked(requests[at].route)) + waiting_for(signal, requests.without(at))
+    == waiting_for(signal, requests)
+
+  (ahead, behind) = (requests[..at], requests[at + 1..])
+  prove requests == ahead + [requests[at]] + behind
+  prove requests.without(at) == ahead + behind
+  prove waiting_for(signal, ahead + behind)
+    == waiting_for(signal, ahead) + waiting_for(signal, behind)
+  prove waiting_for(signal, requests)
+    == waiting_for(signal, ahead)
+      + waiting_for(signal, [requests[at]])
+      + waiting_for(signal, behind)
+  prove if signal == requests[at].route.signal { waiting_for(signal, ahead).is_empty() }
 }

@@ -1,7 +1,7 @@
 // Works through a plan, one event to a step. This file only chooses what happens next. It's the
 // railway that decides whether that's safe.
 import ./frame { Event, Frame, Request }
-import ./history { accounts_for_movements, is_passing_signal, is_true_to_event }
+import ./history { accounts_for_movements, is_passing_signal, is_true_to_event, serves_in_order }
 import ./interlocking { Interlocking }
 import ./layout { Route, Signal, Switch }
 import ./plan { Plan }
@@ -29,12 +29,21 @@ pub fn run(railway: Railway, plan: Plan) -> List<Frame> {
     }
   }
 
+  // One signal's requests are served in the order that they're listed.
+  claim every step in 0..result.size {
+    every signal: Signal { serves_in_order(result[..step + 1], plan.lines, signal) }
+  }
+
   var frames: List<Frame> = [Frame(railway)]
   loop {
     invariant every step in 0..frames.size {
       every train: Train {
         accounts_for_movements(frames[..step + 1], plan.lines, train)
       }
+    }
+
+    invariant every step in 0..frames.size {
+      every signal: Signal { serves_in_order(frames[..step + 1], plan.lines, signal) }
     }
 
     now = frames[frames.size - 1]

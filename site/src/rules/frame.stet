@@ -71,6 +71,7 @@ pub fn Frame.after(self, event: Event) -> Frame {
   claim is_safe_change(@railway, result.railway)
   claim result.event == event and is_true_to_event(self, result)
   claim result.lines_read == @lines_read + if event is :read(_) { 1 } else { 0 }
+  claim result.faults_done == @faults_done + if event is :detector(_, _) { 1 } else { 0 }
   claim every train: Train {
     given = if event == :read(:move(train)) { 1 } else { 0 }
     used = if is_passing_signal(event, train) { 1 } else { 0 }

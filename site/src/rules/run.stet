@@ -1,7 +1,10 @@
 // Works through a plan, one event to a step. This file only chooses what happens next. It's the
 // railway that decides whether that's safe.
 import ./frame { Event, Frame, Request }
-import ./history { accounts_for_movements, is_passing_signal, is_true_to_event, serves_in_order }
+import ./history {
+  accounts_for_movements, are_requests_settled, are_routes_settled, are_trains_settled, has_settled,
+  is_passing_signal, is_stuck, is_true_to_event, serves_in_order,
+}
 import ./interlocking { Interlocking }
 import ./layout { Route, Signal, Switch }
 import ./plan { Plan }
@@ -11,7 +14,7 @@ import ./trains { Train }
 // Every step from the start until nothing more can happen.
 pub fn run(railway: Railway, plan: Plan) -> List<Frame> {
   claim never panics
-  claim result.size > 0
+  claim result.size > 0 and result[0] == Frame(railway)
   claim every step in 1..result.size { is_safe_step(result[step - 1], result[step]) }
 
   // Each signal that a train passes uses up exactly one movement.
@@ -34,6 +37,12 @@ pub fn run(railway: Railway, plan: Plan) -> List<Frame> {
     every signal: Signal { serves_in_order(result[..step + 1], plan.lines, signal) }
   }
 
+  // It ends only once the whole plan has been read, and nothing more can be done.
+  claim result.last() is some(end)
+    and has_settled(end)
+    and end.lines_read == plan.lines.size
+    and end.faults_done == plan.faults.size
+
   var frames: List<Frame> = [Frame(railway)]
   loop {
     invariant every step in 0..frames.size {
@@ -45,6 +54,8 @@ pub fn run(railway: Railway, plan: Plan) -> List<Frame> {
     invariant every step in 0..frames.size {
       every signal: Signal { serves_in_order(frames[..step + 1], plan.lines, signal) }
     }
+
+    invariant frames[frames.size - 1].faults_done <= plan.faults.size
 
     now = frames[frames.size - 1]
     event = next_event(now, plan, frames.size) else return frames
@@ -61,6 +72,22 @@ spec fn is_safe_step(was: Frame, now: Frame) -> Bool {
 fn next_event(now: Frame, plan: Plan, step: Int) -> Event? {
   claim if result is some(event) { now.allows(event) }
   claim if result is some(:read(order)) { plan.lines.get(now.lines_read)?.order == order }
+  claim if result is none | some(:read(_)) { has_settled(now) }
+  claim if result is none {
+    now.lines_read >= plan.lines.size and now.faults_done >= plan.faults.size
+  }
+
+  // A fault happens as soon as it's due, and any sooner only if the run would have ended.
+  claim if plan.faults.get(now.faults_done) is some(fault) {
+    is_over = has_settled(now) and now.lines_read >= plan.lines.size
+    (result == :detector(fault.section, fault.has_failed)) == (fault.step <= step or is_over)
+  }
+
+  claim if result is some(:detector(section, has_failed)) {
+    plan.faults.get(now.faults_done) is some(fault)
+      and fault.section == section
+      and fault.has_failed == has_failed
+  }
 
   // A train passes a signal only when it has been told to move.
   claim if result is some(:advanced(train, _)) and now.railway.place(train).signal() is not none {
@@ -77,6 +104,8 @@ fn next_event(now: Frame, plan: Plan, step: Int) -> Event? {
 }
 
 fn locked_route_event(interlocking: Interlocking) -> Event? {
+  claim (result is none) == are_routes_settled(interlocking)
+
   for route in Route.all {
     if interlocking.can_clear(route) { return :cleared(route) }
     if interlocking.releasable(route) is some(section) { return :released(route, section) }
@@ -87,6 +116,7 @@ fn locked_route_event(interlocking: Interlocking) -> Event? {
 
 // The oldest request that can get any further goes first.
 fn request_event(now: Frame) -> Event? {
+  claim (result is none) == are_requests_settled(now)
   claim if result is some(event) { now.allows(event) }
   claim result is none
     | some(:check_passed(_) | :check_failed(_) | :switch_moved(_, _, _) | :locked(_))
@@ -94,6 +124,9 @@ fn request_event(now: Frame) -> Event? {
   var served = List<Signal>()
   for at, request in now.requests {
     invariant every earlier in 0..at { served.has(now.requests[earlier].route.signal) }
+    invariant every signal in served {
+      now.first_request(signal) is some(first) and is_stuck(now.railway.interlocking, first)
+    }
 
     if served.has(request.route.signal) { continue }
     served.push(request.route.signal)
@@ -106,6 +139,7 @@ fn request_event(now: Frame) -> Event? {
 // The track is checked again before each step, since a detector can fail at any of them.
 fn setting_event(now: Frame, request: Request) -> Event? {
   proved require now.first_request(request.route.signal) == request
+  claim (result is none) == is_stuck(now.railway.interlocking, request)
   claim if result is some(event) { now.allows(event) }
 
   (interlocking, route) = (now.railway.interlocking, request.route)
@@ -133,6 +167,8 @@ fn setting_event(now: Frame, request: Request) -> Event? {
 
 // Trains take turns, beginning after the one that moved last.
 fn train_event(now: Frame) -> Event? {
+  claim (result is none) == are_trains_settled(now)
+
   first = now.last_to_move.map(train => Int(train) + 1) else 0
   for turn in 0..Train.all.size {
     train = Train.all[(first + turn) % Train.all.size]

@@ -10,10 +10,12 @@ import ./layout { Route, Signal, Switch }
 import ./plan { Plan }
 import ./railway { Railway, is_safe_change }
 import ./trains { Train }
+import ./work_left { can_go_on, every_step_gets_on, is_needed, next_request, work_left }
 
 // Every step from the start until nothing more can happen.
 pub fn run(railway: Railway, plan: Plan) -> List<Frame> {
   claim never panics
+  claim terminates
   claim result.size > 0 and result[0] == Frame(railway)
   claim every step in 1..result.size { is_safe_step(result[step - 1], result[step]) }
 
@@ -57,10 +59,35 @@ pub fn run(railway: Railway, plan: Plan) -> List<Frame> {
 
     invariant frames[frames.size - 1].faults_done <= plan.faults.size
 
-    now = frames[frames.size - 1]
-    event = next_event(now, plan, frames.size) else return frames
-    frames.push(now.after(event))
+    spec left = work_left(frames[frames.size - 1])
+
+    decreases (
+      unread(frames[frames.size - 1], plan),
+      left.0,
+      left.1,
+      left.2,
+      left.3,
+      left.4,
+      left.5,
+    )
+
+    frames.push(next_frame(frames[frames.size - 1], plan, frames.size) else return frames)
   }
+}
+
+fn next_frame(now: Frame, plan: Plan, step: Int) -> Frame? {
+  claim if result is some(next) {
+    unread(next, plan) < unread(now, plan)
+      or (unread(next, plan) == unread(now, plan) and work_left(next) < work_left(now))
+  }
+
+  event = try next_event(now, plan, step)
+  proof every_step_gets_on(now, event)
+  now.after(event)
+}
+
+spec fn unread(now: Frame, plan: Plan) -> Int {
+  max(plan.lines.size - now.lines_read, 0) + max(plan.faults.size - now.faults_done, 0)
 }
 
 spec fn is_safe_step(was: Frame, now: Frame) -> Bool {
@@ -70,7 +97,7 @@ spec fn is_safe_step(was: Frame, now: Frame) -> Bool {
 // The interlocking is quicker than a train, and the next line is read once both have settled. A
 // fault that's set for after the end of the run happens at the end.
 fn next_event(now: Frame, plan: Plan, step: Int) -> Event? {
-  claim if result is some(event) { now.allows(event) }
+  claim if result is some(event) { now.allows(event) and is_needed(now, event) }
   claim if result is some(:read(order)) { plan.lines.get(now.lines_read)?.order == order }
   claim if result is none | some(:read(_)) { has_settled(now) }
   claim if result is none {
@@ -117,13 +144,14 @@ fn locked_route_event(interlocking: Interlocking) -> Event? {
 // The oldest request that can get any further goes first.
 fn request_event(now: Frame) -> Event? {
   claim (result is none) == are_requests_settled(now)
-  claim if result is some(event) { now.allows(event) }
+  claim if result is some(event) { now.allows(event) and is_needed(now, event) }
   claim result is none
     | some(:check_passed(_) | :check_failed(_) | :switch_moved(_, _, _) | :locked(_))
 
   var served = List<Signal>()
   for at, request in now.requests {
     invariant every earlier in 0..at { served.has(now.requests[earlier].route.signal) }
+    invariant every earlier in 0..at { not can_go_on(now, now.requests[earlier]) }
     invariant every signal in served {
       now.first_request(signal) is some(first) and is_stuck(now.railway.interlocking, first)
     }
@@ -139,8 +167,9 @@ fn request_event(now: Frame) -> Event? {
 // The track is checked again before each step, since a detector can fail at any of them.
 fn setting_event(now: Frame, request: Request) -> Event? {
   proved require now.first_request(request.route.signal) == request
+  proved require is_stuck(now.railway.interlocking, request) or next_request(now) == request
   claim (result is none) == is_stuck(now.railway.interlocking, request)
-  claim if result is some(event) { now.allows(event) }
+  claim if result is some(event) { now.allows(event) and is_needed(now, event) }
 
   (interlocking, route) = (now.railway.interlocking, request.route)
   if not route.sections.all(section => interlocking.is_available(section)) {

@@ -111,6 +111,8 @@ pub fn Drill.next(self) -> Drill? { Drill.all.get(Int(self) + 1) }
 pub fn Drill.is_solved_by(self, frames: [Frame]) -> Bool {
   require frames.size > 0
 
+  claim result == (frames.size > 1 and every goal in goals_of(self) { goal.is_met(frames, true) })
+
   // The diamond is never solved by a run in which the Panvel local crosses first.
   claim if self == :diamond and result {
     every step in 0..frames.size {
@@ -120,7 +122,19 @@ pub fn Drill.is_solved_by(self, frames: [Frame]) -> Bool {
     }
   }
 
-  goals_of(self).all(goal => goal.judge(frames, frames.size - 1) == :met)
+  is_solved = goals_of(self).all(goal => goal.judge(frames, frames.size - 1) == :met)
+  prove if self == :diamond and is_solved {
+    Goal.first_over_diamond(:csmt_fast, :s2).is_met(frames, true)
+  }
+
+  prove every frame in frames {
+    if frame.railway.place(:panvel_local) is :running(route, _)
+        and is_crossing_to_harbour(frame.railway.place(:panvel_local)) {
+      route.signal != :s2 and frame.railway.interlocking.holds(route, :xt)
+    }
+  }
+
+  is_solved
 }
 
 spec fn is_crossing_to_harbour(place: Place) -> Bool {

@@ -1,9 +1,9 @@
 // What a drill asks of the trainee, and whether a run does it.
 import ./frame { Frame }
 import ./layout { Route, Section, Signal }
-import ./story { destination, listed, signal_put_back }
+import ./story { destination, listed, puts_back, signal_put_back }
 import ./trains { Train }
-import ./waits { signal_holding }
+import ./waits { is_held_at, signal_holding }
 
 pub type Goal =
   | all_home
@@ -26,8 +26,15 @@ pub fn Goal.label(self) -> Text {
 
 // The verdict on a run as far as this step.
 pub fn Goal.judge(self, frames: [Frame], step: Size) -> Verdict {
-  claim if self is :first_over_diamond(train, signal) and frames.size > 1 {
-    (result == :met) == is_first_over_diamond(frames[..step + 1], train, signal)
+  require step < frames.size
+  claim never panics
+
+  // A goal is missed as soon as it's ruled out, or else at the end if it hasn't been met.
+  claim if frames.size > 1 {
+    is_end = step == frames.size - 1
+    is_met = @is_met(frames[..step + 1], is_end)
+    (result == :met) == is_met
+      and (result is :missed(_)) == (not is_met and (is_end or @is_ruled_out(frames[..step + 1])))
   }
 
   claim if frames.size == 1 { result == :open }
@@ -54,7 +61,71 @@ pub fn Goal.judge(self, frames: [Frame], step: Size) -> Verdict {
   }
 }
 
+pub spec fn Goal.is_met(self, seen: [Frame], is_over: Bool) -> Bool {
+  match self {
+    :all_home => not has_stray(seen) and is_empty_at_end(seen)
+    :never_held(train) => not is_ever_held(seen, train) and has_left(seen, train)
+    :first_over_diamond(train, signal) => is_first_over_diamond(seen, train, signal)
+    :stays_failed(section) => is_over and not ever_works(seen, section)
+    :signal_put_back => any step in 1..seen.size { puts_back(seen[step - 1], seen[step]) }
+  }
+}
+
+// Whether something has happened after which the goal can't come to be met.
+spec fn Goal.is_ruled_out(self, seen: [Frame]) -> Bool {
+  match self {
+    :all_home => has_stray(seen)
+    :never_held(train) => is_ever_held(seen, train)
+    :first_over_diamond(_, signal) => any frame in seen { not is_diamond_kept(frame, signal) }
+    :stays_failed(section) => ever_works(seen, section)
+    :signal_put_back => false
+  }
+}
+
+spec fn has_stray(seen: [Frame]) -> Bool {
+  any train: Train {
+    any exit: Section { exit != train.exit and leaves_by(seen, train, exit) }
+  }
+}
+
+spec fn is_empty_at_end(seen: [Frame]) -> Bool {
+  seen.last() is some(now) and every train: Train { now.railway.place(train) == :away }
+}
+
+spec fn is_ever_held(seen: [Frame], train: Train) -> Bool {
+  any frame in seen {
+    any signal: Signal { is_held_at(frame, train, signal) }
+  }
+}
+
+// A drill's failure comes at step 1, since step 0 is the start.
+spec fn ever_works(seen: [Frame], section: Section) -> Bool {
+  any step in 1..seen.size { not seen[step].railway.interlocking.has_failed(section) }
+}
+
+spec fn has_left(seen: [Frame], train: Train) -> Bool {
+  any frame in seen { is_leaving(frame, train) }
+}
+
+spec fn leaves_by(seen: [Frame], train: Train, exit: Section) -> Bool {
+  any step in 0..seen.size {
+    is_leaving(seen[step], train)
+      and seen[step].event == :advanced(train, :standing(exit))
+      and every earlier in 0..step { not is_leaving(seen[earlier], train) }
+  }
+}
+
+spec fn is_leaving(now: Frame, train: Train) -> Bool {
+  now.event is :advanced(mover, :standing(exit))
+    and mover == train
+    and every signal: Signal { signal.berth != exit }
+}
+
 fn judge_all_home(seen: [Frame], is_over: Bool) -> Verdict {
+  require seen.size > 0
+  claim (result == :met) == Goal.all_home.is_met(seen, is_over)
+  claim (result is :missed(_)) == (has_stray(seen) or (is_over and not is_empty_at_end(seen)))
+
   for train in Train.all {
     if exit_taken(seen, train) is some(exit) and exit != train.exit {
       return :missed("{train.label} has gone to {destination(exit)}.")
@@ -68,6 +139,10 @@ fn judge_all_home(seen: [Frame], is_over: Bool) -> Verdict {
 }
 
 fn judge_never_held(seen: [Frame], is_over: Bool, train: Train) -> Verdict {
+  claim (result == :met) == Goal.never_held(train).is_met(seen, is_over)
+  claim (result is :missed(_))
+    == (is_ever_held(seen, train) or (is_over and not has_left(seen, train)))
+
   for step, frame in seen {
     if signal_holding(frame, train) is some(signal) {
       return :missed("{signal.label} holds it at step {step}.")
@@ -81,6 +156,10 @@ fn judge_never_held(seen: [Frame], is_over: Bool, train: Train) -> Verdict {
 // The diamond lies just beyond the signal, so the train is on it from the step at which it passes.
 fn judge_first_over_diamond(seen: [Frame], is_over: Bool, train: Train, signal: Signal) -> Verdict {
   claim (result == :met) == is_first_over_diamond(seen, train, signal)
+  claim (result == :open)
+    == (not is_over and every frame in seen {
+      not frame.railway.place(train).covers(:xt) and is_diamond_kept(frame, signal)
+    })
 
   for step, frame in seen {
     invariant every earlier in 0..step {
@@ -112,6 +191,9 @@ spec fn is_diamond_kept(now: Frame, signal: Signal) -> Bool {
 
 // The section by which the train has left the junction, if it has.
 pub fn exit_taken(frames: [Frame], train: Train) -> Section? {
+  claim (result is none) != has_left(frames, train)
+  claim every exit: Section { (result == exit) == leaves_by(frames, train, exit) }
+
   for frame in frames {
     :advanced(moved, :standing(exit)) = frame.event else continue
     if moved == train and exit.signal() is none { return exit }

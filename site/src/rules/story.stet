@@ -125,11 +125,20 @@ fn tell_failure(was: Frame, now: Frame, section: Section) -> Text {
 
 // The signal that went back to red between two steps with no train passing it.
 pub fn signal_put_back(was: Frame, now: Frame) -> Signal? {
+  claim (result is not none) == puts_back(was, now)
+
   route = try Route.all.first_where(
     route => was.railway.interlocking.stage(route) == :cleared
       and now.railway.interlocking.stage(route) == :locked
   )
   route.signal
+}
+
+pub spec fn puts_back(was: Frame, now: Frame) -> Bool {
+  any route: Route {
+    was.railway.interlocking.stage(route) == :cleared
+      and now.railway.interlocking.stage(route) == :locked
+  }
 }
 
 // Where a train goes when it leaves by this section.

@@ -199,7 +199,7 @@ pub fn signal_holding(now: Frame, train: Train) -> Signal? {
   if is_held { signal } else { none }
 }
 
-spec fn is_held_at(now: Frame, train: Train, signal: Signal) -> Bool {
+pub spec fn is_held_at(now: Frame, train: Train, signal: Signal) -> Bool {
   interlocking = now.railway.interlocking
   now.railway.place(train) == :standing(signal.berth)
     and is_red(interlocking, signal)

@@ -69,15 +69,11 @@ pub fn Frame.after(self, event: Event) -> Frame {
   proved require @allows(event)
   claim never panics
   claim is_safe_change(@railway, result.railway)
-  claim result.event == event and is_true_to_event(self, result)
+  claim result.event == event
+  claim is_true_to_event(self, result)
   claim result.lines_read == @lines_read + if event is :read(_) { 1 } else { 0 }
   claim result.faults_done == @faults_done + if event is :detector(_, _) { 1 } else { 0 }
-  claim every train: Train {
-    given = if event == :read(:move(train)) { 1 } else { 0 }
-    used = if is_passing_signal(event, train) { 1 } else { 0 }
-    result.movements.count_of(train) == @movements.count_of(train) + given - used
-  }
-
+  claim every train: Train { keeps_count(self, result, event, train) }
   claim every signal: Signal { keeps_queue(self, result, event, signal) }
 
   var railway = @railway
@@ -86,6 +82,13 @@ pub fn Frame.after(self, event: Event) -> Frame {
   }
 
   Frame { ..@noting(event), railway, event }
+}
+
+// A train gains a movement when one is read, and uses one up when it passes a signal.
+spec fn keeps_count(was: Frame, now: Frame, event: Event, train: Train) -> Bool {
+  given = if event == :read(:move(train)) { 1 } else { 0 }
+  used = if is_passing_signal(event, train) { 1 } else { 0 }
+  now.movements.count_of(train) == was.movements.count_of(train) + given - used
 }
 
 // A request joins the back of its signal's queue, and leaves the front when its route is locked.
@@ -111,6 +114,7 @@ fn Event.action(self) -> Action? {
 fn Frame.noting(take self, event: Event) -> Frame {
   proved require @allows(event)
   claim every signal: Signal { keeps_queue(old self, result, event, signal) }
+  claim every train: Train { keeps_count(old self, result, event, train) }
 
   match event {
     :read(order) => @accept(order)

@@ -107,7 +107,7 @@ spec fn has_left(seen: [Frame], train: Train) -> Bool {
   any frame in seen { is_leaving(frame, train) }
 }
 
-spec fn leaves_by(seen: [Frame], train: Train, exit: Section) -> Bool {
+pub spec fn leaves_by(seen: [Frame], train: Train, exit: Section) -> Bool {
   any step in 0..seen.size {
     is_leaving(seen[step], train)
       and seen[step].event == :advanced(train, :standing(exit))
@@ -115,7 +115,7 @@ spec fn leaves_by(seen: [Frame], train: Train, exit: Section) -> Bool {
   }
 }
 
-spec fn is_leaving(now: Frame, train: Train) -> Bool {
+pub spec fn is_leaving(now: Frame, train: Train) -> Bool {
   now.event is :advanced(mover, :standing(exit))
     and mover == train
     and every signal: Signal { signal.berth != exit }

@@ -3,29 +3,47 @@ import ./frame { Event, Frame, Request }
 import ./interlocking { Interlocking }
 import ./layout { Route, Section, Signal, Switch }
 import ./plan { Line, Order }
+import ./railway { is_safe_change }
 import ./trains { Place, Train }
 
-// A step's event says all that changed on the railway, so a run can be read from its events.
+pub spec fn is_safe_step(was: Frame, now: Frame) -> Bool {
+  is_safe_change(was.railway, now.railway) and is_true_to_event(was, now)
+}
+
+// A train moves, a route is locked, a detector fails or a signal is put back just when the step's
+// event says so. That lets the other claims read a run from its events.
 pub spec fn is_true_to_event(was: Frame, now: Frame) -> Bool {
-  (before, after) = (was.railway, now.railway)
-  (every train: Train {
+  tells_of_trains(was, now) and tells_of_routes(was, now) and tells_of_detectors(was, now)
+}
+
+spec fn tells_of_trains(was: Frame, now: Frame) -> Bool {
+  every train: Train {
     every from: Place {
       (now.event == :advanced(train, from))
-        == (before.place(train) == from and after.place(train) != from)
+        == (was.railway.place(train) == from and now.railway.place(train) != from)
     }
-  })
-    and (every route: Route {
-      (now.event == :locked(route))
-        == (before.interlocking.stage(route) == :free and after.interlocking.stage(route) != :free)
-    })
-    and every section: Section {
-      after.interlocking.has_failed(section)
-        == if now.event is :detector(at, has_failed) and at == section {
-          has_failed
-        } else {
-          before.interlocking.has_failed(section)
-        }
+  }
+}
+
+spec fn tells_of_routes(was: Frame, now: Frame) -> Bool {
+  every route: Route {
+    (before, after) = (was.railway.interlocking.stage(route), now.railway.interlocking.stage(route))
+    fails_on_it = now.event is :detector(section, true) and route.uses(section)
+    (before == :free and after != :free) == (now.event == :locked(route))
+      and (before != :cleared or (after == :locked) == fails_on_it)
+  }
+}
+
+spec fn tells_of_detectors(was: Frame, now: Frame) -> Bool {
+  every section: Section {
+    expected = if now.event is :detector(at, has_failed) and at == section {
+      has_failed
+    } else {
+      was.railway.interlocking.has_failed(section)
     }
+
+    now.railway.interlocking.has_failed(section) == expected
+  }
 }
 
 pub spec fn is_passing_signal(event: Event, train: Train) -> Bool {

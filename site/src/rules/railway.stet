@@ -121,6 +121,12 @@ pub proof fn unlocks_only_behind_trains(was: Railway, now: Railway, train: Train
 
 // Leaves out a train that has already been placed, or whose section is taken.
 pub fn Railway.new(standing: [(Train, Section)]) -> Railway {
+  claim every route: Route { result.interlocking.stage(route) == :free }
+  claim every train: Train {
+    result.place(train) == :away
+      or (result.place(train) is :standing(section) and standing.has((train, section)))
+  }
+
   var railway = Railway {}
   for (train, section) in standing { railway.put(train, section) }
   railway
@@ -167,6 +173,33 @@ pub fn Railway.apply(edit self, action: Action) -> Bool {
   claim result or self == old self
   claim never panics
 
+  // Only its own action moves a train, locks a route, or fails or repairs a detector.
+  claim every train: Train {
+    (@place(train) != old @place(train)) == (result and action == :advance(train))
+  }
+
+  claim every route: Route {
+    (old @interlocking.stage(route) == :free and @interlocking.stage(route) != :free)
+      == (result and action == :lock(route))
+  }
+
+  claim every section: Section {
+    @interlocking.has_failed(section)
+      == if action is :set_failed(at, has_failed) and at == section {
+        has_failed
+      } else {
+        old @interlocking.has_failed(section)
+      }
+  }
+
+  // Only a failure puts a signal back. A train never strays onto a route that's clear for another.
+  claim every route: Route {
+    if old @interlocking.stage(route) == :cleared {
+      (@interlocking.stage(route) == :locked)
+        == (action is :set_failed(section, true) and route.uses(section))
+    }
+  }
+
   match action {
     :move_switch(switch, lie) => @interlocking.move_switch(switch, lie)
     :lock(route) => @interlocking.lock(route)
@@ -208,6 +241,7 @@ fn Railway.depart(edit self, train: Train, berth: Section) -> Bool {
 
 fn Railway.run_on(edit self, train: Train, route: Route, head: u8) {
   proved require @place(train) == :running(route, head)
+  claim every other: Route { @interlocking.stage(other) == old @interlocking.stage(other) }
 
   // The train moves only onto track that's ahead of it, where no other train can be.
   prove every at in head..route.sections.size { is_ahead(route.sections[at], route, head) }

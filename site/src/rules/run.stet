@@ -3,12 +3,12 @@
 import ./frame { Event, Frame, Request }
 import ./history {
   accounts_for_movements, are_requests_settled, are_routes_settled, are_trains_settled, has_settled,
-  is_passing_signal, is_stuck, is_true_to_event, serves_in_order,
+  is_passing_signal, is_safe_step, is_stuck, serves_in_order,
 }
 import ./interlocking { Interlocking }
 import ./layout { Route, Signal, Switch }
 import ./plan { Plan }
-import ./railway { Railway, is_safe_change }
+import ./railway { Railway }
 import ./trains { Train }
 import ./work_left { can_go_on, every_step_gets_on, is_needed, next_request, work_left }
 
@@ -88,10 +88,6 @@ fn next_frame(now: Frame, plan: Plan, step: Int) -> Frame? {
 
 spec fn unread(now: Frame, plan: Plan) -> Int {
   max(plan.lines.size - now.lines_read, 0) + max(plan.faults.size - now.faults_done, 0)
-}
-
-spec fn is_safe_step(was: Frame, now: Frame) -> Bool {
-  is_safe_change(was.railway, now.railway) and is_true_to_event(was, now)
 }
 
 // The interlocking is quicker than a train, and the next line is read once both have settled. A

@@ -1,0 +1,106 @@
+// What a trainee is never praised for, whatever the list and the faults. These speak of where the
+// trains go, and don't use the goals' own definitions.
+import ./drills { Drill, goals_of, start }
+import ./frame { Frame }
+import ./goals { Goal, is_leaving, leaves_by }
+import ./history { is_safe_step }
+import ./layout { Route, Section }
+import ./plan { Plan }
+import ./run { run }
+import ./trains { Train }
+
+// No drill is solved with a train left behind, or sent down the wrong line.
+pub proof fn solutions_get_trains_home(drill: Drill, plan: Plan, train: Train) {
+  claim if run(start(drill), plan) returns frames {
+    if drill.is_solved_by(frames) {
+      is_away(frames[frames.size - 1], train) and every step in 1..frames.size {
+        if is_away(frames[step], train) and not is_away(frames[step - 1], train) {
+          frames[step - 1].railway.place(train) == :standing(train.exit)
+        }
+      }
+    }
+  }
+
+  frames = run(start(drill), plan)
+  if drill.is_solved_by(frames) {
+    prove goals_of(drill).has(:all_home)
+    prove Goal.all_home.is_met(frames, true)
+    prove every step in 1..frames.size {
+      if is_away(frames[step], train) and not is_away(frames[step - 1], train) {
+        frames[step - 1].railway.place(train) == :standing(train.exit)
+      }
+    } by {
+      goes_by_its_exit(frames, train, step)
+    }
+  }
+}
+
+// Dead detector isn't solved by a run that lets a train into platform 3.
+pub proof fn solutions_avoid_the_dead_detector(plan: Plan, train: Train) {
+  claim if run(start(:dead_detector), plan) returns frames {
+    if Drill.dead_detector.is_solved_by(frames) {
+      every frame in frames { not frame.railway.place(train).covers(:pf3) }
+    }
+  }
+
+  frames = run(start(:dead_detector), plan)
+  if Drill.dead_detector.is_solved_by(frames) {
+    prove is_kept_out(frames[0], :pf3)
+    prove Goal.stays_failed(:pf3).is_met(frames, true)
+    prove every step in 0..frames.size { is_kept_out(frames[step], :pf3) } by {
+      keeps_out(frames, :pf3, step)
+    }
+  }
+}
+
+// Back to red isn't solved unless a detector has failed in a route whose signal was clear.
+pub proof fn solutions_fail_a_clear_route(plan: Plan) {
+  claim if run(start(:put_back), plan) returns frames {
+    if Drill.put_back.is_solved_by(frames) {
+      any step in 1..frames.size {
+        frames[step].event is :detector(section, true) and any route: Route {
+          route.uses(section) and frames[step - 1].railway.interlocking.stage(route) == :cleared
+        }
+      }
+    }
+  }
+}
+
+spec fn is_away(now: Frame, train: Train) -> Bool { now.railway.place(train) == :away }
+
+proof fn never_comes_back(frames: [Frame], train: Train, step: Int) {
+  require 0 <= step < frames.size
+  require every at in 1..frames.size { is_safe_step(frames[at - 1], frames[at]) }
+  claim if not is_away(frames[step], train) {
+    every earlier in 0..step { not is_away(frames[earlier], train) }
+  }
+
+  if step > 0 { never_comes_back(frames, train, step - 1) }
+}
+
+proof fn goes_by_its_exit(frames: [Frame], train: Train, step: Int) {
+  require 0 < step < frames.size and frames[0].event == :start
+  require every at in 1..frames.size { is_safe_step(frames[at - 1], frames[at]) }
+  require is_away(frames[step], train) and not is_away(frames[step - 1], train)
+  claim frames[step - 1].railway.place(train) is :standing(exit) and leaves_by(frames, train, exit)
+
+  never_comes_back(frames, train, step - 1)
+  prove is_leaving(frames[step], train)
+  prove every earlier in 1..step { not is_leaving(frames[earlier], train) }
+}
+
+// No train is on the section, or has been let onto a route over it.
+spec fn is_kept_out(now: Frame, section: Section) -> Bool {
+  (every train: Train { not now.railway.place(train).covers(section) }) and every route: Route {
+    not route.uses(section) or now.railway.interlocking.stage(route) is :free | :locked
+  }
+}
+
+proof fn keeps_out(frames: [Frame], section: Section, step: Int) {
+  require 0 <= step < frames.size and is_kept_out(frames[0], section)
+  require every at in 1..frames.size { is_safe_step(frames[at - 1], frames[at]) }
+  require every at in 1..frames.size { frames[at].railway.interlocking.has_failed(section) }
+  claim is_kept_out(frames[step], section)
+
+  if step > 0 { keeps_out(frames, section, step - 1) }
+}

@@ -1,5 +1,6 @@
 import ./frame { Frame }
 import ./goals { Verdict }
+import ./helpers { solution }
 import ./plan { Order }
 import ./run { run }
 import ./trains { Train }
@@ -11,36 +12,6 @@ fn verdicts(drill: Drill, plan: Plan) -> List<Verdict> {
 }
 
 fn opening(drill: Drill) -> Frame { run(start(drill), given_plan(drill))[drill.opening_step] }
-
-// The change that each drill's brief leads to.
-fn solution(drill: Drill) -> Plan {
-  var plan = given_plan(drill)
-  match drill {
-    :diamond => plan.lines.swap(0, 1)
-    :forgotten => plan.insert(4, :request(:s3_main))
-    :dead_detector => {
-      plan.lines[0].order = :request(:s2_pf4)
-      plan.lines[2].order = :request(:s8_city)
-    }
-    :wrong_line => plan.lines.swap(0, 2)
-    :put_back => {
-      plan.add_fault(0, Fault { step: 9, section: :t3, has_failed: true })
-      plan.add_fault(1, Fault { step: 10, section: :t3, has_failed: false })
-    }
-    :gridlock => plan.lines[2].order = :request(:s1_pf1)
-    :free_play => plan = Plan(one_at_a_time)
-  }
-
-  plan
-}
-
-const one_at_a_time: List<Order> = [
-  :request(:s3_main), :move(:kalyan_slow), :request(:s5_harbour), :move(:panvel_local),
-  :request(:s1_pf2), :move(:kalyan_fast), :request(:s5_main), :move(:kalyan_fast),
-  :request(:s8_city), :move(:ladies_special), :request(:s2_pf3), :move(:csmt_fast),
-  :request(:s4_pf4), :move(:csmt_slow), :request(:s6_city), :move(:csmt_fast),
-  :request(:s8_city), :move(:csmt_slow),
-]
 
 test "every drill can be solved" {
   drill = each(Drill.all)

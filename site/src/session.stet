@@ -6,8 +6,8 @@ import ./saved
 import ./selection
 import ./rules/drills { Drill }
 import ./rules/layout { Section }
-import ./rules/plan { Fault, Order, Plan }
-import ./rules/progress { last_shared_step }
+import ./rules/plan { Order, Plan }
+import ./rules/progress { last_shared_step, toggle_after }
 import ./rules/run { run }
 
 pub table Speed | label: Str | step_time: Duration {
@@ -76,10 +76,9 @@ pub fn reorder(move: sortable.Move<Int>) {
 
 // Fails or repairs the detector as the very next step, and takes that step.
 pub fn toggle_detector(section: Section) {
-  has_failed = not @now.railway.interlocking.has_failed(section)
-  (done, fault) = (@now.faults_done, Fault { step: @step + 1, section, has_failed })
-  change(plan => plan.add_fault(done, fault))
-  go_to(fault.step)
+  (shown, at) = (@frames, @step)
+  change(plan => toggle_after(edit plan, shown, at, section))
+  go_to(at + 1)
 }
 
 pub fn remove_fault(index: Size) { change(plan => plan.remove_fault(index)) }

@@ -42,6 +42,11 @@ pub fn Plan.remove(edit self, id: Int) { @lines.retain(line => line.id != id) }
 pub fn Plan.add_fault(edit self, done: Size, fault: Fault) {
   @drop_faults(done, fault.section)
   @faults.insert(done, fault)
+
+  // A step has one event, so a fault that's in the way moves to the next.
+  for later in done + 1..@faults.size {
+    @faults[later].step = max(@faults[later].step, @faults[later - 1].step + 1)
+  }
 }
 
 // Removes a fault, and the later ones of the same detector, which depend on it.

@@ -57,6 +57,23 @@ test "removing a failure removes its repair, and leaves other detectors alone" {
   expect faults(tab) == ["DM fails at step 7"] and counter(tab).starts_with("Step 5 of")
 }
 
+test "a fault keeps its step, though the one before it was set for after the run had ended" {
+  tab = open_tab("/")
+  tab.type("Step", "40")
+  choose_section(tab, "DA")
+  tab.click("Fail the detector")
+  tab.click("Remove line 5")
+  tab.press_in("Step", "end")
+  choose_section(tab, "DM")
+  tab.click("Fail the detector")
+  expect faults(tab) == ["DA fails at step 33", "DM fails at step 34"]
+
+  tab.click("Signal S8, red")
+  tab.click("Add a request for S8 → City")
+  expect faults(tab) == ["DA fails at step 33", "DM fails at step 34"]
+  expect counter(tab) == "Step 34 of 46"
+}
+
 test "a section says what's on it, and whether it's locked" {
   tab = open_tab("/")
   choose_section(tab, "UM")

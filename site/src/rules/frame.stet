@@ -70,6 +70,8 @@ pub fn Frame.after(self, event: Event) -> Frame {
   claim never panics
   claim is_safe_change(@railway, result.railway)
   claim result.event == event
+  claim result.last_to_move
+    == if event is :advanced(train, _) { some(train) } else { @last_to_move }
   claim is_true_to_event(self, result)
   claim result.lines_read == @lines_read + if event is :read(_) { 1 } else { 0 }
   claim result.faults_done == @faults_done + if event is :detector(_, _) { 1 } else { 0 }
@@ -96,6 +98,14 @@ spec fn keeps_queue(was: Frame, now: Frame, event: Event, signal: Signal) -> Boo
   asked = if event is :read(order) { asked_of(signal, order) } else { [] }
   locked_for(signal, event) + waiting_for(signal, now.requests)
     == waiting_for(signal, was.requests) + asked
+}
+
+pub spec fn Event.route_being_set(self) -> Route? {
+  match self {
+    :check_passed(route) | :check_failed(route) | :switch_moved(route, _, _) | :locked(route) =>
+      route
+    else => none
+  }
 }
 
 fn Event.action(self) -> Action? {

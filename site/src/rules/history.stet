@@ -81,6 +81,11 @@ pub spec fn waiting_for(signal: Signal, requests: [Request]) -> [Route] {
   requests.flat_map(request => if request.route.signal == signal { [request.route] } else { [] })
 }
 
+pub proof fn lists_the_queue(requests: [Request], signal: Signal) {
+  claim waiting_for(signal, requests)
+    == requests.map(request => request.route).filter(route => route.signal == signal)
+}
+
 // Taking out a signal's oldest request takes the front off its queue, and leaves the others alone.
 pub proof fn takes_from_front(requests: [Request], at: Size, signal: Signal) {
   require at < requests.size

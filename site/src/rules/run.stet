@@ -112,6 +112,15 @@ fn next_event(now: Frame, plan: Plan, step: Int) -> Event? {
       and fault.has_failed == has_failed
   }
 
+  // Signals clear and sections unlock before a request goes on, and all of those before a train.
+  claim if result is some(event) and event.route_being_set() is some(route) {
+    are_routes_settled(now.railway.interlocking) and next_request(now)?.route == route
+  }
+
+  claim if result is some(:advanced(_, _)) {
+    are_routes_settled(now.railway.interlocking) and are_requests_settled(now)
+  }
+
   // A train passes a signal only when it has been told to move.
   claim if result is some(:advanced(train, _)) and now.railway.place(train).signal() is not none {
     now.movements.has(train)
@@ -141,8 +150,9 @@ fn locked_route_event(interlocking: Interlocking) -> Event? {
 fn request_event(now: Frame) -> Event? {
   claim (result is none) == are_requests_settled(now)
   claim if result is some(event) { now.allows(event) and is_needed(now, event) }
-  claim result is none
-    | some(:check_passed(_) | :check_failed(_) | :switch_moved(_, _, _) | :locked(_))
+  claim if result is some(event) {
+    event.route_being_set() is some(route) and next_request(now)?.route == route
+  }
 
   var served = List<Signal>()
   for at, request in now.requests {
@@ -193,6 +203,11 @@ fn setting_event(now: Frame, request: Request) -> Event? {
 // Trains take turns, beginning after the one that moved last.
 fn train_event(now: Frame) -> Event? {
   claim (result is none) == are_trains_settled(now)
+  claim if result is some(:advanced(train, _)) {
+    every other: Train {
+      not can_advance(now, other) or turn_of(now, train) <= turn_of(now, other)
+    }
+  }
 
   first = now.last_to_move.map(train => Int(train) + 1) else 0
   for turn in 0..Train.all.size {
@@ -201,6 +216,12 @@ fn train_event(now: Frame) -> Event? {
   }
 
   none
+}
+
+// Those after the last to move come first, and then the rest, each in the order of the table.
+spec fn turn_of(now: Frame, train: Train) -> Int {
+  has_had_turn = now.last_to_move is some(last) and Int(train) <= Int(last)
+  Int(train) + if has_had_turn { Train.all.size } else { 0 }
 }
 
 fn can_advance(now: Frame, train: Train) -> Bool {

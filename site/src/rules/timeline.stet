@@ -1,7 +1,8 @@
 // What each train does over a whole run.
 import ./frame { Frame }
+import ./layout { Signal }
 import ./trains { Train }
-import ./waits { signal_holding }
+import ./waits { is_held_at, signal_holding }
 
 pub type Activity = standing | held | running | gone
 
@@ -9,6 +10,8 @@ pub type Activity = standing | held | running | gone
 pub data Span { activity: Activity, from: Int, to: Int }
 
 pub fn activity(now: Frame, train: Train) -> Activity {
+  claim (result == :held) == any signal: Signal { is_held_at(now, train, signal) }
+
   place = now.railway.place(train)
   if place == :away { return :gone }
   if place.signal() is none { return :running }
@@ -30,5 +33,7 @@ pub fn spans(frames: [Frame], train: Train) -> List<Span> {
 }
 
 pub fn steps_held(frames: [Frame], train: Train) -> Int {
+  claim result == frames.count(frame => any signal: Signal { is_held_at(frame, train, signal) })
+
   frames.count(frame => activity(frame, train) == :held)
 }

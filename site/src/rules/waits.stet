@@ -1,5 +1,6 @@
 // Why a signal is red.
 import ./frame { Frame }
+import ./history { lists_the_queue, waiting_for }
 import ./interlocking { Interlocking }
 import ./layout { Lie, Route, Section, Signal, Switch }
 import ./trains { Train }
@@ -210,9 +211,16 @@ pub spec fn is_held_at(now: Frame, train: Train, signal: Signal) -> Bool {
 
 // The signal's other requests, which come after the route that its status is about.
 pub fn queued(now: Frame, signal: Signal) -> List<Route> {
+  // Each of the signal's requests is shown once, as the one that it's serving or as one of these.
+  claim waiting_for(signal, now.requests) == match status(now, signal) {
+    :waiting(route, :check | :set | :lock) => [route] + result
+    else => result
+  }
+
   requested = now.requests.map(request => request.route).filter(route => route.signal == signal)
   is_serving =
     signal.routes().any(route => now.railway.interlocking.stage(route) is :locked | :cleared)
+  proof lists_the_queue(now.requests, signal)
   if is_serving or requested.is_empty() { requested } else { requested[1..] }
 }
 

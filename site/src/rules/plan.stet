@@ -31,6 +31,10 @@ pub fn Order.label(self) -> Text {
 }
 
 pub fn Plan.insert(edit self, at: Size, order: Order) {
+  // Lines are dragged and removed by their ids, so the new one has an id of its own.
+  claim @lines.without(at) == old @lines and @lines[at].order == order
+  claim every line in old @lines { line.id != @lines[at].id }
+
   id = (@lines.map(line => line.id).max() else -1) + 1
   @lines.insert(at, Line { id, order })
 }

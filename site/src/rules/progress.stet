@@ -29,6 +29,14 @@ pub fn step_reading(frames: [Frame], index: Size) -> Size {
 
 // The first step after this one at which such an order is read.
 pub fn step_of_next(frames: [Frame], step: Size, order: Order) -> Int? {
+  claim if result is some(found) {
+    step < found < frames.size and frames[found].event == :read(order)
+  }
+
+  claim every between in step + 1..(result else frames.size) {
+    frames[between].event != :read(order)
+  }
+
   step + 1 + (try frames[step + 1..].find_where(frame => frame.event == :read(order)))
 }
 

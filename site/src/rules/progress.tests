@@ -1,4 +1,5 @@
 import ./drills { Drill, given_plan, start }
+import ./frame { Event }
 import ./railway { Railway }
 import ./run { run }
 
@@ -82,4 +83,30 @@ test "a fault that has made way for others keeps its new step when one of them i
 
   plan.remove_fault(0)
   expect plan.faults.map(fault => (fault.section, fault.step)) == [(:xt, 3), (:pf3, 4)]
+}
+
+fn serves(event: Event, order: Order) -> Bool {
+  match order {
+    :request(route) => event == :locked(route)
+    :move(train) => event is :advanced(mover, from) and mover == train and from.signal() is not none
+  }
+}
+
+test "a line is done once its order has been served as often as it's listed so far" (
+  drill: Drill,
+  extra: List<Order>,
+) {
+  orders = given_plan(drill).lines.map(line => line.order) + extra
+  plan = Plan(orders)
+  frames = run(start(drill), plan)
+  for index, order in orders {
+    listed = orders[..index + 1].count(other => other == order)
+    var read = 0, served = 0
+    for now in frames {
+      if now.event == :read(order) { read += 1 }
+      if serves(now.event, order) { served += 1 }
+      expect line_state(now, plan, index)
+        == if read < listed { :unread } else if served < listed { :waiting } else { :done }
+    }
+  }
 }

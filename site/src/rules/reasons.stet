@@ -96,6 +96,8 @@ fn switch_detail(now: Frame, switch: Switch) -> Text {
 
 // Why the switch can't move, or none if it can.
 pub fn immobility(now: Frame, switch: Switch) -> Text? {
+  claim (result is none) == now.railway.allows(:move_switch(switch, :normal))
+
   interlocking = now.railway.interlocking
   section = switch.section
   if interlocking.has_train(section) { return "a train is on {section.label}" }

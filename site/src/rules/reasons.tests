@@ -115,3 +115,16 @@ test "at every step of a busy run, just the free switches are set apart, and the
     expect places == places.sorted()
   }
 }
+
+test "a failed detector is blamed for the locks from there on, and not for one before it" {
+  frames = run(
+    Railway([(:panvel_local, :pf2)]),
+    Plan([:request(:s5_harbour), :move(:panvel_local)], faults: [
+      Fault { step: 8, section: :xt, has_failed: true },
+    ]),
+  )
+  stuck = "That route unlocks in order, and can't get past the failed detector in XT."
+  expect [Section.t3, Section.xt, Section.dh].map(
+    section => lock_detail(frames[8], :s5_harbour, section)
+  ) == ["That route unlocks a section at a time, as its train leaves each one.", stuck, stuck]
+}

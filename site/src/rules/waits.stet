@@ -145,6 +145,13 @@ pub fn status(now: Frame, signal: Signal) -> Status {
       == (is_red(now.railway.interlocking, signal) and is_serving(now, signal, route))
   }
 
+  // A route isn't shown as checked while something's in its way, or as set until it is.
+  claim if result is :waiting(route, :set | :lock) {
+    not is_blocked(now.railway.interlocking, route)
+  }
+
+  claim if result is :waiting(route, :lock | :clear) { now.railway.interlocking.is_set(route) }
+
   interlocking = now.railway.interlocking
   if interlocking.cleared_route(signal) is some(route) { return :clear(route) }
   if signal.routes().first_where(route => interlocking.stage(route) == :locked) is some(route) {

@@ -1,0 +1,23 @@
+import ../rules/layout { Route }
+import ../rules/plan { Fault, Plan }
+import ../rules/railway { Railway }
+import ../rules/run { run }
+
+const to_harbour = Plan([:request(:s5_harbour), :move(:panvel_local)], faults: [
+  Fault { step: 8, section: :t2, has_failed: true },
+])
+
+// The lights along S5 → Harbour at this step. Its train passes the signal at step 7.
+fn lights_at(step: Size) -> List<Light?> {
+  now = run(Railway([(:panvel_local, :pf2)]), to_harbour)[step]
+  Route.s5_harbour.sections.map(section => light(now, section, lie_along(:s5_harbour, section)))
+}
+
+test "the track ahead of a train is lit as locked once its signal has gone back to red" {
+  expect lights_at(6) == [:cleared, :cleared, :cleared, :cleared]
+  expect lights_at(7) == [:occupied, :locked, :locked, :locked]
+}
+
+test "a failed detector is lit as failed, even under a train" {
+  expect lights_at(8) == [:failed, :locked, :locked, :locked]
+}

@@ -94,15 +94,10 @@ pub proof fn takes_from_front(requests: [Request], at: Size, signal: Signal) {
     == waiting_for(signal, requests)
 
   (ahead, behind) = (requests[..at], requests[at + 1..])
-  prove requests == ahead + [requests[at]] + behind
-  prove requests.without(at) == ahead + behind
-  prove waiting_for(signal, ahead + behind)
-    == waiting_for(signal, ahead) + waiting_for(signal, behind)
   prove waiting_for(signal, requests)
     == waiting_for(signal, ahead)
       + waiting_for(signal, [requests[at]])
       + waiting_for(signal, behind)
-  prove if signal == requests[at].route.signal { waiting_for(signal, ahead).is_empty() }
 }
 
 // Nothing is left to do. Each train has gone or is at a signal, and if it has been told to move,

@@ -271,8 +271,4 @@ fn Railway.run_on(edit self, train: Train, route: Route, head: u8) {
   }
 
   prove every other: Train { other == train or @place(other) == was.place(other) }
-  prove every section: Section {
-    @place(train).covers(section)
-      == (route.sections[head] == section or route.sections.get(head + 1) == section)
-  }
 }

@@ -23,7 +23,6 @@ pub proof fn solutions_get_trains_home(drill: Drill, plan: Plan, train: Train) {
 
   frames = run(start(drill), plan)
   if drill.is_solved_by(frames) {
-    prove goals_of(drill).has(:all_home)
     prove Goal.all_home.is_met(frames, true)
     prove every step in 1..frames.size {
       if is_away(frames[step], train) and not is_away(frames[step - 1], train) {

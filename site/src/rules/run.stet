@@ -137,6 +137,11 @@ fn next_event(now: Frame, plan: Plan, step: Int) -> Event? {
 
 fn locked_route_event(interlocking: Interlocking) -> Event? {
   claim (result is none) == are_routes_settled(interlocking)
+  claim match result {
+    some(:cleared(route)) => interlocking.can_clear(route)
+    some(:released(route, section)) => interlocking.releasable(route) == section
+    else => result is none
+  }
 
   for route in Route.all {
     if interlocking.can_clear(route) { return :cleared(route) }
@@ -203,6 +208,7 @@ fn setting_event(now: Frame, request: Request) -> Event? {
 // Trains take turns, beginning after the one that moved last.
 fn train_event(now: Frame) -> Event? {
   claim (result is none) == are_trains_settled(now)
+  claim if result is some(event) { event is :advanced(_, _) and now.allows(event) }
   claim if result is some(:advanced(train, _)) {
     every other: Train {
       not can_advance(now, other) or turn_of(now, train) <= turn_of(now, other)

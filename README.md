@@ -30,24 +30,55 @@ The lanes, their totals, the train's tag on the diagram, the signal's explanatio
 
 These are proved, for every order of requests, movements and detector failures.
 
+**Safety**
+
 - No section is ever locked for two routes at once.
 - A switch never moves while it's locked, while a train is on it, or while its detector has failed.
 - A signal is clear only while its whole route is set, locked and empty, with no failed detector.
-- Two trains are never on the same section, though a driver obeys nothing but signals.
-- A running train's route stays locked under it and ahead of it, with its switches lying the right way.
+- A clear signal is green just when the next one is clear too, or there's none. Otherwise it's yellow.
+- A route's locks go only once a train has passed its signal, and only behind that train. They go in order, and never from a section that has a train or a failed detector.
+- A failure in a clear route puts its signal back to red, and the route stays locked. Nothing else turns a signal red, but a train that passes it.
+- Two trains are never on the same section, though a driver obeys nothing but signals. A working detector shows a train just where there is one.
+- A train passes only a clear signal, and then follows that route to its end. The route stays locked under it and ahead of it, and each switch there leads it on along the rails.
+
+**A whole run**
+
+- Each signal that a train passes uses up exactly one of the movements that have been read for it. So it never passes one without being told to.
+- One signal's routes are locked in the order that they're listed, and no request is lost or made up.
+- Every run comes to an end, and only once every line and fault has been read and nothing more can be done. By then, any route that's still waiting to be locked, cleared or released has a train, a failed detector or a lock in its way, or is queued behind one that has.
+- The next step is always chosen in the order below, and a fault is chosen as soon as it's due. That a run counts its steps rightly for this is only tested.
+- Working out a run, telling its steps, listing a route's reasons and judging a goal never panic.
+
+**Explanations**
+
 - The obstacles that are found for a route are exactly the trains, failed detectors, other locks and wrongly lying switches on it. A free route can be locked, and a locked one cleared, just when there are none.
-- The route that's explained for a red signal is the one that it's serving. Which of its requests is the oldest is only tested.
-- At any one step, a train is found to be held just when it is, in the meaning above.
-- The step that's chosen next never takes a train past a signal unless it has a movement waiting.
+- The route that's explained for a red signal is the one that it's serving, and its other requests are the ones listed as queued, in order.
+- At any one step, a train is found to be held just when it is, in the meaning above. Its total is the number of those steps.
+
+**Goals**
+
+- Each of the five kinds of goal is met just when it should be. It's missed from the step that rules it out, or else at the end. A drill is solved just when its run has a step and all of its goals are met.
+- No drill is solved with a train left behind, or sent down the wrong line.
 - The diamond is never solved by a run in which the Panvel local is on the diamond, bound for the harbour line, before the CSMT fast has been on it.
+- Dead detector is never solved with a train in platform 3, or Back to red without a failure in a clear route.
 
-The proofs take the route table in `layout.stet` as given. That its routes match the track in the drawing is only tested. So are these:
+### Where the proofs stop
 
-- Routes do get set and released, in the order below, and every run comes to an end.
+They're about the functions in `rules/`, and not about what the page draws. They take a failed detector to be known as failed, and don't cover running out of memory. They take as given where each switch and signal stands, each train's booked line, and each drill's trains and goals.
+
+The route table in `layout.stet` is proved to follow the rails in `track_plan.stet`, which is a second table, written by hand. The helpers that the code shares with the safety claims, such as `holds`, `needs` and `covers`, have claims of their own.
+
+These are only tested:
+
+- The routes match the track in the drawing.
 - The page puts a route's obstacles into the right words, order and colours, and leaves none out.
 - The diagram, the list, the train lanes, the route table and the goals show what the run holds.
-- Each goal is missed at the right step, and says why.
-- Every drill can be solved, and none is solved as it's given.
+- A missed goal says why, and names the right step. A second judge checks that on every list that's one changed line or one added failure from a drill's given list or its solution.
+- Every drill can be solved, and none is solved as it's given. Each change of one line that solves a drill is listed in a test.
+- A new fault is the very next step, and leaves the past alone. A detector's failures and repairs alternate, and each keeps its step.
+- Rewinding, undoing and saving.
+
+That the page asks only for a step that's in the run is checked as it runs.
 
 ## What was decided
 
@@ -59,8 +90,9 @@ The brief leaves these open. The owner has confirmed three of them: a signal cle
 - A movement takes a train past one signal, and waits for as long as that's red.
 - Sections unlock in order, each once it reads empty behind the train. So a platform stays locked until its train leaves, and a failed detector keeps the rest of the route locked.
 - A failure in a clear route puts the signal back to red and keeps the route locked. The signal clears again by itself after the repair.
-- A fault keeps its step when the list is reordered. If the run ends sooner, it happens at the end.
+- A fault keeps its step when the list is reordered. If the run ends sooner, it happens at the end. Adding a fault fixes those before it at the steps that they're shown at, and moves on any later one whose step it takes.
 - "CSMT fast is first over the diamond" is met from the step at which that train passes S2. It's missed if, before then, XT is locked for another signal's route, even one that no train takes, or if the run ends with neither.
+- "Never held" is met once the train has left the junction. "Stays failed throughout" counts from step 1, and is met only at the end.
 - A run with no lines and no faults isn't judged. A drill keeps its tick once it has been solved, whatever becomes of its list or its goals.
 - There are no overlaps, flank protection or cancelling of routes. This teaches the idea, and isn't any railway's rule book.
 
@@ -70,6 +102,7 @@ The brief leaves these open. The owner has confirmed three of them: a signal cle
 |-|-|
 | rules/layout, interlocking, trains, railway | The junction, and the safety rules with their claims |
 | rules/plan, frame, run | Turning a list into a run of steps |
+| rules/track_plan, history, work_left, solutions | Only claims and proofs: about the rails, a whole run, why it ends, and what solves a drill |
 | rules/waits, reasons, story | Why a signal is red, which trains are held and what has just happened, as data and in words |
 | rules/drills, goals, progress, timeline | The exercises, and reading a run back |
 | session, selection, saved, commands | The page's state and keys |

@@ -58,6 +58,16 @@ test "two tabs on different drills don't erase each other's work" {
   expect lines(first).size == 15
 }
 
+test "a change in one tab doesn't erase what another has added to the same drill" {
+  (first, second) = (open_tab("/"), open_tab("/"))
+  given = lines(first)
+  second.click("S3")
+  second.click("Add a request for S3 → Main")
+  first.click("Remove line 1")
+  second.reload()
+  expect lines(second) == given[1..3] + ["Request S3 → Main"] + given[3..]
+}
+
 test "saved work that can't be read gives the first drill" {
   tab = open_tab("/")
   tab.store(:local, "why-the-signal-stays-red", `{"drill": "no_such_drill"}`)

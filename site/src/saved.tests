@@ -68,6 +68,60 @@ test "a change in one tab doesn't erase what another has added to the same drill
   expect lines(second) == given[1..3] + ["Request S3 → Main"] + given[3..]
 }
 
+type Deed = add | remove | undo | reset | go_to_end | change_drill
+type Deeds = List<(Bool, Deed)> where it.size <= 12
+
+test "whatever is done in two tabs, each shows the newest list, and undoes only its own changes" (
+  deeds: Deeds,
+) {
+  set_time_limit(2m)
+  (tabs, titles) = ([open_tab("/"), open_tab("/")], ["The diamond", "Gridlock"])
+  given = [Drill.diamond, Drill.gridlock].map(
+    drill => given_plan(drill).lines.map(line => line.order.label())
+  )
+
+  // Each drill's list, and then each tab's drill and the lists that it can go back to.
+  var lists = copy given, open = [0, 0], earlier = List.filled(2, List<List<Text>>())
+  for (is_second, deed) in deeds {
+    (own, other) = if is_second { (1, 0) } else { (0, 1) }
+    (tab, drill) = (tabs[own], open[own])
+    was = copy lists[drill]
+    match deed {
+      :add => {
+        tab.press("r")
+        tab.click("Add a request")
+        tab.click(role(:menuitem, "S4 → PF3"))
+        lists[drill].insert(0, "Request S4 → PF3")
+      }
+      :remove => if not was.is_empty() {
+        tab.click("Remove line 1")
+        _ = lists[drill].remove(0)
+      }
+      :undo => {
+        tab.press("ctrl+z")
+        if earlier[own].pop() is some(list) { lists[drill] = list }
+      }
+      :reset => if was != given[drill] {
+        tab.click("Reset")
+        lists[drill] = given[drill]
+      }
+      :go_to_end => tab.press_in("Step", "end")
+      :change_drill => {
+        open[own] = 1 - drill
+        tab.click(role(:tab, titles[open[own]]))
+        earlier[own].clear()
+      }
+    }
+
+    if lists[drill] != was {
+      if deed != :undo { earlier[own].push(was) }
+      if open[other] == drill { earlier[other].clear() }
+    }
+
+    for at, shown in tabs { expect lines(shown) == lists[open[at]] }
+  }
+}
+
 test "saved work that can't be read gives the first drill" {
   tab = open_tab("/")
   tab.store(:local, "why-the-signal-stays-red", `{"drill": "no_such_drill"}`)

@@ -18,7 +18,7 @@ Pick a drill. There are six puzzles, and a free play with six trains.
 - **Drag, add or remove lines** in the list of requests and movements. If that changes the past, the page rewinds to just before the first difference.
 - **Click a stretch of track** to fail or repair its detector, as the next step.
 
-The browser remembers each drill's list, and which drills are solved. If two tabs change the same drill, the later change wins.
+The browser remembers each drill's list, and which drills are solved. If two tabs have the same drill open, each follows the other's changes, and can't undo them.
 
 ## What "held" means
 

@@ -3,12 +3,13 @@ import json { Json }
 import storage
 import ./rules/drills { Drill, given_plan }
 import ./rules/plan { Plan }
+import ./session
 
 // `plans` has only the drills whose plans the trainee has changed.
 data Work { drill: Drill = :diamond, plans: Map<Drill, Plan> = Map(), solved: List<Drill> = [] }
 Work is Json
 
-live work = storage.slot("why-the-signal-stays-red", Work {})
+live work = storage.slot("why-the-signal-stays-red", Work {}, on.outside_change: session.catch_up())
 
 pub fn last_drill() -> Drill { @work.value.drill }
 

@@ -1,4 +1,5 @@
-import test_tabs { css, open_tab, role }
+import random
+import test_tabs { css, open_tab, role, wait }
 import ./helpers { choose_section, counter, lines }
 
 with test_tabs
@@ -68,13 +69,37 @@ test "a change in one tab doesn't erase what another has added to the same drill
   expect lines(second) == given[1..3] + ["Request S3 → Main"] + given[3..]
 }
 
-type Deed = add | remove | undo | reset | go_to_end | change_drill
-type Deeds = List<(Bool, Deed)> where it.size <= 12
+test "a tab says that another has changed its drill, and rewinds if that changes the past" {
+  (first, second) = (open_tab("/"), open_tab("/"))
+  first.press_in("Step", "end")
+  second.click("Remove line 6")
+  expect first.is_visible("This drill was changed in another tab.")
+  expect counter(first) == "Step 36 of 36"
+}
 
-test "whatever is done in two tabs, each shows the newest list, and undoes only its own changes" (
-  deeds: Deeds,
-) {
-  set_time_limit(2m)
+test "a list that couldn't be saved stays on show when another tab saves something else" {
+  (first, second) = (open_tab("/"), open_tab("/"))
+  first.set_storage_full(true)
+  first.click("Remove line 1")
+  first.set_storage_full(false)
+  second.click(role(:tab, "Gridlock"))
+  expect lines(first).size == 5
+}
+
+test "a list stays on show when the saved work is damaged from outside" {
+  tab = open_tab("/")
+  tab.click("Remove line 1")
+  tab.store(:local, "why-the-signal-stays-red", `{"drill": "no_such_drill"}`)
+  wait(1s)
+  expect lines(tab).size == 5
+}
+
+type Deed = add | remove | undo | reset | go_to_end | change_drill
+
+// This needs Chromium, where opening a tab is slow, so it has a few long sessions.
+test "whatever is done in two tabs, each shows the newest list, and undoes only its own changes" {
+  set_time_limit(3m)
+  var rng = random.new(each(1, 2, 3))
   (tabs, titles) = ([open_tab("/"), open_tab("/")], ["The diamond", "Gridlock"])
   given = [Drill.diamond, Drill.gridlock].map(
     drill => given_plan(drill).lines.map(line => line.order.label())
@@ -82,8 +107,9 @@ test "whatever is done in two tabs, each shows the newest list, and undoes only 
 
   // Each drill's list, and then each tab's drill and the lists that it can go back to.
   var lists = copy given, open = [0, 0], earlier = List.filled(2, List<List<Text>>())
-  for (is_second, deed) in deeds {
-    (own, other) = if is_second { (1, 0) } else { (0, 1) }
+  for _ in 0..50 {
+    (own, deed) = (rng.below(2), Deed.all[rng.below(Deed.all.size)])
+    other = 1 - own
     (tab, drill) = (tabs[own], open[own])
     was = copy lists[drill]
     match deed {

@@ -99,15 +99,28 @@ fn change(make: fn(edit Plan)) {
   adopt(changed)
 }
 
-// If the new plan changes the past, this rewinds to just before the first difference.
 fn adopt(take plan: Plan) {
+  saved.keep_plan(@drill, plan)
+  show(plan)
+}
+
+// Takes up what another tab has made of this drill, which the next change here would otherwise erase.
+pub fn catch_up() {
+  newest = saved.plan_for(@drill)
+  if newest == @plan { return }
+  toasts.show("This drill was changed in another tab.")
+  @history.clear()
+  show(newest)
+}
+
+// If the new plan changes the past, this rewinds to just before the first difference.
+fn show(take plan: Plan) {
   shared = last_shared_step(@frames, run(drills.start(@drill), plan), @step)
   if shared < @step {
     toasts.show("Rewound to step {shared}, since what follows has changed.")
   }
 
   go_to(shared)
-  saved.keep_plan(@drill, plan)
   @plan = plan
 }
 

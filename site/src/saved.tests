@@ -1,6 +1,8 @@
+import json
 import random
-import test_tabs { css, open_tab, role, wait }
+import test_tabs { BrowserTab, css, open_blank_tab, open_tab, role, wait }
 import ./helpers { choose_section, counter, lines }
+import ./rules/plan { Fault }
 
 with test_tabs
 
@@ -153,4 +155,35 @@ test "saved work that can't be read gives the first drill" {
   tab.store(:local, "why-the-signal-stays-red", `{"drill": "no_such_drill"}`)
   tab.reload()
   expect counter(tab) == "Step 8 of 44"
+}
+
+fn faults(tab: BrowserTab) -> List<Text> { tab.texts(css(".fault .link")) }
+
+// Opens The diamond with this plan saved for it, however its faults are ordered.
+fn open_saved(plan: Plan) -> BrowserTab {
+  tab = open_blank_tab()
+  tab.store(:local, "why-the-signal-stays-red", json.encode(Work {
+    plans: Map.of([plan], it => (Drill.diamond, it)),
+  }))
+
+  tab.visit("/")
+  tab
+}
+
+// An earlier version of the page saved this, when a fault was added to a run that had been
+// shortened.
+test "faults that were saved out of order stay at their steps when the list grows" {
+  var plan = given_plan(:diamond)
+  plan.remove(4)
+  plan.faults = [
+    Fault { step: 41, section: :da, has_failed: true },
+    Fault { step: 34, section: :dm, has_failed: true },
+  ]
+
+  tab = open_saved(plan)
+  expect faults(tab) == ["DA fails at step 33", "DM fails at step 34"]
+  tab.press_in("Step", "end")
+  tab.click("S8")
+  tab.click("Add a request for S8 → City")
+  expect faults(tab) == ["DA fails at step 33", "DM fails at step 34"]
 }

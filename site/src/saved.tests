@@ -2,6 +2,7 @@ import json
 import random
 import test_tabs { BrowserTab, css, open_blank_tab, open_tab, role, wait }
 import ./helpers { choose_section, counter, lines }
+import ./rules/layout { Section }
 import ./rules/plan { Fault }
 
 with test_tabs
@@ -186,4 +187,22 @@ test "faults that were saved out of order stay at their steps when the list grow
   tab.click("S8")
   tab.click("Add a request for S8 → City")
   expect faults(tab) == ["DA fails at step 33", "DM fails at step 34"]
+}
+
+// The diamond's trains don't use these, so its run outlasts all of the steps that are tried.
+const bystanders: [Section] = [:da, :t1, :dm]
+
+test "a saved plan plays as it did, and removing one fault moves no other, whatever their order" {
+  steps = [each(5, 6, 30), each(5, 6, 30), each(5, 6, 30)]
+  var plan = given_plan(:diamond), expected = List<Text>(), last = 0
+  for at, section in bystanders {
+    plan.faults.push(Fault { step: steps[at], section, has_failed: true })
+    last = max(steps[at], last + 1)
+    expected.push("{section.label} fails at step {last}")
+  }
+
+  tab = open_saved(plan)
+  expect faults(tab) == expected
+  tab.click("Remove the fault at step {steps[0]}")
+  expect faults(tab) == expected[1..]
 }

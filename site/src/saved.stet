@@ -1,8 +1,10 @@
 // What the browser remembers between visits.
 import json { Json }
 import storage
-import ./rules/drills { Drill, given_plan }
+import ./rules/drills { Drill, given_plan, start }
 import ./rules/plan { Plan }
+import ./rules/progress { fix_faults }
+import ./rules/run { run }
 import ./session
 
 // `plans` has only the drills whose plans the trainee has changed.
@@ -13,7 +15,17 @@ live work = storage.slot("why-the-signal-stays-red", Work {}, on.outside_change:
 
 pub fn last_drill() -> Drill { @work.value.drill }
 
-pub fn plan_for(drill: Drill) -> Plan { @work.value.plans.get(drill) else given_plan(drill) }
+pub fn plan_for(drill: Drill) -> Plan {
+  var plan = copy (@work.value.plans.get(drill) else return given_plan(drill))
+
+  // A browser may hold a plan with its faults out of order, which would move at the next change.
+  if not plan.has_faults_in_order() {
+    frames = run(start(drill), plan)
+    fix_faults(edit plan, frames, plan.faults.size)
+  }
+
+  plan
+}
 
 pub fn is_solved(drill: Drill) -> Bool { @work.value.solved.has(drill) }
 

@@ -41,6 +41,15 @@ pub fn Plan.insert(edit self, at: Size, order: Order) {
 
 pub fn Plan.remove(edit self, id: Int) { @lines.retain(line => line.id != id) }
 
+// Whether each fault is set for a later step than the one before it, so that none holds another up.
+pub fn Plan.has_faults_in_order(self) -> Bool {
+  for later in 1..@faults.size {
+    if @faults[later].step <= @faults[later - 1].step { return false }
+  }
+
+  true
+}
+
 // Adds a fault after the first `done` of them. It replaces whatever was to happen to that detector
 // later, so that failures and repairs still alternate.
 pub fn Plan.add_fault(edit self, done: Size, fault: Fault) {

@@ -45,12 +45,17 @@ pub fn step_of_fault(frames: [Frame], index: Size) -> Size {
   frames.partition_point(frame => frame.faults_done <= index)
 }
 
+// Sets the first `count` faults for the steps at which they happen in the plan's run.
+pub fn fix_faults(edit plan: Plan, frames: [Frame], count: Size) {
+  for index in 0..count { plan.faults[index].step = step_of_fault(frames, index) }
+}
+
 // Has the detector fail, or be repaired, just after this step of the plan's run.
 pub fn toggle_after(edit plan: Plan, frames: [Frame], step: Size, section: Section) {
   now = frames[step]
 
   // A fault that came early, since the run had ended, would hold this one up if the run grew again.
-  for index in 0..now.faults_done { plan.faults[index].step = step_of_fault(frames, index) }
+  fix_faults(edit plan, frames, now.faults_done)
 
   has_failed = not now.railway.interlocking.has_failed(section)
   plan.add_fault(now.faults_done, Fault { step: step + 1, section, has_failed })

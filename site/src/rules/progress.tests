@@ -110,3 +110,14 @@ test "a line is done once its order has been served as often as it's listed so f
     }
   }
 }
+
+test "fixing every fault where it happens puts them in order, and changes no step of the run" (
+  drill: Drill,
+  faults: List<(i8, Section, Bool)>,
+) {
+  var plan = given_plan(drill)
+  plan.faults = faults.map(((step, section, has_failed)) => Fault { step, section, has_failed })
+  frames = run(start(drill), plan)
+  fix_faults(edit plan, frames, faults.size)
+  expect plan.has_faults_in_order() and run(start(drill), plan) == frames
+}

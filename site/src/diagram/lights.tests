@@ -21,3 +21,9 @@ test "the track ahead of a train is lit as locked once its signal has gone back 
 test "a failed detector is lit as failed, even under a train" {
   expect lights_at(8) == [:failed, :locked, :locked, :locked]
 }
+
+test "a route isn't lit as checked once a detector on it has failed" {
+  plan = Plan([:request(:s5_harbour)], faults: [Fault { step: 3, section: :dh, has_failed: true }])
+  frames = run(Railway([]), plan)
+  expect [2, 3].map(step => light(frames[step], :t2, :normal)) == [:checked, :free]
+}

@@ -104,7 +104,8 @@ fn adopt(take plan: Plan) {
   show(plan)
 }
 
-// Takes up what another tab has made of this drill, which the next change here would otherwise erase.
+// Takes up what another tab has made of this drill, which the next change here would otherwise
+// erase.
 pub fn catch_up() {
   newest = saved.plan_for(@drill)
   if newest == @plan { return }

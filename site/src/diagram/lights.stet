@@ -1,6 +1,7 @@
 // How a section is lit on the diagram.
 import ../rules/frame { Frame }
-import ../rules/layout { Lie, Section }
+import ../rules/layout { Lie, Section, Signal }
+import ../rules/waits { status }
 import ./geometry { lie_along }
 
 pub table Light | label: Str {
@@ -14,6 +15,13 @@ pub table Light | label: Str {
 
 // The light on one way through a section, or none if a switch leads the other way.
 pub fn light(now: Frame, section: Section, lie: Lie) -> Light? {
+  // Track is lit as checked only for a route that its signal's explanation shows as checked.
+  claim if result == :checked {
+    any signal: Signal {
+      status(now, signal) is :waiting(route, :set | :lock) and route.uses(section)
+    }
+  }
+
   interlocking = now.railway.interlocking
   if way_through(now, section) is some(way) and way != lie { return none }
   if interlocking.has_failed(section) { return :failed }

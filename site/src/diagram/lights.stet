@@ -30,10 +30,10 @@ pub fn light(now: Frame, section: Section, lie: Lie) -> Light? {
     return if interlocking.stage(route) == :cleared { :cleared } else { :locked }
   }
 
-  is_checked = now.requests.any(
-    request => request.check == :passed
-      and request.route.uses(section)
-      and (section != :xt or lie_along(request.route, section) == lie)
+  is_checked = Signal.all.any(
+    signal => status(now, signal) is :waiting(route, :set | :lock)
+      and route.uses(section)
+      and (section != :xt or lie_along(route, section) == lie)
   )
   if is_checked { :checked } else { :free }
 }

@@ -128,3 +128,13 @@ test "a failed detector is blamed for the locks from there on, and not for one b
     section => lock_detail(frames[8], :s5_harbour, section)
   ) == ["That route unlocks a section at a time, as its train leaves each one.", stuck, stuck]
 }
+
+test "a lock that's stuck behind two failed detectors names them both" {
+  plan = Plan([:request(:s5_harbour), :move(:panvel_local)], faults: [
+    Fault { step: 8, section: :t2, has_failed: true },
+    Fault { step: 9, section: :t3, has_failed: true },
+  ])
+  expect told(end_of(Railway([(:panvel_local, :pf2)]), plan), :s2_pf3) == [
+    "XT is locked for S5 → Harbour. That route unlocks in order, and can't get past the failed detectors in 2T and 3T.",
+  ]
+}

@@ -138,3 +138,37 @@ test "a lock that's stuck behind two failed detectors names them both" {
     "XT is locked for S5 → Harbour. That route unlocks in order, and can't get past the failed detectors in 2T and 3T.",
   ]
 }
+
+fn is_named(section: Section, reason: Reason) -> Bool {
+  reason.obstacle == :failed(section)
+    or (reason.detail.cut_text("failed detector") is (_, some(names))
+      and names.contains(section.label))
+}
+
+fn repairing(take plan: Plan, sections: [Section]) -> Plan {
+  plan.faults.extend(sections.map(section => Fault { step: 99, section, has_failed: false }))
+  plan
+}
+
+test "repairing the detectors that a signal names does as much for it as repairing them all" {
+  used = each(Route.all)
+  choice = each(0..1 << used.sections.size)
+  railway = Railway([(:kalyan_slow, used.signal.berth)])
+  var plan = Plan([:request(used), :move(:kalyan_slow)]), failed = List<Section>()
+
+  // Any of the route's detectors fail, just after its train has passed the signal.
+  passing = run(railway, plan).find_where(frame => frame.event is :advanced(_, _))
+    else panic("it never passed")
+  for at, section in used.sections {
+    if (choice >> at) % 2 == 0 { continue }
+    failed.push(section)
+    plan.faults.push(Fault { step: passing + failed.size, section, has_failed: true })
+  }
+
+  (stuck, mended) = (end_of(railway, plan), end_of(railway, repairing(plan, failed)))
+  for wanted in Route.all {
+    named = failed.filter(section => reasons(stuck, wanted).any(it => is_named(section, it)))
+    expect obstacles(end_of(railway, repairing(plan, named)).railway.interlocking, wanted)
+      == obstacles(mended.railway.interlocking, wanted)
+  }
+}

@@ -73,12 +73,18 @@ pub fn lock_detail(now: Frame, route: Route, section: Section) -> Text {
     return "That route unlocks behind {train.label}, which has yet to pass {signal.label}."
   }
 
+  var failed = List<Text>()
   for earlier in route.sections {
     if interlocking.holds(route, earlier) and interlocking.has_failed(earlier) {
-      return "That route unlocks in order, and can't get past the failed detector in {earlier.label}."
+      failed.push(earlier.label)
     }
 
     if earlier == section { break }
+  }
+
+  if not failed.is_empty() {
+    detectors = if failed.size == 1 { "detector" } else { "detectors" }
+    return "That route unlocks in order, and can't get past the failed {detectors} in {listed(failed)}."
   }
 
   if interlocking.releasable(route) == section {

@@ -56,6 +56,13 @@ test "repairing the dead detector, or removing its failure, doesn't count" {
     == [:missed("Its detector is working."), :met]
 }
 
+test "a detector that worked for a while isn't said to be working once it has failed again" {
+  var plan = solution(:dead_detector)
+  plan.add_fault(1, Fault { step: 5, section: :pf3, has_failed: false })
+  plan.add_fault(2, Fault { step: 6, section: :pf3, has_failed: true })
+  expect verdicts(:dead_detector, plan) == [:missed("Its detector works at step 5."), :met]
+}
+
 test "a train that's never told to move doesn't count as never held" {
   expect verdicts(:diamond, Plan([:request(:s2_pf4)]))[0] == :missed("It never gets through.")
 }

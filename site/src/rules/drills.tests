@@ -52,8 +52,8 @@ test "repairing the dead detector, or removing its failure, doesn't count" {
   var repaired = given_plan(:dead_detector), removed = given_plan(:dead_detector)
   repaired.add_fault(1, Fault { step: 5, section: :pf3, has_failed: false })
   removed.remove_fault(0)
-  expect verdicts(:dead_detector, each(repaired, removed))
-    == [:missed("Its detector is working."), :met]
+  expect verdicts(:dead_detector, repaired) == [:missed("Its detector works at step 5."), :met]
+  expect verdicts(:dead_detector, removed) == [:missed("Its detector works at step 1."), :met]
 }
 
 test "a detector that worked for a while isn't said to be working once it has failed again" {

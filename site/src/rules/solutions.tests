@@ -158,7 +158,7 @@ fn decided_by(goal: Goal, was: Frame, now: Frame, step: Int) -> Verdict? {
       }
     }
     :stays_failed(section) => if not after.has_failed(section) {
-      return :missed("Its detector is working.")
+      return :missed("Its detector works at step {step}.")
     }
     :signal_put_back => {
       is_any_dropped = Signal.all.any(

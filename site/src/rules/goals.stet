@@ -48,8 +48,13 @@ pub fn Goal.judge(self, frames: [Frame], step: Size) -> Verdict {
     :never_held(train) => judge_never_held(seen, is_over, train)
     :first_over_diamond(train, signal) => judge_first_over_diamond(seen, is_over, train, signal)
     :stays_failed(section) => {
-      works = seen[1..].any(frame => not frame.railway.interlocking.has_failed(section))
-      if works { :missed("Its detector is working.") } else if is_over { :met } else { :open }
+      for at in 1..seen.size {
+        if not seen[at].railway.interlocking.has_failed(section) {
+          return :missed("Its detector works at step {at}.")
+        }
+      }
+
+      if is_over { :met } else { :open }
     }
     :signal_put_back => {
       for at in 1..seen.size {

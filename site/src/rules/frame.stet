@@ -78,6 +78,11 @@ pub fn Frame.after(self, event: Event) -> Frame {
   claim every train: Train { keeps_count(self, result, event, train) }
   claim every signal: Signal { keeps_queue(self, result, event, signal) }
 
+  // Passing a check is a step of its own.
+  claim every request in result.requests {
+    request.check != :passed or @requests.has(request) or event == :check_passed(request.route)
+  }
+
   var railway = @railway
   if event.action() is some(action) and not railway.apply(action) {
     panic("the railway refused a step that was chosen for it")

@@ -127,6 +127,11 @@ pub fn Railway.new(standing: [(Train, Section)]) -> Railway {
       or (result.place(train) is :standing(section) and standing.has((train, section)))
   }
 
+  // A train is left out only if another is standing where it was to be.
+  claim every (train, section) in standing {
+    result.place(train) != :away or any other: Train { result.place(other) == :standing(section) }
+  }
+
   var railway = Railway {}
   for (train, section) in standing { railway.put(train, section) }
   railway

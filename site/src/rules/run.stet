@@ -94,6 +94,7 @@ spec fn unread(now: Frame, plan: Plan) -> Int {
 // fault that's set for after the end of the run happens at the end.
 fn next_event(now: Frame, plan: Plan, step: Int) -> Event? {
   claim if result is some(event) { now.allows(event) and is_needed(now, event) }
+  claim if result is some(event) { follows_its_check(now, event) }
   claim if result is some(:read(order)) { plan.lines.get(now.lines_read)?.order == order }
   claim if result is none | some(:read(_)) { has_settled(now) }
   claim if result is none {
@@ -135,6 +136,16 @@ fn next_event(now: Frame, plan: Plan, step: Int) -> Event? {
   fault.map(late => Event.detector(late.section, late.has_failed))
 }
 
+// A route's switches move, and it's locked, only once it has passed its check and while it's free.
+spec fn follows_its_check(now: Frame, event: Event) -> Bool {
+  if event is :switch_moved(route, _, _) | :locked(route) {
+    now.first_request(route.signal)?.check == :passed
+      and route.sections.all(section => now.railway.interlocking.is_available(section))
+  } else {
+    true
+  }
+}
+
 fn locked_route_event(interlocking: Interlocking) -> Event? {
   claim (result is none) == are_routes_settled(interlocking)
   claim match result {
@@ -155,6 +166,7 @@ fn locked_route_event(interlocking: Interlocking) -> Event? {
 fn request_event(now: Frame) -> Event? {
   claim (result is none) == are_requests_settled(now)
   claim if result is some(event) { now.allows(event) and is_needed(now, event) }
+  claim if result is some(event) { follows_its_check(now, event) }
   claim if result is some(event) {
     event.route_being_set() is some(route) and next_request(now)?.route == route
   }
@@ -181,6 +193,7 @@ fn setting_event(now: Frame, request: Request) -> Event? {
   proved require is_stuck(now.railway.interlocking, request) or next_request(now) == request
   claim (result is none) == is_stuck(now.railway.interlocking, request)
   claim if result is some(event) { now.allows(event) and is_needed(now, event) }
+  claim if result is some(event) { follows_its_check(now, event) }
 
   (interlocking, route) = (now.railway.interlocking, request.route)
   if not route.sections.all(section => interlocking.is_available(section)) {

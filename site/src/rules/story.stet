@@ -126,6 +126,13 @@ fn tell_failure(was: Frame, now: Frame, section: Section) -> Text {
 // The signal that went back to red between two steps with no train passing it.
 pub fn signal_put_back(was: Frame, now: Frame) -> Signal? {
   claim (result is not none) == puts_back(was, now)
+  claim if result is some(signal) {
+    any route: Route {
+      route.signal == signal
+        and was.railway.interlocking.stage(route) == :cleared
+        and now.railway.interlocking.stage(route) == :locked
+    }
+  }
 
   route = try Route.all.first_where(
     route => was.railway.interlocking.stage(route) == :cleared

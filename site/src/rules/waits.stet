@@ -140,6 +140,10 @@ pub type Status = unrequested | waiting(Route, next: Phase) | clear(Route)
 
 pub fn status(now: Frame, signal: Signal) -> Status {
   claim (result is :clear(_)) != is_red(now.railway.interlocking, signal)
+  claim if result is :clear(route) {
+    route.signal == signal and now.railway.interlocking.stage(route) == :cleared
+  }
+
   claim every route: Route {
     (result is :waiting(awaited, _) and awaited == route)
       == (is_red(now.railway.interlocking, signal) and is_serving(now, signal, route))

@@ -9,6 +9,16 @@ It's written in Stet, whose pages are experimental. It has been tried only in Ch
     stet prove
     stet release        # writes the site to site/dist
 
+## Questions for the owner
+
+The brief doesn't settle these. Each says what the page does today.
+
+1. **Should Undo outlast a change of drill or a reload?** It doesn't, and Reset doesn't ask first. So Reset and then another drill loses a list for good. There's no Redo either. Reset could ask, or each drill could keep its Undo steps.
+2. **Should a trainee's own fault be able to spoil Dead detector?** Failing another detector at step 0 moves PF3's failure to step 2, so "stays failed throughout" is missed, even after that fault is removed. Undo or Reset mends it. The drill's own failure could be kept at step 1.
+3. **Should Back to red need a failure ahead of the train, and its repair, as its brief says?** Any clear signal counts, even one that's cleared after the train has left.
+4. **Where should a new line go after another change?** Lines that are added in a row keep their order. After an Undo, a removal, a drag or a fault, the next goes before all of the unread lines again, as the note by the buttons says. It could go on after the last one added.
+5. **Should a movement for a train that has left be marked "waiting"?** It is, to the end of the run. It could have a mark of its own.
+
 ## Using it
 
 Pick a drill. There are six puzzles, and a free play with six trains.
@@ -16,7 +26,7 @@ Pick a drill. There are six puzzles, and a free play with six trains.
 - **Click a signal** to list everything that it's waiting for. What's blocking its route comes first, in red, and is boxed on the diagram. A switch that has to move, and whose section has no train, failed detector or lock, comes after that in blue, with no box. Each group is in the order that a train meets them. Where the trouble comes from another signal, "Ask" follows the trail there.
 - **Play, step or rewind** with the buttons, the slider, or the keys P, N, B and R.
 - **Drag, add or remove lines** in the list of requests and movements. If that changes the past, the page rewinds to just before the first difference.
-- **Click a stretch of track** to fail or repair its detector, as the next step.
+- **Click a stretch of track** for its report, whose button fails or repairs its detector as the next step. That replaces the detector's later failures and repairs.
 
 The browser remembers each drill's list, and which drills are solved. If two tabs have the same drill open, each follows the other's changes, and can't undo them.
 
@@ -44,6 +54,8 @@ These are proved, for every order of requests, movements and detector failures.
 **A whole run**
 
 - Each signal that a train passes uses up exactly one of the movements that have been read for it. So it never passes one without being told to.
+- A train is left out at the start only if another is standing in its place.
+- A route's switches move, and it's locked, only after its check has passed in a step of its own, and while nothing is in its way.
 - One signal's routes are locked in the order that they're listed, and no request is lost or made up.
 - Every run comes to an end, and only once every line and fault has been read and nothing more can be done. By then, any route that's still waiting to be locked, cleared or released has a train, a failed detector or a lock in its way, or is queued behind one that has.
 - The next step is always chosen in the order below, and a fault is chosen as soon as it's due. That a run counts its steps rightly for this is only tested.
@@ -53,6 +65,8 @@ These are proved, for every order of requests, movements and detector failures.
 
 - The obstacles that are found for a route are exactly the trains, failed detectors, other locks and wrongly lying switches on it. A free route can be locked, and a locked one cleared, just when there are none.
 - The route that's explained for a red signal is the one that it's serving, and its other requests are the ones listed as queued, in order.
+- The route that's named for a clear signal is the one that's clear, and the signal that a failure is said to put back is one that it did.
+- The diagram's light for a section is "Checked" only if a signal's explanation shows a route over it as checked, with nothing in its way. That it's lit whenever it should be is only tested.
 - At any one step, a train is found to be held just when it is, in the meaning above. Its total is the number of those steps.
 
 **Goals**
@@ -64,19 +78,19 @@ These are proved, for every order of requests, movements and detector failures.
 
 ### Where the proofs stop
 
-They're about the functions in `rules/`, and not about what the page draws. They take a failed detector to be known as failed, and don't cover running out of memory. They take as given where each switch and signal stands, each train's booked line, and each drill's trains and goals.
+They're about the functions in `rules/` and the choice of a section's light, and not about what the page draws. They take a failed detector to be known as failed, and don't cover running out of memory. They take as given where each switch and signal stands, each train's booked line, and each drill's trains and goals.
 
 The route table in `layout.stet` is proved to follow the rails in `track_plan.stet`, which is a second table, written by hand. The helpers that the code shares with the safety claims, such as `holds`, `needs` and `covers`, have claims of their own.
 
 These are only tested:
 
 - The routes match the track in the drawing.
-- The page puts a route's obstacles into the right words, order and colours, and leaves none out.
+- The page puts a route's obstacles into the right words, order and colours, and leaves none out. It names every failed detector that's keeping a section of the route locked.
 - The diagram, the list, the train lanes, the route table and the goals show what the run holds.
-- A missed goal says why, and names the right step. A second judge checks that on every list that's one changed line or one added failure from a drill's given list or its solution.
+- A missed goal says why, from the right step. A second judge checks that on every list that's one changed line or one added failure from a drill's given list or its solution.
 - Every drill can be solved, and none is solved as it's given. Each change of one line that solves a drill is listed in a test.
 - A new fault is the very next step, and leaves the past alone. A detector's failures and repairs alternate, and each keeps its step.
-- Rewinding, undoing and saving.
+- Rewinding, undoing and saving, in one tab or two.
 
 That the page asks only for a step that's in the run is checked as it runs.
 
@@ -90,7 +104,7 @@ The brief leaves these open. The owner has confirmed three of them: a signal cle
 - A movement takes a train past one signal, and waits for as long as that's red.
 - Sections unlock in order, each once it reads empty behind the train. So a platform stays locked until its train leaves, and a failed detector keeps the rest of the route locked.
 - A failure in a clear route puts the signal back to red and keeps the route locked. The signal clears again by itself after the repair.
-- A fault keeps its step when the list is reordered. If the run ends sooner, it happens at the end. Adding a fault fixes those before it at the steps that they're shown at, and moves on any later one whose step it takes.
+- A fault keeps its step when the list is reordered. If the run ends sooner, it happens at the end. Adding a fault fixes those before it at the steps that they're shown at, and moves on any later one whose step it takes. A saved list whose faults are out of order opens with each fixed at the step where it plays.
 - "CSMT fast is first over the diamond" is met from the step at which that train passes S2. It's missed if, before then, XT is locked for another signal's route, even one that no train takes, or if the run ends with neither.
 - "Never held" is met once the train has left the junction. "Stays failed throughout" counts from step 1, and is met only at the end.
 - A run with no lines and no faults isn't judged. A drill keeps its tick once it has been solved, whatever becomes of its list or its goals.

@@ -9,16 +9,6 @@ It's written in Stet, whose pages are experimental. It has been tried only in Ch
     stet prove
     stet release        # writes the site to site/dist
 
-## Questions for the owner
-
-The brief doesn't settle these. Each says what the page does today.
-
-1. **Should Undo outlast a change of drill or a reload?** It doesn't, and Reset doesn't ask first. So Reset and then another drill loses a list for good. There's no Redo either. Reset could ask, or each drill could keep its Undo steps.
-2. **Should a trainee's own fault be able to spoil Dead detector?** Failing another detector at step 0 moves PF3's failure to step 2, so "stays failed throughout" is missed, even after that fault is removed. Undo or Reset mends it. The drill's own failure could be kept at step 1.
-3. **Should Back to red need a failure ahead of the train, and its repair, as its brief says?** Any clear signal counts, even one that's cleared after the train has left.
-4. **Where should a new line go after another change?** Lines that are added in a row keep their order. After an Undo, a removal, a drag or a fault, the next goes before all of the unread lines again, as the note by the buttons says. It could go on after the last one added.
-5. **Should a movement for a train that has left be marked "waiting"?** It is, to the end of the run. It could have a mark of its own.
-
 ## Using it
 
 Pick a drill. There are six puzzles, and a free play with six trains.
@@ -104,11 +94,19 @@ The brief leaves these open. The owner has confirmed three of them: a signal cle
 - A movement takes a train past one signal, and waits for as long as that's red.
 - Sections unlock in order, each once it reads empty behind the train. So a platform stays locked until its train leaves, and a failed detector keeps the rest of the route locked.
 - A failure in a clear route puts the signal back to red and keeps the route locked. The signal clears again by itself after the repair.
-- A fault keeps its step when the list is reordered. If the run ends sooner, it happens at the end. Adding a fault fixes those before it at the steps that they're shown at, and moves on any later one whose step it takes. A saved list whose faults are out of order opens with each fixed at the step where it plays.
+- A fault keeps its step when the list is reordered. If the run ends sooner, it happens at the end. Adding a fault fixes those before it at the steps that they're shown at, and moves on any later one whose step it takes.
 - "CSMT fast is first over the diamond" is met from the step at which that train passes S2. It's missed if, before then, XT is locked for another signal's route, even one that no train takes, or if the run ends with neither.
 - "Never held" is met once the train has left the junction. "Stays failed throughout" counts from step 1, and is met only at the end.
-- A run with no lines and no faults isn't judged. A drill keeps its tick once it has been solved, whatever becomes of its list or its goals.
 - There are no overlaps, flank protection or cancelling of routes. This teaches the idea, and isn't any railway's rule book.
+
+The owner has decided these too.
+
+- Lines that are added in a row keep their order. After an Undo, a removal, a drag or a fault, the next goes before all of the unread lines again, as the note by the buttons says.
+- An empty list with a detector fault is judged. A run with no lines and no faults isn't.
+- A drill keeps its tick once it has been solved, whatever becomes of its list or its goals. That goes even for a tick that a false solution earned.
+- A fault that was moved on to make way for another doesn't go back to its first step when that one is removed.
+- A list that was saved with its faults out of order plays as it did. It opens with each fixed at the step where it plays.
+- Saved work that can't be read opens as a fresh start. At the next save, a copy of it is kept in the browser, under the key "why-the-signal-stays-red.unread".
 
 ## The code
 

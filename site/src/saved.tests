@@ -151,11 +151,13 @@ test "whatever is done in two tabs, each shows the newest list, and undoes only 
   }
 }
 
-test "saved work that can't be read gives the first drill" {
+test "saved work that can't be read gives the first drill, and a copy of it is kept" {
   tab = open_tab("/")
   tab.store(:local, "why-the-signal-stays-red", `{"drill": "no_such_drill"}`)
   tab.reload()
   expect counter(tab) == "Step 8 of 44"
+  tab.click("Remove line 1")
+  expect tab.stored(:local, "why-the-signal-stays-red.unread") == `{"drill": "no_such_drill"}`
 }
 
 fn faults(tab: BrowserTab) -> List<Text> { tab.texts(css(".fault .link")) }

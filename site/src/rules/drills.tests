@@ -94,6 +94,11 @@ test "it's missed at the end of a run in which neither happens, but an empty lis
   expect verdicts(:diamond, Plan([])) == [:open, :open, :open]
 }
 
+test "an empty list with a detector fault is judged" {
+  plan = Plan([], faults: given_plan(:dead_detector).faults)
+  expect verdicts(:dead_detector, plan) == [:met, :missed("Ladies special is still here.")]
+}
+
 fn every_order_of(orders: [Order]) -> List<List<Order>> {
   if orders.is_empty() { return [[]] }
   every_order_of(orders[1..])

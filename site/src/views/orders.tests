@@ -48,6 +48,15 @@ test "new lines are read next, in the order they were added, and the past stays 
   expect counter(tab).starts_with("Step 6 of")
 }
 
+test "after another change, a new line goes before all of the unread lines again" {
+  tab = open_tab("/")
+  tab.click("S3")
+  tab.click("Add a request for S3 → Main")
+  expect tab.is_visible("goes in as line 5")
+  tab.click("Remove line 7")
+  expect tab.is_visible("goes in as line 4")
+}
+
 test "removing a line while playing pauses, and Undo and Reset bring it back" {
   tab = open_tab("/")
   before = lines(tab)

@@ -1,4 +1,4 @@
-import test_tabs { BrowserTab, css, open_tab }
+import test_tabs { BrowserTab, css, open_tab, role }
 
 // Opens the first drill, rewound to its start.
 pub fn open_at_start() -> BrowserTab {
@@ -41,4 +41,16 @@ pub fn raise(tab: BrowserTab, line: Int, places: Int) {
 
 pub fn choose_section(tab: BrowserTab, label: Str) {
   tab.click(css("[data-section='{label}'] .name"))
+}
+
+pub const two_lines: List<Text> = ["Request S4 → PF3", "Move CSMT slow"]
+
+pub fn open_free_play_with_two_lines() -> BrowserTab {
+  tab = open_tab("/")
+  tab.click(role(:tab, "Free play"))
+  tab.click("Add a request")
+  tab.click(role(:menuitem, "S4 → PF3"))
+  tab.click("Add a movement")
+  tab.click(role(:menuitem, "CSMT slow"))
+  tab
 }

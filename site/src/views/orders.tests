@@ -1,5 +1,7 @@
 import test_tabs { css, open_tab, role, wait }
-import ../helpers { counter, lines, narration, raise, reasons_shown }
+import ../helpers {
+  counter, lines, narration, open_free_play_with_two_lines, raise, reasons_shown, two_lines,
+}
 
 with test_tabs
 
@@ -72,6 +74,24 @@ test "removing a line while playing pauses, and Undo and Reset bring it back" {
   expect counter(tab) == "Step 0 of 0" and tab.has_text(css(".orders"), "The list is empty.")
   tab.click("Reset")
   expect lines(tab) == before and tab.is_disabled("Reset")
+}
+
+test "Reset asks first, and keeping the list changes nothing" {
+  tab = open_free_play_with_two_lines()
+  tab.type("Step", "3")
+  for key in ["escape", "enter"] {
+    tab.click("Reset")
+    expect lines(tab) == two_lines
+    expect tab.is_visible("Reset Free play?") and tab.is_focused("Keep the list")
+    expect tab.has_text(css("dialog"), "Its lines and faults will be replaced")
+    tab.press("ctrl+z")
+    tab.press(key)
+    expect not tab.is_visible("Reset Free play?")
+    expect lines(tab) == two_lines and counter(tab).starts_with("Step 3 of")
+  }
+
+  tab.click("Undo")
+  expect lines(tab) == two_lines[..1]
 }
 
 test "a line can be dragged with the mouse" {

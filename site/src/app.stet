@@ -1,5 +1,6 @@
 import icons { Icon }
 import extra/zoomable { Zoomable }
+import widgets/dialog
 import widgets/shortcuts
 import widgets/tabs
 import widgets/toasts
@@ -18,6 +19,9 @@ import ./views/log { Log }
 import ./views/orders { Orders }
 import ./views/player { Player }
 import ./views/route_table { RouteTable }
+
+// No button, key or task resets a list without a yes.
+claim before session.reset() { dialog.confirm returned true }
 
 view Page() {
   var listener = shortcuts.Listener()

@@ -16,6 +16,7 @@ Pick a drill. There are six puzzles, and a free play with six trains.
 - **Click a signal** to list everything that it's waiting for. What's blocking its route comes first, in red, and is boxed on the diagram. A switch that has to move, and whose section has no train, failed detector or lock, comes after that in blue, with no box. Each group is in the order that a train meets them. Where the trouble comes from another signal, "Ask" follows the trail there.
 - **Play, step or rewind** with the buttons, the slider, or the keys P, N, B and R.
 - **Drag, add or remove lines** in the list of requests and movements. If that changes the past, the page rewinds to just before the first difference.
+- **Reset** puts back the drill's lines and faults as they were given. It asks first, and keeping the list is the default.
 - **Click a stretch of track** for its report, whose button fails or repairs its detector as the next step. That replaces the detector's later failures and repairs.
 
 The browser remembers each drill's list, and which drills are solved. If two tabs have the same drill open, each follows the other's changes, and can't undo them.
@@ -66,9 +67,13 @@ These are proved, for every order of requests, movements and detector failures.
 - The diamond is never solved by a run in which the Panvel local is on the diamond, bound for the harbour line, before the CSMT fast has been on it.
 - Dead detector is never solved with a train in platform 3, or Back to red without a failure in a clear route.
 
+**A trainee's work**
+
+- Nothing on the page calls Reset until a question has been answered with a yes.
+
 ### Where the proofs stop
 
-They're about the functions in `rules/` and the choice of a section's light, and not about what the page draws. They take a failed detector to be known as failed, and don't cover running out of memory. They take as given where each switch and signal stands, each train's booked line, and each drill's trains and goals.
+They're about the functions in `rules/`, the choice of a section's light and when Reset is called, and not about what the page draws. They take a failed detector to be known as failed, and don't cover running out of memory. They take as given where each switch and signal stands, each train's booked line, and each drill's trains and goals.
 
 The route table in `layout.stet` is proved to follow the rails in `track_plan.stet`, which is a second table, written by hand. The helpers that the code shares with the safety claims, such as `holds`, `needs` and `covers`, have claims of their own.
 

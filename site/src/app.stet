@@ -38,6 +38,7 @@ view Page() {
       <References/>
     </header>
     <main><tabs.Panel id="drills" class="drill"><Workspace/></tabs.Panel></main>
+    <dialog.ConfirmDialog/>
     <toasts.ToastList/>
     <tooltips.Tooltips/>
   </div>

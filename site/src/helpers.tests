@@ -39,6 +39,11 @@ pub fn raise(tab: BrowserTab, line: Int, places: Int) {
   tab.press("space")
 }
 
+pub fn reset(tab: BrowserTab) {
+  tab.click("Reset")
+  tab.click("Replace the list")
+}
+
 pub fn choose_section(tab: BrowserTab, label: Str) {
   tab.click(css("[data-section='{label}'] .name"))
 }

@@ -1,7 +1,7 @@
 import json
 import random
 import test_tabs { BrowserTab, css, open_blank_tab, open_tab, role, wait }
-import ./helpers { choose_section, counter, lines }
+import ./helpers { choose_section, counter, lines, reset }
 import ./rules/layout { Section }
 import ./rules/plan { Fault }
 
@@ -20,7 +20,7 @@ test "each drill keeps its own changes, through a change of drill and a reload" 
   tab.click(role(:tab, "The diamond"))
   expect lines(tab)[0] == "Request S2 → PF4" and tab.count(css(".fault")) == 0
 
-  tab.click("Reset")
+  reset(tab)
   tab.reload()
   expect counter(tab) == "Step 8 of 44"
 }
@@ -131,7 +131,7 @@ test "whatever is done in two tabs, each shows the newest list, and undoes only 
         if earlier[own].pop() is some(list) { lists[drill] = list }
       }
       :reset => if was != given[drill] {
-        tab.click("Reset")
+        reset(tab)
         lists[drill] = given[drill]
       }
       :go_to_end => tab.press_in("Step", "end")

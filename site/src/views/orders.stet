@@ -1,6 +1,7 @@
 // The list of route requests and train movements, which the trainee can rearrange.
 import icons { Icon }
 import extra/sortable { Sortable }
+import widgets/dialog
 import widgets/menus { Menu, MenuItem }
 import ../rules/layout { Route }
 import ../rules/plan { Line }
@@ -15,7 +16,7 @@ pub view Orders() {
         <Icon name={icons.undo_2}/>
         "Undo"
       </button>
-      <button class="ghost small" disabled={not session.is_changed} on.click={session.reset()}>
+      <button class="ghost small" disabled={not session.is_changed} on.click={ask_to_reset()}>
         "Reset"
       </button>
     </header>
@@ -35,6 +36,19 @@ pub view Orders() {
     </Sortable>
     <Additions/>
   </section>
+}
+
+action ask_to_reset() {
+  skip if running
+
+  is_agreed = await dialog.confirm(
+    "Reset {session.drill.title}?",
+    detail: "Its lines and faults will be replaced, and the drill will be as it was given.",
+    accept: "Replace the list",
+    decline: "Keep the list",
+    is_destructive: true,
+  )
+  if is_agreed { session.reset() }
 }
 
 view Row(line: Line) {

@@ -1,6 +1,6 @@
 import test_tabs { css, open_tab, role, wait }
 import ../helpers {
-  counter, lines, narration, open_free_play_with_two_lines, raise, reasons_shown, two_lines,
+  counter, lines, narration, open_free_play_with_two_lines, raise, reasons_shown, reset, two_lines,
 }
 
 with test_tabs
@@ -72,7 +72,7 @@ test "removing a line while playing pauses, and Undo and Reset bring it back" {
 
   for _ in 0..6 { tab.click("Remove line 1") }
   expect counter(tab) == "Step 0 of 0" and tab.has_text(css(".orders"), "The list is empty.")
-  tab.click("Reset")
+  reset(tab)
   expect lines(tab) == before and tab.is_disabled("Reset")
 }
 

@@ -1,7 +1,9 @@
 import json
 import random
 import test_tabs { BrowserTab, css, open_blank_tab, open_tab, role, wait }
-import ./helpers { choose_section, counter, lines, reset }
+import ./helpers {
+  choose_section, counter, lines, open_free_play_with_two_lines, raise, reset, two_lines,
+}
 import ./rules/layout { Section }
 import ./rules/plan { Fault }
 
@@ -23,6 +25,29 @@ test "each drill keeps its own changes, through a change of drill and a reload" 
   reset(tab)
   tab.reload()
   expect counter(tab) == "Step 8 of 44"
+}
+
+test "each drill keeps its own Undo steps, until the page is reloaded" {
+  tab = open_free_play_with_two_lines()
+  reset(tab)
+  expect lines(tab) == []
+  tab.click(role(:tab, "The diamond"))
+  given = lines(tab)
+  raise(tab, 2, 1)
+
+  tab.click(role(:tab, "Free play"))
+  expect tab.is_enabled("Undo")
+  tab.click("Undo")
+  expect lines(tab) == two_lines
+  tab.click(role(:tab, "The diamond"))
+  expect lines(tab) == [given[1], given[0]] + given[2..]
+  tab.click("Undo")
+  expect lines(tab) == given
+
+  tab.reload()
+  expect lines(tab) == given and tab.is_disabled("Undo")
+  tab.click(role(:tab, "Free play"))
+  expect lines(tab) == two_lines and tab.is_disabled("Undo")
 }
 
 test "a drill is marked once it has been solved and played to the end" {
@@ -78,6 +103,23 @@ test "a tab says that another has changed its drill, and rewinds if that changes
   second.click("Remove line 6")
   expect first.is_visible("This drill was changed in another tab.")
   expect counter(first) == "Step 36 of 36"
+}
+
+test "another tab's change drops the Undo steps of that drill alone, though it isn't open here" {
+  first = open_tab("/")
+  raise(first, 2, 1)
+  first.click(role(:tab, "Free play"))
+  first.click("Add a request for S2 → PF3")
+  second = open_tab("/")
+  second.click(role(:tab, "The diamond"))
+  second.click("Remove line 6")
+
+  first.click(role(:tab, "The diamond"))
+  expect lines(first).size == 5 and first.is_disabled("Undo")
+  first.click(role(:tab, "Free play"))
+  expect lines(first) == ["Request S2 → PF3"] and first.is_enabled("Undo")
+  first.click("Undo")
+  expect lines(first) == [] and lines(second).size == 5
 }
 
 test "a list that couldn't be saved stays on show when another tab saves something else" {

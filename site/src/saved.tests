@@ -150,8 +150,8 @@ test "whatever is done in two tabs, each shows the newest list, and undoes only 
     drill => given_plan(drill).lines.map(line => line.order.label())
   )
 
-  // Each drill's list, and then each tab's drill and the lists that it can go back to.
-  var lists = copy given, open = [0, 0], earlier = List.filled(2, List<List<Text>>())
+  // Each drill's list, each tab's drill, and the lists that a tab can go back to in a drill.
+  var lists = copy given, open = [0, 0], earlier = [[List<List<Text>>(); 2]; 2]
   for _ in 0..50 {
     (own, deed) = (rng.below(2), Deed.all[rng.below(Deed.all.size)])
     other = 1 - own
@@ -170,7 +170,7 @@ test "whatever is done in two tabs, each shows the newest list, and undoes only 
       }
       :undo => {
         tab.press("ctrl+z")
-        if earlier[own].pop() is some(list) { lists[drill] = list }
+        if earlier[own][drill].pop() is some(list) { lists[drill] = list }
       }
       :reset => if was != given[drill] {
         reset(tab)
@@ -180,16 +180,18 @@ test "whatever is done in two tabs, each shows the newest list, and undoes only 
       :change_drill => {
         open[own] = 1 - drill
         tab.click(role(:tab, titles[open[own]]))
-        earlier[own].clear()
       }
     }
 
     if lists[drill] != was {
-      if deed != :undo { earlier[own].push(was) }
-      if open[other] == drill { earlier[other].clear() }
+      if deed != :undo { earlier[own][drill].push(was) }
+      earlier[other][drill].clear()
     }
 
-    for at, shown in tabs { expect lines(shown) == lists[open[at]] }
+    for at, shown in tabs {
+      expect lines(shown) == lists[open[at]]
+      expect shown.is_disabled("Undo") == earlier[at][open[at]].is_empty()
+    }
   }
 }
 

@@ -16,10 +16,11 @@ Pick a drill. There are six puzzles, and a free play with six trains.
 - **Click a signal** to list everything that it's waiting for. What's blocking its route comes first, in red, and is boxed on the diagram. A switch that has to move, and whose section has no train, failed detector or lock, comes after that in blue, with no box. Each group is in the order that a train meets them. Where the trouble comes from another signal, "Ask" follows the trail there.
 - **Play, step or rewind** with the buttons, the slider, or the keys P, N, B and R.
 - **Drag, add or remove lines** in the list of requests and movements. If that changes the past, the page rewinds to just before the first difference.
+- **Undo** takes back the last change to the drill that's open, even a Reset. Each drill keeps its own steps until the page is reloaded or closed. There's no Redo.
 - **Reset** puts back the drill's lines and faults as they were given. It asks first, and keeping the list is the default.
 - **Click a stretch of track** for its report, whose button fails or repairs its detector as the next step. That replaces the detector's later failures and repairs.
 
-The browser remembers each drill's list, and which drills are solved. If two tabs have the same drill open, each follows the other's changes, and can't undo them.
+The browser remembers each drill's list, and which drills are solved. If two tabs have the same drill open, each follows the other's changes. When one tab changes a drill, the other drops its Undo steps for that drill alone, whether or not it's open there.
 
 ## What "held" means
 

@@ -16,9 +16,12 @@ pub table Speed | label: Str | step_time: Duration {
   fast          | "4×"       | 300ms
 }
 
+// A drill's Undo steps, which are good only while its plan is the one that they led to.
+data Trail { history: undo.History<Plan> = undo.History.new(), latest: Plan }
+
 pub var drill = saved.last_drill()
 pub var plan = saved.plan_for(saved.last_drill())
-var history = undo.History<Plan>.new()
+var trails = Map<Drill, Trail>()
 pub var step: Int = first_step(saved.last_drill())
 pub var is_playing = false
 pub var speed = Speed.slow
@@ -33,14 +36,13 @@ pub live is_at_end = @step == @last_step
 
 pub live is_solved = @is_at_end and @drill.is_solved_by(@frames)
 
-pub live can_undo = @history.can_undo()
+pub live can_undo = @trails.get(@drill) is some(trail) and trail.history.can_undo()
 pub live is_changed = @plan != drills.given_plan(@drill)
 
 pub fn open(drill: Drill) {
   go_to(0)
   @drill = drill
   @plan = saved.plan_for(drill)
-  @history.clear()
   go_to(first_step(drill))
   selection.select(:signal(drill.signal))
   saved.keep_drill(drill)
@@ -90,27 +92,28 @@ pub fn reset() {
 
 pub fn undo_change() {
   var changed = copy @plan
-  if @history.undo(edit changed) { adopt(changed) }
+  if edit @trails.get(@drill) is some(trail) and trail.history.undo(edit changed) { adopt(changed) }
 }
 
 fn change(make: fn(edit Plan)) {
   var changed = copy @plan
-  @history.change(edit changed, it => make(edit it))
+  edit trail = @trails.get_or_insert(@drill, Trail { latest: @plan })
+  trail.history.change(edit changed, it => make(edit it))
   adopt(changed)
 }
 
 fn adopt(take plan: Plan) {
   saved.keep_plan(@drill, plan)
+  @trails[@drill].latest = plan
   show(plan)
 }
 
-// Takes up what another tab has made of this drill, which the next change here would otherwise
-// erase.
+// Takes up what another tab has done, which the next change or Undo here would otherwise erase.
 pub fn catch_up() {
+  @trails.retain((drill, trail) => trail.latest == saved.plan_for(drill))
   newest = saved.plan_for(@drill)
   if newest == @plan { return }
   toasts.show("This drill was changed in another tab.")
-  @history.clear()
   show(newest)
 }
 

@@ -122,6 +122,24 @@ test "another tab's change drops the Undo steps of that drill alone, though it i
   expect lines(first) == [] and lines(second).size == 5
 }
 
+// Removes the last line of a drill's saved list, as another tab would, before this one has heard.
+fn shorten_unheard(tab: BrowserTab, drill: Drill) {
+  text = tab.stored(:local, "why-the-signal-stays-red") else panic("nothing was saved")
+  var stored = json.try_decode<Work>(text) else panic("it can't be read")
+  _ = stored.plans[drill].lines.pop()
+  tab.store(:local, "why-the-signal-stays-red", json.encode(stored), is_heard: false)
+}
+
+test "Undo doesn't erase a change that this tab has yet to hear of" {
+  tab = open_tab("/")
+  given = lines(tab)
+  tab.click("Remove line 1")
+  shorten_unheard(tab, :diamond)
+  tab.click("Undo")
+  expect lines(tab) == given[1..5] and tab.is_disabled("Undo")
+  expect tab.is_visible("This drill was changed in another tab.")
+}
+
 test "a list that couldn't be saved stays on show when another tab saves something else" {
   (first, second) = (open_tab("/"), open_tab("/"))
   first.set_storage_full(true)

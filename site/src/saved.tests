@@ -213,6 +213,49 @@ test "whatever is done in two tabs, each shows the newest list, and undoes only 
   }
 }
 
+test "no deed erases a change that its tab hasn't heard of, or drops another drill's Undo steps" {
+  set_time_limit(2m)
+  (deed, changed) =
+    (each(Deed.add, Deed.remove, Deed.undo, Deed.reset), each(Drill.diamond, Drill.gridlock))
+  tab = open_tab("/")
+  given = lines(tab)
+  for title in ["Gridlock", "The diamond"] {
+    tab.click(role(:tab, title))
+    for _ in 0..2 { tab.click("Remove line 1") }
+  }
+
+  shorten_unheard(tab, changed)
+  intended: List<Text> = match deed {
+    :add => {
+      tab.click("Add a request")
+      tab.click(role(:menuitem, "S4 → PF3"))
+      ["Request S4 → PF3"] + given[2..]
+    }
+    :remove => {
+      tab.click("Remove line 1")
+      given[3..]
+    }
+    :undo => {
+      tab.click("Undo")
+      given[1..]
+    }
+    else => {
+      reset(tab)
+      given
+    }
+  }
+
+  expected = if changed == :diamond { given[2..5] } else { intended[..] }
+  expect lines(tab) == expected and tab.is_disabled("Undo") == (changed == :diamond)
+  expect tab.is_visible("This drill was changed in another tab.") == (changed == :diamond)
+  tab.click(role(:tab, "Gridlock"))
+  expect lines(tab).size == if changed == :gridlock { 13 } else { 14 }
+  expect tab.is_disabled("Undo") == (changed == :gridlock)
+  tab.reload()
+  tab.click(role(:tab, "The diamond"))
+  expect lines(tab) == expected
+}
+
 test "saved work that can't be read gives the first drill, and a copy of it is kept" {
   tab = open_tab("/")
   tab.store(:local, "why-the-signal-stays-red", `{"drill": "no_such_drill"}`)

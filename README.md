@@ -20,7 +20,7 @@ Pick a drill. There are six puzzles, and a free play with six trains.
 - **Reset** puts back the drill's lines and faults as they were given. It asks first, and keeping the list is the default.
 - **Click a stretch of track** for its report, whose button fails or repairs its detector as the next step. That replaces the detector's later failures and repairs.
 
-The browser remembers each drill's list, and which drills are solved. If two tabs have the same drill open, each follows the other's changes. When one tab changes a drill, the other drops its Undo steps for that drill alone, whether or not it's open there.
+The browser remembers each drill's list, and which drills are solved. If two tabs have the same drill open, each follows the other's changes. When one tab changes a drill, the other drops its Undo steps for that drill alone, whether or not it's open there. A change or an Undo in a tab that hadn't yet heard of the other's isn't made: the tab shows the newer list, and says so.
 
 ## What "held" means
 

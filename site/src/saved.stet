@@ -13,6 +13,9 @@ Work is Json
 
 live work = storage.slot("why-the-signal-stays-red", Work {}, on.outside_change: session.catch_up())
 
+// Hears at once of what other tabs have saved. The news can be late, and a frozen tab may miss it.
+pub fn refresh() { @work.read_again() }
+
 pub fn last_drill() -> Drill { @work.value.drill }
 
 pub fn plan_for(drill: Drill) -> Plan {

@@ -66,8 +66,7 @@ pub live insertion_point = max(@now.lines_read, @after_added)
 
 pub fn add_line(order: Order) {
   at = @insertion_point
-  change(plan => plan.insert(at, order))
-  @after_added = at + 1
+  if change(plan => plan.insert(at, order)) { @after_added = at + 1 }
 }
 
 pub fn remove_line(id: Int) { change(plan => plan.remove(id)) }
@@ -79,8 +78,7 @@ pub fn reorder(move: sortable.Move<Int>) {
 // Fails or repairs the detector as the very next step, and takes that step.
 pub fn toggle_detector(section: Section) {
   (shown, at) = (@frames, @step)
-  change(plan => toggle_after(edit plan, shown, at, section))
-  go_to(at + 1)
+  if change(plan => toggle_after(edit plan, shown, at, section)) { go_to(at + 1) }
 }
 
 pub fn remove_fault(index: Size) { change(plan => plan.remove_fault(index)) }
@@ -91,20 +89,26 @@ pub fn reset() {
 }
 
 pub fn undo_change() {
+  saved.refresh()
   var changed = copy @plan
   if edit @trails.get(@drill) is some(trail) and trail.history.undo(edit changed) { adopt(changed) }
 }
 
-fn change(make: fn(edit Plan)) {
+// Returns false if another tab turns out to have changed the drill first. Its plan is shown instead.
+fn change(make: fn(edit Plan)) -> ignorable Bool {
   var changed = copy @plan
+  saved.refresh()
+  if @plan != changed { return false }
+
   edit trail = @trails.get_or_insert(@drill, Trail { latest: @plan })
   trail.history.change(edit changed, it => make(edit it))
   adopt(changed)
+  true
 }
 
 fn adopt(take plan: Plan) {
-  saved.keep_plan(@drill, plan)
   @trails[@drill].latest = plan
+  saved.keep_plan(@drill, plan)
   show(plan)
 }
 

@@ -1,10 +1,11 @@
 import test_tabs { BrowserTab, css, open_tab, role, wait }
-import ./helpers { counter, lines, narration, raise, reasons_shown }
+import ./helpers { choose_section, counter, lines, narration, raise, reasons_shown }
 
 with test_tabs
 
 const never_held = "CSMT fast is never held at a red signal"
 const first_over = "CSMT fast is first over the diamond"
+const after_repair = "Kalyan fast passes that signal after the repair"
 
 fn goals(tab: BrowserTab, verdict: Str) -> List<Text> { tab.texts(css(".goal.{verdict} strong")) }
 
@@ -52,6 +53,29 @@ test "sending the local across before the fast's route is asked for doesn't solv
   expect narration(tab) == "CSMT fast passes S2, which goes back to red."
   tab.press_in("Step", "end")
   expect goals(tab, "missed") == [first_over]
+  expect tab.count(css(".solved")) == 0 and tab.count(css("[role=tab] .done")) == 0
+}
+
+test "putting a signal back after the train has left doesn't solve Back to red" {
+  tab = open_tab("/")
+  tab.click(role(:tab, "Back to red"))
+  tab.press_in("Step", "end")
+  tab.click("S6")
+  tab.click("Add a request for S6 → City")
+  expect lines(tab)[4] == "Request S6 → City"
+  tab.type("Step", "27")
+  choose_section(tab, "UX")
+  tab.click("Fail the detector")
+  expect counter(tab) == "Step 28 of 28" and tab.count(css(".solved")) == 0
+  expect goals(tab, "met").size == 2 and goals(tab, "missed") == [after_repair]
+  expect tab.texts(css(".goal:last-child small")) == ["It never passes a signal that was put back."]
+
+  tab.click("Step back")
+  expect goals(tab, "missed") == [] and not goals(tab, "met").has(after_repair)
+  tab.click("Next step")
+  tab.click("Repair the detector")
+  tab.click("Next step")
+  expect counter(tab) == "Step 30 of 30" and goals(tab, "missed") == [after_repair]
   expect tab.count(css(".solved")) == 0 and tab.count(css("[role=tab] .done")) == 0
 }
 

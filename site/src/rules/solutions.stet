@@ -65,6 +65,30 @@ pub proof fn solutions_fail_a_clear_route(plan: Plan) {
   }
 }
 
+// Nor unless that was ahead of the Kalyan fast, and was repaired before it passed the signal.
+pub proof fn solutions_repair_ahead_of_the_train(plan: Plan) {
+  claim if run(start(:put_back), plan) returns frames {
+    if Drill.put_back.is_solved_by(frames) {
+      any step in 1..frames.size {
+        frames[step].railway.place(:kalyan_fast) is :running(route, _)
+          and frames[step - 1].railway.place(:kalyan_fast) == :standing(route.signal.berth)
+          and is_put_back_and_repaired(frames, route, step)
+      }
+    }
+  }
+}
+
+// Before this step, a failure put back the route's signal, and then that detector was repaired.
+spec fn is_put_back_and_repaired(frames: [Frame], route: Route, step: Int) -> Bool {
+  step <= frames.size and any failure in 1..step {
+    frames[failure].event is :detector(section, true)
+      and route.uses(section)
+      and frames[failure - 1].railway.interlocking.stage(route) == :cleared
+      and frames[failure].railway.interlocking.stage(route) == :locked
+      and any repair in failure + 1..step { frames[repair].event == :detector(section, false) }
+  }
+}
+
 spec fn is_away(now: Frame, train: Train) -> Bool { now.railway.place(train) == :away }
 
 proof fn never_comes_back(frames: [Frame], train: Train, step: Int) {

@@ -94,7 +94,7 @@ pub fn undo_change() {
   if edit @trails.get(@drill) is some(trail) and trail.history.undo(edit changed) { adopt(changed) }
 }
 
-// Returns false if another tab turns out to have changed the drill first. Its plan is shown instead.
+// Returns false if another tab has changed the drill first, and shows that plan instead.
 fn change(make: fn(edit Plan)) -> ignorable Bool {
   var changed = copy @plan
   saved.refresh()

@@ -63,10 +63,11 @@ These are proved, for every order of requests, movements and detector failures.
 
 **Goals**
 
-- Each of the five kinds of goal is met just when it should be. It's missed from the step that rules it out, or else at the end. A drill is solved just when its run has a step and all of its goals are met.
+- Each of the six kinds of goal is met just when it should be. It's missed from the step that rules it out, or else at the end. A drill is solved just when its run has a step and all of its goals are met.
 - No drill is solved with a train left behind, or sent down the wrong line.
 - The diamond is never solved by a run in which the Panvel local is on the diamond, bound for the harbour line, before the CSMT fast has been on it.
-- Dead detector is never solved with a train in platform 3, or Back to red without a failure in a clear route.
+- Dead detector is never solved with a train in platform 3.
+- Back to red is never solved unless a failure put a signal back ahead of the Kalyan fast, and that detector was repaired before the train passed it.
 
 **A trainee's work**
 
@@ -102,6 +103,7 @@ The brief leaves these open. The owner has confirmed three of them: a signal cle
 - A failure in a clear route puts the signal back to red and keeps the route locked. The signal clears again by itself after the repair.
 - A fault keeps its step when the list is reordered. If the run ends sooner, it happens at the end. Adding a fault fixes those before it at the steps that they're shown at, and moves on any later one whose step it takes.
 - "CSMT fast is first over the diamond" is met from the step at which that train passes S2. It's missed if, before then, XT is locked for another signal's route, even one that no train takes, or if the run ends with neither.
+- "Kalyan fast passes that signal after the repair" is met from the step at which it passes a signal that a failure has put back since that route was locked. Otherwise it's missed at the end.
 - "Never held" is met once the train has left the junction. "Stays failed throughout" counts from step 1, and is met only at the end.
 - There are no overlaps, flank protection or cancelling of routes. This teaches the idea, and isn't any railway's rule book.
 

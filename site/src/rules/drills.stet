@@ -41,7 +41,7 @@ pub table lesson(drill: Drill) -> Str {
 pub table goals_of(drill: Drill) -> List<Goal> {
   :diamond       => [:never_held(:csmt_fast), :all_home, :first_over_diamond(:csmt_fast, :s2)]
   :dead_detector => [:stays_failed(:pf3), :all_home]
-  :put_back      => [:signal_put_back, :all_home]
+  :put_back      => [:signal_put_back, :all_home, :passes_after_repair(:kalyan_fast)]
   else           => [:all_home]
 }
 

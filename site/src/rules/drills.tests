@@ -1,6 +1,7 @@
 import ./frame { Frame }
 import ./goals { Verdict }
 import ./helpers { solution }
+import ./layout { Section }
 import ./plan { Order }
 import ./run { run }
 import ./trains { Train }
@@ -92,6 +93,55 @@ test "it's missed at the end of a run in which neither happens, but an empty lis
   expect crossing_verdicts(Plan([:request(:s2_pf3)]))
     == List.filled(4, Verdict.open) + [Verdict.missed("It never passes S2.")]
   expect verdicts(:diamond, Plan([])) == [:open, :open, :open]
+}
+
+// The verdict on "Kalyan fast passes that signal after the repair" at each step.
+fn repair_verdicts(drill: Drill, plan: Plan) -> List<Verdict> {
+  frames = run(start(drill), plan)
+  List.filled_by(frames.size, step => goals_of(:put_back)[2].judge(frames, step))
+}
+
+fn failing_briefly(section: Section, step: Int) -> List<Fault> {
+  [Fault { step, section, has_failed: true }, Fault { step: step + 1, section, has_failed: false }]
+}
+
+test "passing after the repair is met from when the train passes the signal that was put back" {
+  (section, passing) = each((Section.t1, 13), (Section.dm, 18))
+  plan = Plan { ..given_plan(:put_back), faults: failing_briefly(section, 9) }
+  expect repair_verdicts(:put_back, plan)
+    == List.filled(passing, Verdict.open) + List.filled(27 - passing, Verdict.met)
+  expect Drill.put_back.is_solved_by(run(start(:put_back), plan))
+}
+
+test "with no repair, it's missed at the end" {
+  plan = Plan {
+    ..given_plan(:put_back),
+    faults: [Fault { step: 9, section: :t1, has_failed: true }],
+  }
+
+  expect repair_verdicts(:put_back, plan)
+    == List.filled(11, Verdict.open)
+      + [Verdict.missed("It never passes a signal that was put back.")]
+}
+
+test "a signal that's cleared again and put back behind the train doesn't count" {
+  var plan = given_plan(:put_back)
+  plan.insert(4, :request(:s1_pf2))
+  plan.faults = failing_briefly(:t1, 99)
+  expect verdicts(:put_back, plan)
+    == [:met, :met, :missed("It never passes a signal that was put back.")]
+}
+
+test "nor does one that was put back for an earlier train, before its route was locked again" {
+  orders: List<Order> = [
+    :request(:s5_main), :move(:panvel_local),
+    :request(:s1_pf2), :move(:kalyan_fast), :request(:s5_main), :move(:kalyan_fast),
+  ]
+  plan = Plan(orders, faults: failing_briefly(:dm, 5))
+  frames = run(start(:free_play), plan)
+  expect goals_of(:put_back)[0].judge(frames, 5) == :met
+  expect frames[frames.size - 1].railway.place(:kalyan_fast) == :away
+  expect not repair_verdicts(:free_play, plan).has(:met)
 }
 
 test "an empty list with a detector fault is judged" {

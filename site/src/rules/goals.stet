@@ -11,6 +11,7 @@ pub type Goal =
   | first_over_diamond(Train, from: Signal)
   | stays_failed(Section)
   | signal_put_back
+  | passes_after_repair(Train)
 
 pub type Verdict = open | met | missed(why: Text)
 
@@ -21,6 +22,7 @@ pub fn Goal.label(self) -> Text {
     :first_over_diamond(train, _) => "{train.label} is first over the diamond"
     :stays_failed(section) => "{section.label} stays failed throughout"
     :signal_put_back => "A failure puts a clear signal back to red"
+    :passes_after_repair(train) => "{train.label} passes that signal after the repair"
   }
 }
 
@@ -63,6 +65,7 @@ pub fn Goal.judge(self, frames: [Frame], step: Size) -> Verdict {
 
       if is_over { :missed("None was put back.") } else { :open }
     }
+    :passes_after_repair(train) => judge_passes_after_repair(seen, is_over, train)
   }
 }
 
@@ -73,6 +76,7 @@ pub spec fn Goal.is_met(self, seen: [Frame], is_over: Bool) -> Bool {
     :first_over_diamond(train, signal) => is_first_over_diamond(seen, train, signal)
     :stays_failed(section) => is_over and not ever_works(seen, section)
     :signal_put_back => any step in 1..seen.size { puts_back(seen[step - 1], seen[step]) }
+    :passes_after_repair(train) => passes_signal_put_back(seen, train)
   }
 }
 
@@ -83,7 +87,7 @@ spec fn Goal.is_ruled_out(self, seen: [Frame]) -> Bool {
     :never_held(train) => is_ever_held(seen, train)
     :first_over_diamond(_, signal) => any frame in seen { not is_diamond_kept(frame, signal) }
     :stays_failed(section) => ever_works(seen, section)
-    :signal_put_back => false
+    :signal_put_back | :passes_after_repair(_) => false
   }
 }
 
@@ -191,6 +195,50 @@ spec fn is_first_over_diamond(seen: [Frame], train: Train, signal: Signal) -> Bo
 spec fn is_diamond_kept(now: Frame, signal: Signal) -> Bool {
   every route: Route {
     route.signal == signal or not now.railway.interlocking.holds(route, :xt)
+  }
+}
+
+// A signal that a failure has put back can't clear again, or be passed, until that's repaired.
+fn judge_passes_after_repair(seen: [Frame], is_over: Bool, train: Train) -> Verdict {
+  claim (result == :met) == passes_signal_put_back(seen, train)
+  claim (result == :open) == (not is_over and not passes_signal_put_back(seen, train))
+
+  for step, frame in seen {
+    route = frame.railway.place(train).route() else continue
+    is_passing = frame.event == :advanced(train, :standing(route.signal.berth))
+    if is_passing and was_put_back(seen, route, step) { return :met }
+  }
+
+  if is_over { :missed("It never passes a signal that was put back.") } else { :open }
+}
+
+spec fn passes_signal_put_back(seen: [Frame], train: Train) -> Bool {
+  any step in 0..seen.size {
+    seen[step].railway.place(train) is :running(route, _)
+      and seen[step].event == :advanced(train, :standing(route.signal.berth))
+      and is_put_back_since_locked(seen, route, step)
+  }
+}
+
+fn was_put_back(seen: [Frame], route: Route, step: Size) -> Bool {
+  require step <= seen.size
+  claim result == is_put_back_since_locked(seen, route, step)
+
+  for at in reverse 1..step {
+    (was, now) = (seen[at - 1].railway.interlocking, seen[at].railway.interlocking)
+    if was.stage(route) == :cleared and now.stage(route) == :locked { return true }
+    if seen[at].event == :locked(route) { return false }
+  }
+
+  false
+}
+
+// The route's signal went back to red before this step, and the route hasn't been locked anew.
+pub spec fn is_put_back_since_locked(seen: [Frame], route: Route, step: Int) -> Bool {
+  step <= seen.size and any failure in 1..step {
+    seen[failure - 1].railway.interlocking.stage(route) == :cleared
+      and seen[failure].railway.interlocking.stage(route) == :locked
+      and every later in failure + 1..step { seen[later].event != :locked(route) }
   }
 }
 

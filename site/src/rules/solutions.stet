@@ -2,7 +2,7 @@
 // trains go, and don't use the goals' own definitions.
 import ./drills { Drill, goals_of, start }
 import ./frame { Frame }
-import ./goals { Goal, is_leaving, leaves_by }
+import ./goals { Goal, is_leaving, is_put_back_since_locked, leaves_by }
 import ./history { is_safe_step }
 import ./layout { Route, Section }
 import ./plan { Plan }
@@ -76,6 +76,22 @@ pub proof fn solutions_repair_ahead_of_the_train(plan: Plan) {
       }
     }
   }
+
+  frames = run(start(:put_back), plan)
+  if Drill.put_back.is_solved_by(frames) {
+    prove Goal.passes_after_repair(:kalyan_fast).is_met(frames, true)
+    prove every step in 1..frames.size {
+      if frames[step].railway.place(:kalyan_fast) is :running(route, _)
+          and frames[step - 1].railway.interlocking.stage(route) == :cleared
+          and is_put_back_since_locked(frames, route, step) {
+        is_put_back_and_repaired(frames, route, step)
+      }
+    } by {
+      if frames[step].railway.place(:kalyan_fast) is :running(route, _) {
+        clears_only_once_repaired(frames, route, step)
+      }
+    }
+  }
 }
 
 // Before this step, a failure put back the route's signal, and then that detector was repaired.
@@ -87,6 +103,33 @@ spec fn is_put_back_and_repaired(frames: [Frame], route: Route, step: Int) -> Bo
       and frames[failure].railway.interlocking.stage(route) == :locked
       and any repair in failure + 1..step { frames[repair].event == :detector(section, false) }
   }
+}
+
+proof fn clears_only_once_repaired(frames: [Frame], route: Route, step: Int) {
+  require 0 < step < frames.size and frames[step - 1].railway.interlocking.stage(route) == :cleared
+  require every at in 1..frames.size { is_safe_step(frames[at - 1], frames[at]) }
+  claim if is_put_back_since_locked(frames, route, step) {
+    is_put_back_and_repaired(frames, route, step)
+  }
+
+  prove every failure in 1..step {
+    if frames[failure].event is :detector(section, true) and route.uses(section) {
+      any repair in failure + 1..step { frames[repair].event == :detector(section, false) }
+    }
+  } by {
+    if frames[failure].event is :detector(section, true) {
+      stays_failed_until_repaired(frames, section, failure, step - 1)
+    }
+  }
+}
+
+proof fn stays_failed_until_repaired(frames: [Frame], section: Section, from: Int, to: Int) {
+  require 0 <= from <= to < frames.size and frames[from].railway.interlocking.has_failed(section)
+  require every at in 1..frames.size { is_safe_step(frames[at - 1], frames[at]) }
+  claim frames[to].railway.interlocking.has_failed(section)
+    or any repair in from + 1..=to { frames[repair].event == :detector(section, false) }
+
+  if to > from { stays_failed_until_repaired(frames, section, from, to - 1) }
 }
 
 spec fn is_away(now: Frame, train: Train) -> Bool { now.railway.place(train) == :away }

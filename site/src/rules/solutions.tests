@@ -116,15 +116,14 @@ test "a fault solves Back to red just when it's in a clear route, and is repaire
 // The step that decides a goal, and its verdict in words, worked out from where the trains are.
 fn decision(goal: Goal, frames: [Frame]) -> (Size, Verdict) {
   for step in 1..frames.size {
-    if decided_by(goal, frames[step - 1], frames[step], step) is some(verdict) {
-      return (step, verdict)
-    }
+    if decided_by(goal, frames, step) is some(verdict) { return (step, verdict) }
   }
 
   (frames.size - 1, verdict_at_end(goal, frames[frames.size - 1]))
 }
 
-fn decided_by(goal: Goal, was: Frame, now: Frame, step: Int) -> Verdict? {
+fn decided_by(goal: Goal, frames: [Frame], step: Int) -> Verdict? {
+  (was, now) = (frames[step - 1], frames[step])
   (before, after) = (was.railway.interlocking, now.railway.interlocking)
   match goal {
     :all_home => {
@@ -166,9 +165,29 @@ fn decided_by(goal: Goal, was: Frame, now: Frame, step: Int) -> Verdict? {
       )
       if is_any_dropped and now.event is :detector(_, true) { return :met }
     }
+    :passes_after_repair(train) => {
+      signal = try was.railway.place(train).signal()
+      has_passed = now.railway.place(train) != was.railway.place(train)
+      if has_passed and dropped_signals(frames[..step]).has(signal) { return :met }
+    }
   }
 
   none
+}
+
+// The signals that have had a failure in their clear route since they last had a route locked.
+fn dropped_signals(seen: [Frame]) -> List<Signal> {
+  var dropped = List<Signal>()
+  for step, frame in seen {
+    if frame.event is :locked(route) { dropped.retain(signal => signal != route.signal) }
+    :detector(section, true) = frame.event else continue
+    before = seen[step - 1].railway.interlocking
+    dropped += Signal.all.filter(
+      signal => before.cleared_route(signal) is some(route) and route.uses(section)
+    )
+  }
+
+  dropped
 }
 
 fn verdict_at_end(goal: Goal, end: Frame) -> Verdict {
@@ -184,6 +203,7 @@ fn verdict_at_end(goal: Goal, end: Frame) -> Verdict {
     :first_over_diamond(_, signal) => :missed("It never passes {signal.label}.")
     :stays_failed(_) => :met
     :signal_put_back => :missed("None was put back.")
+    :passes_after_repair(_) => :missed("It never passes a signal that was put back.")
   }
 }
 

@@ -1,6 +1,6 @@
 import test_tabs { BrowserTab, css, open_tab, role }
 import ../helpers {
-  choose_section, counter, lit, narration, padlocked, reasons_shown, signals_showing,
+  choose_section, counter, lines, lit, narration, padlocked, reasons_shown, signals_showing,
 }
 
 with test_tabs
@@ -72,6 +72,43 @@ test "a fault keeps its step, though the one before it was set for after the run
   tab.click("Add a request for S8 → City")
   expect faults(tab) == ["DA fails at step 33", "DM fails at step 34"]
   expect counter(tab) == "Step 34 of 46"
+}
+
+fn toggle(tab: BrowserTab, label: Str, from: Int) {
+  tab.type("Step", "{from}")
+  choose_section(tab, label)
+  tab.click(css(".report header button"))
+}
+
+test "in Dead detector, another failure from step 0 comes after PF3's, and spoils no goal" {
+  tab = open_tab("/")
+  tab.click(role(:tab, "Dead detector"))
+  for (line, route) in [(3, "S8 → City"), (1, "S2 → PF4")] {
+    tab.click("Go to line {line}")
+    tab.click("Add a request")
+    tab.click(role(:menuitem, route))
+    tab.click("Remove line {line}")
+  }
+
+  expect lines(tab)
+    == ["Request S2 → PF4", "Move Ladies special", "Request S8 → City", "Move Ladies special"]
+  toggle(tab, "DM", 0)
+  expect faults(tab) == ["PF3 fails at step 1", "DM fails at step 2"]
+  expect counter(tab) == "Step 2 of 29"
+  tab.press_in("Step", "end")
+  expect tab.count(css(".solved")) == 1
+  tab.click("Remove the fault at step 2")
+  tab.press_in("Step", "end")
+  expect counter(tab) == "Step 28 of 28" and tab.count(css(".solved")) == 1
+}
+
+test "in another drill, a failure from step 0 is step 1, even if PF3's was" {
+  tab = open_tab("/")
+  tab.click(role(:tab, "Free play"))
+  toggle(tab, "PF3", 0)
+  toggle(tab, "DM", 0)
+  expect faults(tab) == ["DM fails at step 1", "PF3 fails at step 2"]
+  expect counter(tab) == "Step 1 of 2"
 }
 
 test "a section says what's on it, and whether it's locked" {

@@ -1,7 +1,9 @@
+import random
 import test_tabs { BrowserTab, css, open_tab, role }
 import ../helpers {
   choose_section, counter, lines, lit, narration, padlocked, reasons_shown, signals_showing,
 }
+import ../rules/layout { Section }
 
 with test_tabs
 
@@ -100,6 +102,24 @@ test "in Dead detector, another failure from step 0 comes after PF3's, and spoil
   tab.click("Remove the fault at step 2")
   tab.press_in("Step", "end")
   expect counter(tab) == "Step 28 of 28" and tab.count(css(".solved")) == 1
+}
+
+test "whatever is done to Dead detector's other detectors, PF3 stays failed throughout" {
+  set_time_limit(2m)
+  var rng = random.new(each(1, 2))
+  others = Section.all.filter(section => section != :pf3)
+  tab = open_tab("/")
+  tab.click(role(:tab, "Dead detector"))
+  for _ in 0..20 {
+    (section, from) = (others[rng.below(others.size)], rng.below(3))
+    toggle(tab, section.label, from)
+    step = [2, 2, 3][from]
+    expect counter(tab).starts_with("Step {step} of")
+    expect narration(tab).starts_with("The detector in {section.label} ")
+    if rng.below(3) == 0 { tab.click("Remove the fault at step {step}") }
+    tab.press_in("Step", "end")
+    expect tab.texts(css(".goal.met strong")) == ["PF3 stays failed throughout"]
+  }
 }
 
 test "in another drill, a failure from step 0 is step 1, even if PF3's was" {

@@ -86,7 +86,7 @@ These are only tested:
 - The diagram, the list, the train lanes, the route table and the goals show what the run holds.
 - A missed goal says why, from the right step. A second judge checks that on every list that's one changed line or one added failure from a drill's given list or its solution.
 - Every drill can be solved, and none is solved as it's given. Each change of one line that solves a drill is listed in a test.
-- A new fault is the very next step, and leaves the past alone. A detector's failures and repairs alternate, and each keeps its step.
+- A new fault is the very next step, but for the one case in Dead detector below, and leaves the past alone. A detector's failures and repairs alternate, and each keeps its step.
 - Rewinding, undoing and saving, in one tab or two.
 
 That the page asks only for a step that's in the run is checked as it runs.
@@ -102,6 +102,7 @@ The brief leaves these open. The owner has confirmed three of them: a signal cle
 - Sections unlock in order, each once it reads empty behind the train. So a platform stays locked until its train leaves, and a failed detector keeps the rest of the route locked.
 - A failure in a clear route puts the signal back to red and keeps the route locked. The signal clears again by itself after the repair.
 - A fault keeps its step when the list is reordered. If the run ends sooner, it happens at the end. Adding a fault fixes those before it at the steps that they're shown at, and moves on any later one whose step it takes.
+- In Dead detector, while PF3's failure is at step 1, failing another detector from step 0 does just what it does from step 1. It fails as step 2, which the page then shows.
 - "CSMT fast is first over the diamond" is met from the step at which that train passes S2. It's missed if, before then, XT is locked for another signal's route, even one that no train takes, or if the run ends with neither.
 - "Kalyan fast passes that signal after the repair" is met from the step at which it passes a signal that a failure has put back since that route was locked. Otherwise it's missed at the end.
 - "Never held" is met once the train has left the junction. "Stays failed throughout" counts from step 1, and is met only at the end.

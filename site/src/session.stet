@@ -75,9 +75,9 @@ pub fn reorder(move: sortable.Move<Int>) {
   change(plan => move.apply(edit plan.lines, line => line.id))
 }
 
-// Fails or repairs the detector as the very next step, and takes that step.
+// Fails or repairs the detector at the next step that the drill allows, and goes to that step.
 pub fn toggle_detector(section: Section) {
-  (shown, at) = (@frames, @step)
+  (shown, at) = (@frames, @drill.step_before_fault(@frames, @step, section))
   if change(plan => toggle_after(edit plan, shown, at, section)) { go_to(at + 1) }
 }
 

@@ -1,5 +1,5 @@
 import random
-import test_tabs { BrowserTab, css, open_tab, role }
+import test_tabs { BrowserTab, css, open_tab, role, wait }
 import ../helpers {
   choose_section, counter, lines, lit, narration, padlocked, reasons_shown, signals_showing,
 }
@@ -78,6 +78,7 @@ test "a fault keeps its step, though the one before it was set for after the run
 
 fn toggle(tab: BrowserTab, label: Str, from: Int) {
   tab.type("Step", "{from}")
+  wait(1s)  // Two quick clicks that are close together would zoom the diagram.
   choose_section(tab, label)
   tab.click(css(".report header button"))
 }
@@ -120,6 +121,25 @@ test "whatever is done to Dead detector's other detectors, PF3 stays failed thro
     tab.press_in("Step", "end")
     expect tab.texts(css(".goal.met strong")) == ["PF3 stays failed throughout"]
   }
+}
+
+test "Dead detector's own failure can still be repaired, made again or removed" {
+  tab = open_tab("/")
+  tab.click(role(:tab, "Dead detector"))
+  toggle(tab, "PF3", 1)
+  toggle(tab, "DM", 0)
+  expect faults(tab) == ["PF3 fails at step 1", "DM fails at step 2", "PF3 is repaired at step 3"]
+  tab.click("Next step")
+  expect tab.texts(css(".goal small")) == ["Its detector works at step 3."]
+
+  toggle(tab, "PF3", 0)
+  expect faults(tab) == ["PF3 fails at step 1", "DM fails at step 2"]
+  expect counter(tab).starts_with("Step 1 of")
+
+  tab.click("Remove the fault at step 1")
+  toggle(tab, "UX", 0)
+  expect faults(tab) == ["UX fails at step 1", "DM fails at step 2"]
+  expect tab.texts(css(".goal small")) == ["Its detector works at step 1."]
 }
 
 test "in another drill, a failure from step 0 is step 1, even if PF3's was" {

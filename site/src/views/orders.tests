@@ -1,4 +1,4 @@
-import test_tabs { css, open_tab, role, wait }
+import test_tabs { BrowserTab, css, open_tab, role, wait }
 import ../helpers {
   counter, lines, narration, open_free_play_with_two_lines, raise, reasons_shown, reset, two_lines,
 }
@@ -14,6 +14,42 @@ test "each line shows whether it's done, waiting or next, and the step that read
   expect tab.texts(css(".line .at")) == [1, 6, 8, 9, 32, 37].map(step => "step {step}")
   tab.click("Go to line 2")
   expect narration(tab) == "The controller requests S2 → PF4."
+}
+
+// The line's badge and its tick, whichever it has.
+fn marks(tab: BrowserTab, line: Int) -> List<Text> {
+  row = ".orders li:nth-child({line})"
+  tab.texts(css("{row} .badge")) + List.filled(tab.count(css("{row} .tick")), "tick")
+}
+
+fn add(tab: BrowserTab, kind: Str, choice: Str) {
+  tab.click("Add a {kind}")
+  tab.click(role(:menuitem, choice))
+}
+
+test "a movement too many is waiting only until its train has left" {
+  tab = open_tab("/")
+  tab.click(role(:tab, "Back to red"))
+  for _ in 0..4 { tab.click("Remove line 1") }
+  for _ in 0..3 { add(tab, "movement", "Kalyan fast") }
+  for route in ["S5 → Main", "S1 → PF2"] { add(tab, "request", route) }
+  for step in 3..=24 {
+    tab.type("Step", "{step}")
+    expect marks(tab, 3) == [if step <= 22 { "waiting" } else { "train has left" }]
+    expect tab.is_visible(css(".orders li:nth-child(3) .danger")) == (step <= 22)
+  }
+
+  expect counter(tab) == "Step 24 of 24" and marks(tab, 1) == ["tick"] and marks(tab, 2) == ["tick"]
+}
+
+test "a movement that's read after its train has left is never waiting" {
+  tab = open_tab("/")
+  tab.click(role(:tab, "Back to red"))
+  tab.press_in("Step", "end")
+  add(tab, "movement", "Kalyan fast")
+  expect counter(tab) == "Step 23 of 24" and marks(tab, 5) == ["next"]
+  tab.click("Next step")
+  expect marks(tab, 5) == ["train has left"]
 }
 
 test "reordering the past rewinds, and the other train is then the one that waits" {

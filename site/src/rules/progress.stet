@@ -7,6 +7,11 @@ import ./plan { Fault, Order, Plan }
 pub type LineState = unread | waiting | done
 
 pub fn line_state(now: Frame, plan: Plan, index: Size) -> LineState {
+  // No line waits for a train that has gone.
+  claim if result == :waiting and plan.lines.get(index)?.order is some(:move(train)) {
+    now.railway.place(train) != :away
+  }
+
   if index >= now.lines_read { return :unread }
 
   // Equal orders are served in turn, so those that are still waiting were read last.

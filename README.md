@@ -59,6 +59,7 @@ These are proved, for every order of requests, movements and detector failures.
 - The route that's explained for a red signal is the one that it's serving, and its other requests are the ones listed as queued, in order.
 - The route that's named for a clear signal is the one that's clear, and the signal that a failure is said to put back is one that it did.
 - The diagram's light for a section is "Checked" only if a signal's explanation shows a route over it as checked, with nothing in its way. That it's lit whenever it should be is only tested.
+- No movement is found to be waiting once its train has left.
 - At any one step, a train is found to be held just when it is, in the meaning above. Its total is the number of those steps.
 
 **Goals**
@@ -98,7 +99,7 @@ The brief leaves these open. The owner has confirmed three of them: a signal cle
 - A step is one event. A fault that's due comes first, then the interlocking's work, and then the trains, which take turns. The next line is read once all of those have settled. Steps aren't seconds.
 - A request that fails its check waits, and is taken up as soon as it can pass. One signal's requests are served in order, but another signal's may overtake them.
 - A route belongs to no train. Whichever train is at the signal takes it, even to the wrong line.
-- A movement takes a train past one signal, and waits for as long as that's red.
+- A movement takes a train past one signal, and waits for as long as that's red. One that has been read and not used is marked "train has left" once its train has left the junction. It affects no goal.
 - Sections unlock in order, each once it reads empty behind the train. So a platform stays locked until its train leaves, and a failed detector keeps the rest of the route locked.
 - A failure in a clear route puts the signal back to red and keeps the route locked. The signal clears again by itself after the repair.
 - A fault keeps its step when the list is reordered. If the run ends sooner, it happens at the end. Adding a fault fixes those before it at the steps that they're shown at, and moves on any later one whose step it takes.

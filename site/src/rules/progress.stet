@@ -4,7 +4,8 @@ import ./layout { Section }
 import ./plan { Fault, Order, Plan }
 
 // A line is waiting from when it's read until its route is locked, or its train passes the signal.
-pub type LineState = unread | waiting | done
+// A movement that's still unused when its train has left has nothing to wait for.
+pub type LineState = unread | waiting | done | train_left
 
 pub fn line_state(now: Frame, plan: Plan, index: Size) -> LineState {
   // No line waits for a train that has gone.
@@ -17,7 +18,8 @@ pub fn line_state(now: Frame, plan: Plan, index: Size) -> LineState {
   // Equal orders are served in turn, so those that are still waiting were read last.
   order = plan.lines[index].order
   read_since = plan.lines[index + 1..now.lines_read].count(line => line.order == order)
-  if read_since < count_waiting(now, order) { :waiting } else { :done }
+  if read_since >= count_waiting(now, order) { return :done }
+  if order is :move(train) and now.railway.place(train) == :away { :train_left } else { :waiting }
 }
 
 fn count_waiting(now: Frame, order: Order) -> Int {

@@ -101,12 +101,19 @@ test "a line is done once its order has been served as often as it's listed so f
   frames = run(start(drill), plan)
   for index, order in orders {
     listed = orders[..index + 1].count(other => other == order)
-    var read = 0, served = 0
+    var read = 0, served = 0, unserved = LineState.waiting
+
+    // Only a list that was saved by hand can name a train that isn't in the drill.
+    if order is :move(train) and not start(drill).trains().has(train) { unserved = :train_left }
     for now in frames {
       if now.event == :read(order) { read += 1 }
       if serves(now.event, order) { served += 1 }
+      if now.event is :advanced(train, :standing(:dm | :dh | :ux)) and order == :move(train) {
+        unserved = :train_left
+      }
+
       expect line_state(now, plan, index)
-        == if read < listed { :unread } else if served < listed { :waiting } else { :done }
+        == if read < listed { :unread } else if served < listed { unserved } else { :done }
     }
   }
 }

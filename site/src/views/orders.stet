@@ -66,6 +66,7 @@ view Row(line: Line) {
     match state {
       :unread => if index == session.now.lines_read { <span class="badge">"next"</span> }
       :waiting => <span class="badge danger">"waiting"</span>
+      :train_left => <span class="badge">"train has left"</span>
       :done => <span class="tick" role="img" aria-label="done"><Icon name={icons.check}/></span>
     }
     <button

@@ -88,7 +88,9 @@ These are only tested:
 - A missed goal says why, from the right step. A second judge checks that on every list that's one changed line or one added failure from a drill's given list or its solution.
 - Every drill can be solved, and none is solved as it's given. Each change of one line that solves a drill is listed in a test.
 - A new fault is the very next step, but for the one case in Dead detector below, and leaves the past alone. A detector's failures and repairs alternate, and each keeps its step.
-- Rewinding, undoing and saving, in one tab or two.
+- Rewinding, undoing and saving, in one tab or two. Undo never changes another drill's list, or erases another tab's change.
+- Reset's question names the drill, and keeping the list changes nothing.
+- In Dead detector, no other detector's fault moves PF3's failure from step 1.
 
 That the page asks only for a step that's in the run is checked as it runs.
 

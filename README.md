@@ -28,6 +28,18 @@ A train that's standing at a red signal is held if it has been told to move. It'
 
 The lanes, their totals, the train's tag on the diagram, the signal's explanation and the goals all use this one meaning. Held or not, a train passes a signal only when it's told to.
 
+## Cancelling a route
+
+When a line such as "Cancel S5 → Main" is read, the first of these applies, and the log says which.
+
+1. If the route is locked, not yet cancelled, and no train has entered it, it's cancelled. Its signal is red from that step, and never clears on that lock again, even after a repair.
+2. If the route has waiting requests, the oldest is dropped, and its line is marked "withdrawn".
+3. Otherwise the Cancel is marked "no effect", and isn't kept for later.
+
+A signal's approach is the section where trains stand at it. While another signal is clear into that section, it includes that signal's approach too. If the approach has a train or a failed detector when the route is cancelled, the route keeps every lock for the next 8 steps. Nothing later shortens or restarts that. Every step counts, and when nothing else can happen, a "Time" step passes. Those come before a fault that's set past the end.
+
+Then, or at once if the approach was empty, the sections unlock as they do behind a train. A signal doesn't serve a cancelled route, and a new request for it waits until it's wholly unlocked. A cancellation isn't a failure putting a signal back.
+
 ## The rules
 
 These are proved, for every order of requests, movements and detector failures.
@@ -96,7 +108,7 @@ That the page asks only for a step that's in the run is checked as it runs.
 
 ## What was decided
 
-The brief leaves these open. The owner has confirmed three of them: a signal clears again by itself after a repair, a platform stays locked until its train leaves, and there are no overlaps, flank protection or cancelling.
+The brief leaves these open. The owner has confirmed three of them: a signal clears again by itself after a repair, a platform stays locked until its train leaves, and there are no overlaps or flank protection.
 
 - A step is one event. A fault that's due comes first, then the interlocking's work, and then the trains, which take turns. The next line is read once all of those have settled. Steps aren't seconds.
 - A request that fails its check waits, and is taken up as soon as it can pass. One signal's requests are served in order, but another signal's may overtake them.
@@ -108,8 +120,9 @@ The brief leaves these open. The owner has confirmed three of them: a signal cle
 - In Dead detector, while PF3's failure is at step 1, failing another detector from step 0 does just what it does from step 1. It fails as step 2, which the page then shows.
 - "CSMT fast is first over the diamond" is met from the step at which that train passes S2. It's missed if, before then, XT is locked for another signal's route, even one that no train takes, or if the run ends with neither.
 - "Kalyan fast passes that signal after the repair" is met from the step at which it passes a signal that a failure has put back since that route was locked. Otherwise it's missed at the end.
+- "Kalyan fast is diverted to platform 1" is met from the step at which it passes S1 for PF1, if S1 → PF2 was cancelled earlier while it was locked. Otherwise it's missed at the end.
 - "Never held" is met once the train has left the junction. "Stays failed throughout" counts from step 1, and is met only at the end.
-- There are no overlaps, flank protection or cancelling of routes. This teaches the idea, and isn't any railway's rule book.
+- There are no overlaps or flank protection. This teaches the idea, and isn't any railway's rule book.
 
 The owner has decided these too.
 

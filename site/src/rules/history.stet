@@ -117,6 +117,9 @@ pub spec fn are_routes_settled(interlocking: Interlocking) -> Bool {
       )
       :in_use(released) => route.sections.get(released) is some(section)
         and (interlocking.has_train(section) or interlocking.has_failed(section))
+      :cancelled(released) => interlocking.steps_left(route) > 0
+        or (route.sections.get(released) is some(section)
+          and (interlocking.has_train(section) or interlocking.has_failed(section)))
     }
   }
 }

@@ -2,11 +2,17 @@
 // detectors read. It can be asked for anything in any order, and refuses whatever isn't safe.
 import ./layout { Lie, Route, Section, Signal, Switch }
 
-// Once a train has passed the signal, the route gives up its sections from the front.
-pub type Stage = free | locked | cleared | in_use(released: u8)
+// Once a train has passed the signal, or it's cancelled, a route gives up its sections from the
+// front.
+pub type Stage = free | locked | cleared | in_use(released: u8) | cancelled(released: u8)
+
+// The steps for which a cancelled route keeps its locks, if a driver may have seen its signal
+// clear.
+pub const release_time = 8
 
 pub type Interlocking {
   stages: [Stage; Route.all.size] = [Stage.free; Route.all.size],
+  timers: [u8; Route.all.size] = [0; Route.all.size],
   lies: [Lie; Switch.all.size] = [Lie.normal; Switch.all.size],
   detected: [Bool; Section.all.size] = [false; Section.all.size],
   failed: [Bool; Section.all.size] = [false; Section.all.size],
@@ -41,14 +47,17 @@ pub type Interlocking {
   }
   // A route that has given up its last section is free.
   claim every route: Route {
-    if @stage(route) is :in_use(released) { released < route.sections.size }
+    if @stage(route) is :in_use(released) | :cancelled(released) { released < route.sections.size }
   }
+  // A route that's timing is cancelled, and has all of its locks.
+  claim every route: Route { @steps_left(route) == 0 or @stage(route) == :cancelled(0) }
   // A switch never moves while it's locked or occupied, or while its detector has failed.
   claim every method { moves_only_free_switches(old self, self) }
-  // A route's locks go only once a train has passed its signal, in order, and never from a section
-  // that has a train or a failed detector.
+  // A route's locks go only once a train has passed its signal, or it's cancelled and has no steps
+  // left. They go in order, and never from a section that has a train or a failed detector.
   claim every method { unlocks_in_order(old self, self) }
   // A route is in use only after its signal was clear, and one that's put back to red stays locked.
+  // One that's in use is never cancelled, and one that's cancelled can only unlock.
   claim every method { keeps_stages_in_order(old self, self) }
 
 pub spec fn moves_only_free_switches(was: Interlocking, now: Interlocking) -> Bool {
@@ -66,7 +75,8 @@ pub spec fn unlocks_in_order(was: Interlocking, now: Interlocking) -> Bool {
     every at in 0..route.sections.size {
       section = route.sections[at]
       if was.holds(route, section) and not now.holds(route, section) {
-        was.stage(route) is :in_use(_)
+        was.stage(route) is :in_use(_) | :cancelled(_)
+          and was.steps_left(route) == 0
           and not was.has_train(section)
           and not was.has_failed(section)
           and every earlier in 0..at { not was.holds(route, route.sections[earlier]) }
@@ -80,9 +90,14 @@ pub spec fn keeps_stages_in_order(was: Interlocking, now: Interlocking) -> Bool 
     stage = now.stage(route)
     match was.stage(route) {
       :free => stage is :free | :locked
-      :locked => stage is :locked | :cleared
-      :cleared => stage is :cleared | :locked | :in_use(0)
+      :locked => stage is :locked | :cleared | :cancelled(0)
+      :cleared => stage is :cleared | :locked | :in_use(0) | :cancelled(0)
       :in_use(released) => if stage is :in_use(next) {
+        released <= next <= released + 1
+      } else {
+        stage == :free and released == route.sections.size - 1
+      }
+      :cancelled(released) => if stage is :cancelled(next) {
         released <= next <= released + 1
       } else {
         stage == :free and released == route.sections.size - 1
@@ -98,7 +113,7 @@ pub proof fn holds_what_is_not_released(interlocking: Interlocking, route: Route
   claim interlocking.holds(route, route.sections[at]) == match interlocking.stage(route) {
     :free => false
     :locked | :cleared => true
-    :in_use(released) => at >= released
+    :in_use(released) | :cancelled(released) => at >= released
   }
 
   claim every section: Section {
@@ -107,14 +122,14 @@ pub proof fn holds_what_is_not_released(interlocking: Interlocking, route: Route
 }
 
 // Without asking `holds`: no other route that's locked or clear crosses one that's clear, and nor
-// does what's left of one that's in use.
+// does what's left of one that's in use or cancelled.
 pub proof fn clear_routes_are_not_crossed(interlocking: Interlocking, clear: Route, other: Route) {
   require interlocking.stage(clear) == :cleared and other != clear
 
   claim every at in 0..other.sections.size {
     if clear.sections.has(other.sections[at]) {
       interlocking.stage(other) == :free
-        or (interlocking.stage(other) is :in_use(released) and at < released)
+        or (interlocking.stage(other) is :in_use(released) | :cancelled(released) and at < released)
     }
   }
 }
@@ -122,6 +137,11 @@ pub proof fn clear_routes_are_not_crossed(interlocking: Interlocking, clear: Rou
 pub fn Interlocking.new() -> Interlocking { Interlocking {} }
 
 pub fn Interlocking.stage(self, route: Route) -> Stage { @stages[Int(route)] }
+
+// The steps that are left of a cancelled route's time release, or 0 if it isn't timing.
+pub fn Interlocking.steps_left(self, route: Route) -> u8 { @timers[Int(route)] }
+
+pub fn Interlocking.is_timing(self) -> Bool { Route.all.any(route => @steps_left(route) > 0) }
 
 pub fn Interlocking.lie(self, switch: Switch) -> Lie { @lies[Int(switch)] }
 
@@ -139,7 +159,8 @@ pub fn Interlocking.holds(self, route: Route, section: Section) -> Bool {
   match @stage(route) {
     :free => false
     :locked | :cleared => route.uses(section)
-    :in_use(released) => route.sections.find(section) is some(at) and at >= released
+    :in_use(released) | :cancelled(released) =>
+      route.sections.find(section) is some(at) and at >= released
   }
 }
 
@@ -170,10 +191,23 @@ pub fn Interlocking.can_clear(self, route: Route) -> Bool {
   @stage(route) == :locked and not route.sections.any(section => @reads_occupied(section))
 }
 
+pub fn Interlocking.can_cancel(self, route: Route) -> Bool { @stage(route) is :locked | :cleared }
+
+// Whether there may be a driver at this signal, or at one that's clear as far as this one.
+fn Interlocking.is_approached(self, signal: Signal) -> Bool {
+  @reads_occupied(signal.berth)
+    or Route.all.any(
+      route => route.end() == signal.berth
+        and @stage(route) == :cleared
+        and @reads_occupied(route.signal.berth)
+    )
+}
+
 // The section that the route can unlock now. A train covers the next section before it leaves the
 // last, so once the first one that's still locked reads empty, the train has gone by.
 pub fn Interlocking.releasable(self, route: Route) -> Section? {
-  :in_use(released) = @stage(route) else return none
+  :in_use(released) | :cancelled(released) = @stage(route) else return none
+  if @steps_left(route) > 0 { return none }
   section = try route.sections.get(released)
   if @reads_occupied(section) { none } else { section }
 }
@@ -207,13 +241,31 @@ pub fn Interlocking.admit_train(edit self, route: Route) -> Bool {
 }
 
 pub fn Interlocking.release(edit self, route: Route) -> Bool {
-  :in_use(released) = @stage(route) else return false
   section = @releasable(route) else return false
-  @stages[Int(route)] = if section == route.end() { :free } else { :in_use(released + 1) }
+  @stages[Int(route)] = match @stage(route) {
+    :in_use(released) if section != route.end() => :in_use(released + 1)
+    :cancelled(released) if section != route.end() => :cancelled(released + 1)
+    else => :free
+  }
+
   true
 }
 
-// What a detector reports can't be refused.
+pub fn Interlocking.cancel(edit self, route: Route) -> Bool {
+  if not @can_cancel(route) { return false }
+  wait: u8 = if @is_approached(route.signal) { release_time } else { 0 }
+  @stages[Int(route)] = :cancelled(0)
+  @timers[Int(route)] = wait
+  true
+}
+
+// Time, and what a detector reports, can't be refused.
+
+pub fn Interlocking.count_step(edit self) {
+  for edit left in @timers {
+    if left > 0 { left -= 1 }
+  }
+}
 
 pub fn Interlocking.detect(edit self, section: Section, has_train: Bool) {
   claim every other: Section {

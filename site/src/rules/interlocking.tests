@@ -64,3 +64,52 @@ test "sections unlock one at a time behind the train" {
   expect interlocking.release(:s1_pf2)
   expect interlocking == Interlocking()
 }
+
+test "a cancelled route with nobody approaching unlocks at once, in order" {
+  var interlocking = locked_for(:s1_pf2)
+  expect interlocking.clear_signal(:s1_pf2) and interlocking.cancel(:s1_pf2)
+  expect interlocking.cleared_route(:s1) is none and not interlocking.is_timing()
+  expect not interlocking.clear_signal(:s1_pf2) and not interlocking.admit_train(:s1_pf2)
+  expect interlocking.release(:s1_pf2)
+  expect interlocking.holder(:t1) is none and interlocking.holder(:pf2) == Route.s1_pf2
+  expect not interlocking.lock(:s1_pf2)
+  expect interlocking.release(:s1_pf2)
+  expect interlocking == Interlocking()
+}
+
+test "a train or a failure in the approach keeps the locks for 8 steps, whatever happens next" {
+  route = each(Route.all)
+  var interlocking = locked_for(route)
+  berth = route.signal.berth
+  if each(true, false) {
+    interlocking.detect(berth, true)
+  } else {
+    interlocking.set_failed(berth, true)
+  }
+
+  expect interlocking.cancel(route)
+  interlocking.detect(berth, false)
+  interlocking.set_failed(berth, false)
+  for left in reverse 1..=8 {
+    expect not interlocking.release(route) and not interlocking.cancel(route)
+    expect interlocking.steps_left(route) == left
+    interlocking.count_step()
+  }
+
+  expect not interlocking.is_timing() and interlocking.release(route)
+}
+
+test "a starter's approach reaches back to the home signal only while that's clear into it" {
+  (home, is_clear) = (each(Route.s1_pf1, Route.s1_pf2), each(true, false))
+  var interlocking = locked_for(home)
+  interlocking.detect(:da, true)
+  if is_clear { expect interlocking.clear_signal(home) }
+  expect interlocking.lock(:s5_main) and interlocking.cancel(:s5_main)
+  expect interlocking.steps_left(:s5_main) == if is_clear and home == :s1_pf2 { 8 } else { 0 }
+}
+
+test "a route that's free, or that a train has entered, can't be cancelled" {
+  var interlocking = locked_for(:s1_pf2)
+  expect interlocking.clear_signal(:s1_pf2) and interlocking.admit_train(:s1_pf2)
+  expect not interlocking.cancel(each(Route.s1_pf2, Route.s5_main))
+}

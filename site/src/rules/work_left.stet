@@ -46,7 +46,7 @@ spec fn stages_left(interlocking: Interlocking, route: Route) -> Int {
   match interlocking.stage(route) {
     :free | :cleared => 0
     :locked => 1
-    :in_use(released) => 1 + max(route.sections.size - released, 0)
+    :in_use(released) | :cancelled(released) => 1 + max(route.sections.size - released, 0)
   }
 }
 

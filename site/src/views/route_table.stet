@@ -49,7 +49,11 @@ fn state_of(route: Route) -> Text {
     :free => "–"
     :locked => "Locked"
     :cleared => "Signal clear"
-    :in_use(released) =>
-      "In use, holding {listed(route.sections[released..].map(it => "{it.label}"))}"
+    :in_use(released) => "In use, holding {still_held(route, released)}"
+    :cancelled(released) => "Cancelled, holding {still_held(route, released)}"
   }
+}
+
+fn still_held(route: Route, released: u8) -> Text {
+  listed(route.sections[released..].map(section => "{section.label}"))
 }

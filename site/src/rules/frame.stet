@@ -18,11 +18,15 @@ pub type Event =
   | released(Route, Section)
   | advanced(Train, from: Place)
   | detector(Section, has_failed: Bool)
+  | time
 
 pub type Check = due | failed | passed
 
-// A request is kept from when it's read until its route is locked.
+// A request is kept from when it's read until its route is locked, or it's withdrawn.
 pub data Request { route: Route, check: Check = :due }
+
+// What a Cancel line does.
+pub type Effect = cancels | withdraws | nothing
 
 pub type Frame {
   pub readonly railway: Railway,
@@ -48,9 +52,15 @@ pub fn Frame.first_request(self, signal: Signal) -> Request? {
   @requests.first_where(request => request.route.signal == signal)
 }
 
+// What a Cancel of this route does, if it's read at the next step.
+pub fn Frame.effect_of_cancel(self, route: Route) -> Effect {
+  if @railway.interlocking.can_cancel(route) { return :cancels }
+  if @requests.any(request => request.route == route) { :withdraws } else { :nothing }
+}
+
 // Whether the event can be the next step.
 pub spec fn Frame.allows(self, event: Event) -> Bool {
-  (event.action() is not some(action) or @railway.allows(action)) and match event {
+  (@action_of(event) is not some(action) or @railway.allows(action)) and match event {
     :start => false
     :read(_) => @lines_read < Size.largest()
     :check_passed(route) | :switch_moved(route, _, _) | :locked(route) =>
@@ -62,6 +72,7 @@ pub spec fn Frame.allows(self, event: Event) -> Bool {
     :advanced(train, from) =>
       from == @railway.place(train) and (from.signal() is none or @movements.has(train))
     :detector(_, _) => @faults_done < Size.largest()
+    :time => @railway.interlocking.is_timing()
   }
 }
 
@@ -83,8 +94,10 @@ pub fn Frame.after(self, event: Event) -> Frame {
     request.check != :passed or @requests.has(request) or event == :check_passed(request.route)
   }
 
+  // The step is counted first, so that it isn't one of the 8 of a route that it cancels.
   var railway = @railway
-  if event.action() is some(action) and not railway.apply(action) {
+  railway.count_step()
+  if @action_of(event) is some(action) and not railway.apply(action) {
     panic("the railway refused a step that was chosen for it")
   }
 
@@ -113,9 +126,10 @@ pub spec fn Event.route_being_set(self) -> Route? {
   }
 }
 
-fn Event.action(self) -> Action? {
-  match self {
-    :start | :read(_) | :check_passed(_) | :check_failed(_) => none
+fn Frame.action_of(self, event: Event) -> Action? {
+  match event {
+    :read(:cancel(route)) if @effect_of_cancel(route) == :cancels => :cancel(route)
+    :start | :read(_) | :check_passed(_) | :check_failed(_) | :time => none
     :switch_moved(_, switch, lie) => :move_switch(switch, lie)
     :locked(route) => :lock(route)
     :cleared(route) => :clear_signal(route)
@@ -153,7 +167,7 @@ fn Frame.noting(take self, event: Event) -> Frame {
       }
     }
     :detector(_, _) => @faults_done += 1
-    :start | :switch_moved(_, _, _) | :cleared(_) | :released(_, _) => {}
+    :start | :switch_moved(_, _, _) | :cleared(_) | :released(_, _) | :time => {}
   }
 
   self
@@ -164,6 +178,9 @@ fn Frame.accept(edit self, order: Order) {
   match order {
     :request(route) => @requests.push(Request { route })
     :move(train) => @movements.push(train)
+    :cancel(route) => if @effect_of_cancel(route) == :withdraws {
+      _ = @requests.remove(@position_of(route))
+    }
   }
 }
 

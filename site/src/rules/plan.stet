@@ -4,7 +4,7 @@ import ./layout { Route, Section }
 import ./trains { Train }
 
 // A movement takes a train past one signal, as soon as that signal lets it.
-pub type Order = request(Route) | move(Train)
+pub type Order = request(Route) | move(Train) | cancel(Route)
 
 pub data Line { key id: Int, order: Order }
 
@@ -27,6 +27,7 @@ pub fn Order.label(self) -> Text {
   match self {
     :request(route) => "Request {route.label()}"
     :move(train) => "Move {train.label}"
+    :cancel(route) => "Cancel {route.label()}"
   }
 }
 

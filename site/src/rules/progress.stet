@@ -1,31 +1,56 @@
 // How far a run has got with its list, and where two runs part.
 import ./frame { Frame }
-import ./layout { Section }
+import ./layout { Route, Section }
 import ./plan { Fault, Order, Plan }
 
 // A line is waiting from when it's read until its route is locked, or its train passes the signal.
 // A movement that's still unused when its train has left has nothing to wait for.
-pub type LineState = unread | waiting | done | train_left
+pub type LineState = unread | waiting | done | train_left | withdrawn | no_effect
 
-pub fn line_state(now: Frame, plan: Plan, index: Size) -> LineState {
+// How the line stands at the last of the steps that have been seen.
+pub fn line_state(seen: [Frame], plan: Plan, index: Size) -> LineState {
+  require seen.size > 0
+
   // No line waits for a train that has gone.
   claim if result == :waiting and plan.lines.get(index)?.order is some(:move(train)) {
-    now.railway.place(train) != :away
+    seen[seen.size - 1].railway.place(train) != :away
   }
 
+  now = seen[seen.size - 1]
   if index >= now.lines_read { return :unread }
+  match plan.lines[index].order {
+    :move(train) if is_pending(now, plan, index) => if now.railway.place(train) == :away {
+      :train_left
+    } else {
+      :waiting
+    }
+    :request(_) if is_pending(now, plan, index) => :waiting
+    :request(route) if is_withdrawn(seen, plan, index, route) => :withdrawn
+    :cancel(route) if seen[step_reading(seen, index) - 1].effect_of_cancel(route) == :nothing =>
+      :no_effect
+    else => :done
+  }
+}
 
-  // Equal orders are served in turn, so those that are still waiting were read last.
+// Equal orders are served or withdrawn in turn, so those that are still waiting were read last.
+fn is_pending(now: Frame, plan: Plan, index: Size) -> Bool {
+  if index >= now.lines_read { return true }
   order = plan.lines[index].order
   read_since = plan.lines[index + 1..now.lines_read].count(line => line.order == order)
-  if read_since >= count_waiting(now, order) { return :done }
-  if order is :move(train) and now.railway.place(train) == :away { :train_left } else { :waiting }
+  read_since < count_waiting(now, order)
+}
+
+// Whether it was a Cancel that ended this request's wait.
+fn is_withdrawn(seen: [Frame], plan: Plan, index: Size, route: Route) -> Bool {
+  if not plan.lines[index..].any(line => line.order == :cancel(route)) { return false }
+  seen[seen.partition_point(frame => is_pending(frame, plan, index))].event == :read(:cancel(route))
 }
 
 fn count_waiting(now: Frame, order: Order) -> Int {
   match order {
     :request(route) => now.requests.count(request => request.route == route)
     :move(train) => now.movements.count(other => other == train)
+    :cancel(_) => 0
   }
 }
 

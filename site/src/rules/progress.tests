@@ -1,7 +1,7 @@
 import ./drills { Drill, given_plan, start }
-import ./frame { Event }
 import ./railway { Railway }
 import ./run { run }
+import ./trains { Train }
 
 const one_train = Railway([(:kalyan_slow, :da)])
 
@@ -9,7 +9,7 @@ test "of two equal movements, it's the later one that's still waiting" {
   plan = Plan([:move(:kalyan_slow), :move(:kalyan_slow), :request(:s1_pf2), :request(:s1_pf2)])
   frames = run(one_train, plan)
   states = [2, frames.size - 1].map(
-    step => [0, 1, 2, 3].map(index => line_state(frames[step], plan, index))
+    step => [0, 1, 2, 3].map(index => line_state(frames[..step + 1], plan, index))
   )
   expect states[0] == [:waiting, :waiting, :unread, :unread]
   expect states[1] == [:done, :waiting, :done, :waiting]
@@ -85,10 +85,60 @@ test "a fault that has made way for others keeps its new step when one of them i
   expect plan.faults.map(fault => (fault.section, fault.step)) == [(:xt, 3), (:pf3, 4)]
 }
 
-fn serves(event: Event, order: Order) -> Bool {
-  match order {
-    :request(route) => event == :locked(route)
-    :move(train) => event is :advanced(mover, from) and mover == train and from.signal() is not none
+// Each line's state at each step, from a model that marks the lines off as it hears of each event.
+fn marked_off(frames: [Frame], orders: [Order]) -> List<List<LineState>> {
+  var states = List.filled(orders.size, LineState.unread), unentered = List<Route>()
+  var marks = List<List<LineState>>(), read = 0
+  for now in frames {
+    match now.event {
+      :read(:cancel(route)) => {
+        has_worked = unentered.has(route) or mark(edit states, orders, :request(route), :withdrawn)
+        unentered.retain(other => other != route)
+        states[read] = if has_worked { :done } else { :no_effect }
+      }
+      :read(_) => states[read] = :waiting
+      :locked(route) => {
+        expect mark(edit states, orders, :request(route), :done)
+        unentered.push(route)
+      }
+      :advanced(train, from) => if from.signal() is some(signal) {
+        expect mark(edit states, orders, :move(train), :done)
+        unentered.retain(route => route.signal != signal)
+      }
+      else => {}
+    }
+
+    if now.event is :read(_) { read += 1 }
+
+    // That includes a train that isn't in the drill, which only a list saved by hand can name.
+    for train in Train.all.filter(train => not now.railway.trains().has(train)) {
+      while mark(edit states, orders, :move(train), :train_left) {}
+    }
+
+    marks.push(states)
+  }
+
+  marks
+}
+
+// Marks the oldest such line that's waiting, or returns false if there's none.
+fn mark(edit states: List<LineState>, orders: [Order], order: Order, state: LineState) -> Bool {
+  for index, listed in orders {
+    if listed == order and states[index] == :waiting {
+      states[index] = state
+      return true
+    }
+  }
+
+  false
+}
+
+fn expect_fair_marks(drill: Drill, orders: [Order]) {
+  plan = Plan(orders)
+  frames = run(start(drill), plan)
+  for step, expected in marked_off(frames, orders) {
+    expect List.filled_by(orders.size, index => line_state(frames[..step + 1], plan, index))
+      == expected
   }
 }
 
@@ -96,26 +146,31 @@ test "a line is done once its order has been served as often as it's listed so f
   drill: Drill,
   extra: List<Order>,
 ) {
-  orders = given_plan(drill).lines.map(line => line.order) + extra
-  plan = Plan(orders)
-  frames = run(start(drill), plan)
-  for index, order in orders {
-    listed = orders[..index + 1].count(other => other == order)
-    var read = 0, served = 0, unserved = LineState.waiting
+  expect_fair_marks(drill, given_plan(drill).lines.map(line => line.order) + extra)
+}
 
-    // Only a list that was saved by hand can name a train that isn't in the drill.
-    if order is :move(train) and not start(drill).trains().has(train) { unserved = :train_left }
-    for now in frames {
-      if now.event == :read(order) { read += 1 }
-      if serves(now.event, order) { served += 1 }
-      if now.event is :advanced(train, :standing(:dm | :dh | :ux)) and order == :move(train) {
-        unserved = :train_left
-      }
+// With so few, a Cancel often finds its route locked, in use or requested more than once.
+const crowded: [Order] = [
+  :request(:s1_pf2), :request(:s5_main), :request(:s5_harbour),
+  :cancel(:s1_pf2), :cancel(:s5_main), :cancel(:s5_harbour),
+  :move(:kalyan_fast), :move(:panvel_local),
+]
 
-      expect line_state(now, plan, index)
-        == if read < listed { :unread } else if served < listed { unserved } else { :done }
-    }
-  }
+// Every line is looked at in every step, which would take minutes with thousands of lines.
+type Choices = List<u8> where it.size <= 60
+
+test "each line is marked fairly when the same routes are often requested and cancelled" (
+  choices: Choices,
+) {
+  expect_fair_marks(:wrong_line, choices.map(choice => crowded[Int(choice) % crowded.size]))
+}
+
+test "it's the oldest waiting request that's withdrawn, and not an earlier one that was served" {
+  plan = Plan([
+    :request(:s1_pf2), :move(:kalyan_slow), :request(:s1_pf2), :request(:s1_pf2), :cancel(:s1_pf2),
+  ])
+  expect [0, 1, 2, 3, 4].map(index => line_state(run(one_train, plan), plan, index))
+    == [:done, :done, :withdrawn, :waiting, :done]
 }
 
 test "fixing every fault where it happens puts them in order, and changes no step of the run" (

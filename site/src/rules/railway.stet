@@ -6,11 +6,12 @@ import ./interlocking {
 import ./layout { Lie, Route, Section, Signal, Switch }
 import ./trains { Place, Train, behind }
 
-// Everything that can change the railway once its trains are in place.
+// Everything but time that can change the railway once its trains are in place.
 pub type Action =
   | move_switch(Switch, Lie)
   | lock(Route)
   | clear_signal(Route)
+  | cancel(Route)
   | release(Route)
   | set_failed(Section, Bool)
   | advance(Train)
@@ -96,7 +97,7 @@ spec fn moves_trains_by_signals(was: Railway, now: Railway) -> Bool {
   }
 }
 
-// A route comes into use, and so begins to unlock, only as a train passes its signal.
+// A route comes into use only as a train passes its signal.
 spec fn uses_routes_only_for_trains(was: Railway, now: Railway) -> Bool {
   every route: Route {
     if was.interlocking.stage(route) is not :in_use(_)
@@ -161,6 +162,7 @@ pub spec fn Railway.allows(self, action: Action) -> Bool {
     :move_switch(switch, _) => @interlocking.is_available(switch.section)
     :lock(route) => @interlocking.can_lock(route)
     :clear_signal(route) => @interlocking.can_clear(route)
+    :cancel(route) => @interlocking.can_cancel(route)
     :release(route) => @interlocking.releasable(route) is not none
     :set_failed(_, _) => true
     :advance(train) => if @place(train).signal() is some(signal) {
@@ -209,6 +211,7 @@ pub fn Railway.apply(edit self, action: Action) -> Bool {
     :move_switch(switch, lie) => @interlocking.move_switch(switch, lie)
     :lock(route) => @interlocking.lock(route)
     :clear_signal(route) => @interlocking.clear_signal(route)
+    :cancel(route) => @interlocking.cancel(route)
     :release(route) => @interlocking.release(route)
     :set_failed(section, has_failed) => {
       @interlocking.set_failed(section, has_failed)
@@ -217,6 +220,8 @@ pub fn Railway.apply(edit self, action: Action) -> Bool {
     :advance(train) => @advance(train)
   }
 }
+
+pub fn Railway.count_step(edit self) { @interlocking.count_step() }
 
 fn Railway.advance(edit self, train: Train) -> Bool {
   match @place(train) {

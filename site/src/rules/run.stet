@@ -90,8 +90,8 @@ spec fn unread(now: Frame, plan: Plan) -> Int {
   max(plan.lines.size - now.lines_read, 0) + max(plan.faults.size - now.faults_done, 0)
 }
 
-// The interlocking is quicker than a train, and the next line is read once both have settled. A
-// fault that's set for after the end of the run happens at the end.
+// The interlocking is quicker than a train, and the next line is read once both have settled. Time
+// has a step only if nothing else does. A fault that's set for after the end happens at the end.
 fn next_event(now: Frame, plan: Plan, step: Int) -> Event? {
   claim if result is some(event) { now.allows(event) and is_needed(now, event) }
   claim if result is some(event) { follows_its_check(now, event) }
@@ -133,6 +133,7 @@ fn next_event(now: Frame, plan: Plan, step: Int) -> Event? {
   if request_event(now) is some(event) { return event }
   if train_event(now) is some(event) { return event }
   if plan.lines.get(now.lines_read) is some(line) { return :read(line.order) }
+  if now.railway.interlocking.is_timing() { return :time }
   fault.map(late => Event.detector(late.section, late.has_failed))
 }
 

@@ -1,6 +1,8 @@
+import ./drills { Drill, given_plan, start }
 import ./layout { Section }
 import ./plan { Fault, Order }
-import ./waits { signal_holding }
+import ./timeline { steps_held }
+import ./waits { aspect, signal_holding }
 
 fn events(frames: [Frame]) -> List<Event> { frames[1..].map(frame => frame.event) }
 
@@ -97,4 +99,112 @@ test "two trains that are let go together take turns" {
   })
 
   expect movers[..3] == [:csmt_fast, :panvel_local, :csmt_fast]
+}
+
+fn free_play(orders: [Order], faults: List<Fault> = []) -> List<Frame> {
+  run(start(:free_play), Plan(orders, faults: faults))
+}
+
+fn time_steps(frames: [Frame]) -> List<Int> {
+  List.filled_by(frames.size, step => Int(step)).filter(step => frames[step].event == :time)
+}
+
+fn unlockings(frames: [Frame]) -> List<(Section, Int)> {
+  frames.filter_map(frame => {
+    :released(_, section) = frame.event else return none
+    (section, step_of(frames, frame.event))
+  })
+}
+
+fn countdown(frames: [Frame], route: Route) -> List<u8> {
+  frames.map(frame => frame.railway.interlocking.steps_left(route))
+}
+
+test "a route that's cancelled with no train near unlocks before the next line is read" {
+  frames = free_play([:request(:s6_city), :cancel(:s6_city), :cancel(:s6_city)])
+  expect frames[4..6].map(now => aspect(now.railway.interlocking, :s6)) == [:green, :red]
+  expect events(frames)[4..] == [
+    :read(:cancel(:s6_city)),
+    :released(:s6_city, :t6),
+    :released(:s6_city, :ux),
+    :read(:cancel(:s6_city)),
+  ]
+}
+
+test "a route that's cancelled in front of a train keeps its locks for 8 steps of any kind" {
+  frames =
+    free_play([:request(:s5_main), :cancel(:s5_main), :request(:s5_harbour), :move(:panvel_local)])
+  expect countdown(frames, :s5_main)[4..14] == [0, 8, 7, 6, 5, 4, 3, 2, 1, 0]
+  expect time_steps(frames) == [9, 10, 11, 12, 13]
+  expect unlockings(frames)[..3] == [(:t2, 14), (:t3, 15), (:dm, 16)]
+  expect frames[18].event == :switch_moved(:s5_harbour, :w103, :reverse)
+  expect frames[21].event == :advanced(:panvel_local, :standing(:pf2))
+  expect frames.size - 1 == 30 and steps_held(frames, :panvel_local) == 14
+}
+
+test "a train at a home signal that's clear into the platform is in the starter's approach" {
+  frames = run(start(:put_back), Plan([:request(:s5_main), :request(:s1_pf2), :cancel(:s5_main)]))
+  shown = frames[8..10].map(
+    now => (aspect(now.railway.interlocking, :s1), aspect(now.railway.interlocking, :s5))
+  )
+  expect shown == [(:green, :green), (:yellow, :red)]
+  expect time_steps(frames) == [10, 11, 12, 13, 14, 15, 16, 17]
+  expect unlockings(frames)[0] == (:t2, 18) and frames.size - 1 == 20
+
+  alone = run(start(:put_back), Plan([:request(:s5_main), :cancel(:s5_main)]))
+  expect events(alone)[4..6] == [:read(:cancel(:s5_main)), :released(:s5_main, :t2)]
+}
+
+test "a Cancel of a route that isn't locked drops its oldest request" {
+  frames = free_play([:request(:s2_pf4), :request(:s2_pf3), :request(:s2_pf4), :cancel(:s2_pf4)])
+  expect frames[5].requests.map(request => request.route) == [:s2_pf3, :s2_pf4]
+  expect events(frames)[7..] == [:cleared(:s2_pf3), :check_failed(:s2_pf4)]
+  expect aspect(frames[8].railway.interlocking, :s2) == :yellow
+  expect steps_held(frames, :csmt_fast) == 4
+}
+
+test "a Cancel takes a locked route before its waiting request, and the next takes the request" {
+  frames = free_play([:request(:s5_main), :request(:s5_main), :cancel(:s5_main), :cancel(:s5_main)])
+  expect frames[7..9].map(now => now.requests.size) == [1, 0]
+  expect countdown(frames, :s5_main)[7..9] == [8, 7]
+}
+
+test "a Cancel leaves a route that a train has entered alone, and isn't kept for later" {
+  frames = free_play([:request(:s4_pf3), :move(:csmt_slow), :cancel(:s4_pf3)])
+  expect events(frames)[14..] == [:read(:cancel(:s4_pf3))]
+  expect frames[15].railway == frames[14].railway
+  expect frames[15].railway.interlocking.holder(:pf3) == Route.s4_pf3
+  expect free_play([:cancel(:s6_city), :request(:s6_city)]).last()?.event == Event.cleared(:s6_city)
+}
+
+test "a cancelled route stops unlocking at a failed detector, and never clears on that lock" {
+  orders: List<Order> = [:request(:s5_main), :cancel(:s5_main), :request(:s5_main)]
+  stuck = free_play(orders, faults: [failure(5, :t3)])
+  expect stuck[6].event == :read(:cancel(:s5_main)) and time_steps(stuck) == [9, 10, 11, 12, 13, 14]
+  expect unlockings(stuck) == [(:t2, 15)] and stuck.size - 1 == 15
+
+  // A repair that's set past the end comes after the Time steps too.
+  expect events(free_play(orders, faults: [failure(5, :t3), repair(each(16, 99), :t3)]))
+    == events(stuck) + [
+      :detector(:t3, false),
+      :released(:s5_main, :t3),
+      :released(:s5_main, :dm),
+      :check_passed(:s5_main),
+      :locked(:s5_main),
+      :cleared(:s5_main),
+    ]
+}
+
+test "a fault that's due takes its step while a route is timing, and counts as one of the 8" {
+  frames =
+    free_play([:request(:s5_main), :cancel(:s5_main)], faults: [failure(7, :t2), repair(8, :t2)])
+  expect time_steps(frames) == [6, 9, 10, 11, 12, 13] and unlockings(frames)[0] == (:t2, 14)
+}
+
+test "cancelling the route that no train can reach frees the gridlock" {
+  given = given_plan(:gridlock).lines.map(line => line.order)
+  frames = run(start(:gridlock), Plan(given + [:cancel(:s3_harbour), :request(:s5_harbour)]))
+  expect frames[30].event == :read(:cancel(:s3_harbour))
+  expect unlockings(frames[..35]) == [(:t2, 31), (:t3, 32), (:xt, 33), (:dh, 34)]
+  expect frames.size - 1 == 122 and Drill.gridlock.is_solved_by(frames)
 }

@@ -1,5 +1,6 @@
 // What happened at a step, in words.
 import ./frame { Event, Frame }
+import ./interlocking { Interlocking }
 import ./layout { Route, Section, Signal }
 import ./trains { Place, Train, behind }
 import ./waits { Obstacle, aspect, blockages, signal_holding }
@@ -15,6 +16,7 @@ pub table Kind | label: Str {
   train        | "Train"
   release      | "Release"
   detector     | "Detector"
+  time         | "Time"
 }
 
 pub table kind(event: Event) -> Kind {
@@ -28,6 +30,7 @@ pub table kind(event: Event) -> Kind {
   :advanced(_, _)        => :train
   :released(_, _)        => :release
   :detector(_, _)        => :detector
+  :time                  => :time
 }
 
 pub fn tell(frames: [Frame], step: Int) -> Text {
@@ -39,6 +42,7 @@ pub fn tell(frames: [Frame], step: Int) -> Text {
     :start => "The trains are in place, and every signal is red."
     :read(:request(route)) => tell_request(was, route)
     :read(:move(train)) => tell_movement(now, train)
+    :read(:cancel(route)) => tell_cancel(was, now, route)
     :check_passed(route) =>
       "{route.label()} passes its check: {section_names(route)} are empty and unlocked."
     :check_failed(route) => "{route.label()} has to wait: {refusal(now, route)}."
@@ -47,10 +51,11 @@ pub fn tell(frames: [Frame], step: Int) -> Text {
     :locked(route) =>
       "{section_names(route)} are locked for {route.label()}, with {switch_names(route)}."
     :cleared(route) => tell_clearing(now, route)
-    :released(_, section) => tell_release(section)
+    :released(route, section) => tell_release(was, route, section)
     :advanced(train, from) => "{train.label} {journey(train, from, now.railway.place(train))}."
     :detector(section, true) => tell_failure(was, now, section)
     :detector(section, false) => "The detector in {section.label} is repaired."
+    :time => tell_time(was.railway.interlocking, now.railway.interlocking)
   }
 }
 
@@ -65,6 +70,46 @@ fn tell_movement(now: Frame, train: Train) -> Text {
   if now.railway.place(train) == :away { return "{told}, but it has already left." }
   signal = signal_holding(now, train) else return "{told}."
   "{told}, but {signal.label} is red."
+}
+
+fn tell_cancel(was: Frame, now: Frame, route: Route) -> Text {
+  match was.effect_of_cancel(route) {
+    :cancels => tell_cancelling(was.railway.interlocking, now.railway.interlocking, route)
+    :withdraws => "The controller withdraws the oldest waiting request for {route.label()}."
+    :nothing => {
+      cause = match was.railway.interlocking.stage(route) {
+        :in_use(_) => "a train has passed the signal"
+        :cancelled(_) => "it's already cancelled"
+        else => "it's neither locked nor requested"
+      }
+
+      "Cancelling {route.label()} has no effect, since {cause}."
+    }
+  }
+}
+
+fn tell_cancelling(was: Interlocking, now: Interlocking, route: Route) -> Text {
+  change = if was.stage(route) == :cleared { "goes back to" } else { "stays" }
+  cancelled = "{route.label()} is cancelled, and {route.signal.label} {change} red."
+  wait = now.steps_left(route)
+  if wait == 0 {
+    return "{cancelled} Its approach is empty, so there's no wait."
+  }
+
+  "{cancelled} Its approach reads occupied, so the route keeps every lock for {wait} steps."
+}
+
+fn tell_time(was: Interlocking, now: Interlocking) -> Text {
+  counts = Route.all.filter(route => was.steps_left(route) > 0).map(route => {
+    if now.steps_left(route) == 0 { return "the time release of {route.label()} runs out" }
+    "{route.label()} has {time_left(now, route)}"
+  })
+
+  "Time passes: {listed(counts)}."
+}
+
+pub fn time_left(interlocking: Interlocking, route: Route) -> Text {
+  "{Int(interlocking.steps_left(route)).with_noun("step", "steps")} left"
 }
 
 fn refusal(now: Frame, route: Route) -> Text {
@@ -93,8 +138,13 @@ fn tell_clearing(now: Frame, route: Route) -> Text {
   "{route.signal.label} clears to {shown.name}, since {route.label()} is set, locked and empty."
 }
 
-fn tell_release(section: Section) -> Text {
-  unlocks = "{section.label} unlocks behind the train"
+fn tell_release(was: Frame, route: Route, section: Section) -> Text {
+  unlocks = if was.railway.interlocking.stage(route) is :cancelled(_) {
+    "{section.label} unlocks, since {route.label()} was cancelled"
+  } else {
+    "{section.label} unlocks behind the train"
+  }
+
   switch = section.switch() else return "{unlocks}."
   "{unlocks}, and switch {switch.number} is free to move."
 }

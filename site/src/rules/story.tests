@@ -50,3 +50,48 @@ test "a route that's requested twice waits for itself" {
   told = story(Railway([]), Plan([:request(:s6_city), :request(:s6_city)]))
   expect told.last() == "S6 → City has to wait: it's still locked from last time."
 }
+
+test "a Cancel says what it does, or why it does nothing" {
+  plan = Plan([
+    :request(:s5_main), :request(:s5_main), :cancel(:s5_main), :cancel(:s5_main), :cancel(:s5_main),
+    :request(:s6_city), :cancel(:s6_city), :cancel(:s6_city),
+  ])
+  told = story(Railway([(:panvel_local, :pf2)]), plan)
+  expect told[7..10] == [
+    "S5 → Main is cancelled, and S5 goes back to red. Its approach reads occupied, so the route keeps every lock for 8 steps.",
+    "The controller withdraws the oldest waiting request for S5 → Main.",
+    "Cancelling S5 → Main has no effect, since it's already cancelled.",
+  ]
+  expect told[14..] == [
+    "S6 → City is cancelled, and S6 goes back to red. Its approach is empty, so there's no wait.",
+    "6T unlocks, since S6 → City was cancelled, and switch 106 is free to move.",
+    "2T unlocks, since S5 → Main was cancelled, and switch 102 is free to move.",
+    "3T unlocks, since S5 → Main was cancelled, and switch 103 is free to move.",
+    "DM unlocks, since S5 → Main was cancelled.",
+    "UX unlocks, since S6 → City was cancelled.",
+    "Cancelling S6 → City has no effect, since it's neither locked nor requested.",
+  ]
+
+  late = Plan([:request(:s4_pf3), :move(:csmt_slow), :cancel(:s4_pf3)])
+  expect story(Railway([(:csmt_slow, :uh)]), late).last()
+    == "Cancelling S4 → PF3 has no effect, since a train has passed the signal."
+}
+
+test "a Time step counts for every route that's timing" {
+  plan = Plan(
+    [:request(:s1_pf2), :request(:s5_main), :cancel(:s1_pf2), :cancel(:s5_main)],
+    faults: [Fault { step: 5, section: :pf2, has_failed: true }],
+  )
+  told = story(Railway([(:kalyan_fast, :da)]), plan)
+  expect told[10].starts_with("S1 → PF2 is cancelled, and S1 stays red.")
+  expect told[17..19] == [
+    "Time passes: S1 → PF2 has 1 step left and S5 → Main has 2 steps left.",
+    "Time passes: the time release of S1 → PF2 runs out and S5 → Main has 1 step left.",
+  ]
+}
+
+test "a new request for a cancelled route waits for that route's own locks" {
+  plan = Plan([:request(:s5_main), :cancel(:s5_main), :request(:s5_main)])
+  expect story(Railway([(:panvel_local, :pf2)]), plan)[7]
+    == "S5 → Main has to wait: 2T is locked for S5 → Main, and 2 more."
+}

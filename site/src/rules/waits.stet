@@ -102,7 +102,7 @@ spec fn obstructs(obstacle: Obstacle, interlocking: Interlocking, route: Route) 
     :failed(section) => route.uses(section) and interlocking.has_failed(section)
     :locked(section, other) => route.uses(section)
       and interlocking.holds(other, section)
-      and (other != route or interlocking.stage(route) is :in_use(_))
+      and (other != route or interlocking.stage(route) is :in_use(_) | :cancelled(_))
     :wrong_lie(switch, needed) =>
       route.needs(switch) == needed and interlocking.lie(switch) != needed
   }
@@ -119,9 +119,10 @@ fn obstacles_on(section: Section, interlocking: Interlocking, route: Route) -> L
   if interlocking.has_train(section) { found.push(:occupied(section)) }
   if interlocking.has_failed(section) { found.push(:failed(section)) }
 
-  // A route's own locks are in its way only while they belong to an earlier train.
+  // A route's own locks are in its way only while they belong to an earlier train, or it's
+  // cancelled.
   if interlocking.holder(section) is some(other) {
-    if other != route or interlocking.stage(route) is :in_use(_) {
+    if other != route or interlocking.stage(route) is :in_use(_) | :cancelled(_) {
       found.push(:locked(section, other))
     }
   }

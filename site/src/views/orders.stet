@@ -53,7 +53,7 @@ action ask_to_reset() {
 
 view Row(line: Line) {
   index = session.plan.lines.find(line) else return
-  state = line_state(session.now, session.plan, index)
+  state = line_state(session.frames[..session.step + 1], session.plan, index)
   step = step_reading(session.frames, index)
 
   <div class="line" data-state={state.name} class.next={index == session.now.lines_read}>
@@ -61,12 +61,15 @@ view Row(line: Line) {
       match line.order {
         :request(route) => { <small>"Request "</small>{route.label()} }
         :move(train) => { <small>"Move "</small>{train.label} }
+        :cancel(route) => { <small>"Cancel "</small>{route.label()} }
       }
     </span>
     match state {
       :unread => if index == session.now.lines_read { <span class="badge">"next"</span> }
       :waiting => <span class="badge danger">"waiting"</span>
       :train_left => <span class="badge">"train has left"</span>
+      :withdrawn => <span class="badge">"withdrawn"</span>
+      :no_effect => <span class="badge">"no effect"</span>
       :done => <span class="tick" role="img" aria-label="done"><Icon name={icons.check}/></span>
     }
     <button

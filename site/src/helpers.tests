@@ -50,12 +50,28 @@ pub fn choose_section(tab: BrowserTab, label: Str) {
 
 pub const two_lines: List<Text> = ["Request S4 → PF3", "Move CSMT slow"]
 
-pub fn open_free_play_with_two_lines() -> BrowserTab {
+pub fn open_free_play_with_two_lines() -> BrowserTab { open_free_play(two_lines) }
+
+pub fn open_free_play(listed: [Text]) -> BrowserTab {
   tab = open_tab("/")
   tab.click(role(:tab, "Free play"))
-  tab.click("Add a request")
-  tab.click(role(:menuitem, "S4 → PF3"))
-  tab.click("Add a movement")
-  tab.click(role(:menuitem, "CSMT slow"))
+  add_lines(tab, listed)
   tab
+}
+
+// Adds lines such as "Cancel S5 → Main", each from its menu.
+pub fn add_lines(tab: BrowserTab, listed: [Text]) {
+  for line in listed {
+    match line.cut(' ') {
+      ("Request", some(route)) => add(tab, "request", route)
+      ("Move", some(train)) => add(tab, "movement", train)
+      ("Cancel", some(route)) => add(tab, "cancellation", route)
+      else => panic("there's no such line")
+    }
+  }
+}
+
+pub fn add(tab: BrowserTab, kind: Str, choice: Str) {
+  tab.click("Add a {kind}")
+  tab.click(role(:menuitem, choice))
 }

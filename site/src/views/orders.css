@@ -9,8 +9,8 @@ p { margin: -6px 0 0; font-size: 0.88rem; }
 .line { display: flex; flex: 1; align-items: center; gap: 2px; min-width: 0; }
 .order { flex: 1; font-weight: 600; }
 .order small { color: var(--muted-foreground); font-size: inherit; font-weight: 400; }
-.line:is([data-state="done"], [data-state="train_left"]) .order { color: var(--muted-foreground); font-weight: 400; }
-.line[data-state="train_left"] .badge { padding-inline: 3px; font-size: 0.75rem; }
+.line:not([data-state="unread"], [data-state="waiting"]) .order { color: var(--muted-foreground); font-weight: 400; }
+.line:is([data-state="train_left"], [data-state="withdrawn"], [data-state="no_effect"]) .badge { padding-inline: 3px; font-size: 0.75rem; }
 .tick { display: flex; color: var(--muted-foreground); }
 .at { justify-content: end; min-width: 3.3rem; padding-inline: 3px; color: var(--muted-foreground); font-size: 0.78rem; font-weight: 400; }
 

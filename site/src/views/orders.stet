@@ -1,4 +1,4 @@
-// The list of route requests and train movements, which the trainee can rearrange.
+// The list of route requests, train movements and cancellations, which the trainee can rearrange.
 import icons { Icon }
 import extra/sortable { Sortable }
 import widgets/dialog
@@ -29,7 +29,7 @@ pub view Orders() {
       items={session.plan.lines}
       id={line => line.id}
       name={line => line.order.label()}
-      label="Requests and movements"
+      label="Requests, movements and cancellations"
       on.move={session.reorder(value)}
     >
       view row(line) { <Row line={line}/> }
@@ -101,6 +101,12 @@ view Additions() {
       view label() { <Icon name={icons.plus}/>"Move" }
       for train in session.frames[0].railway.trains() key train {
         <MenuItem on.click={session.add_line(:move(train))}>{train.label}</MenuItem>
+      }
+    </Menu>
+    <Menu class="small" aria-label="Add a cancellation">
+      view label() { <Icon name={icons.plus}/>"Cancel" }
+      for route in Route.all key route {
+        <MenuItem on.click={session.add_line(:cancel(route))}>{route.label()}</MenuItem>
       }
     </Menu>
     <small class="muted">"goes in as line {session.insertion_point + 1}"</small>

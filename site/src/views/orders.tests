@@ -1,6 +1,7 @@
 import test_tabs { BrowserTab, css, open_tab, role, wait }
 import ../helpers {
-  counter, lines, narration, open_free_play_with_two_lines, raise, reasons_shown, reset, two_lines,
+  add, counter, lines, narration, open_free_play, open_free_play_with_two_lines, raise,
+  reasons_shown, reset, two_lines,
 }
 
 with test_tabs
@@ -20,11 +21,6 @@ test "each line shows whether it's done, waiting or next, and the step that read
 fn marks(tab: BrowserTab, line: Int) -> List<Text> {
   row = ".orders li:nth-child({line})"
   tab.texts(css("{row} .badge")) + List.filled(tab.count(css("{row} .tick")), "tick")
-}
-
-fn add(tab: BrowserTab, kind: Str, choice: Str) {
-  tab.click("Add a {kind}")
-  tab.click(role(:menuitem, choice))
 }
 
 test "a movement too many is waiting only until its train has left" {
@@ -50,6 +46,54 @@ test "a movement that's read after its train has left is never waiting" {
   expect counter(tab) == "Step 23 of 24" and marks(tab, 5) == ["next"]
   tab.click("Next step")
   expect marks(tab, 5) == ["train has left"]
+}
+
+test "a Cancel that worked has a tick at once, one too many has no effect, and both are saved" {
+  listed: List<Text> = ["Request S6 → City", "Cancel S6 → City", "Cancel S6 → City"]
+  tab = open_free_play(listed)
+  tab.type("Step", "5")
+  expect [1, 2, 3].map(line => marks(tab, line)) == [["tick"], ["tick"], ["next"]]
+  tab.reload()
+  tab.press_in("Step", "end")
+  expect lines(tab) == listed and counter(tab) == "Step 8 of 8"
+  expect [1, 2, 3].map(line => marks(tab, line)) == [["tick"], ["tick"], ["no effect"]]
+  expect tab.count(css(".line .danger")) == 0
+}
+
+test "a request is marked withdrawn from the step that drops it, and a later one still waits" {
+  tab = open_free_play([
+    "Request S2 → PF4", "Request S2 → PF3", "Request S2 → PF4", "Cancel S2 → PF4",
+  ])
+  for step in 4..=9 {
+    tab.type("Step", "{step}")
+    expect marks(tab, 1) == [if step == 4 { "waiting" } else { "withdrawn" }]
+    expect tab.is_visible(css(".orders li:nth-child(1) .danger")) == (step == 4)
+    expect marks(tab, 3) == ["waiting"]
+  }
+
+  expect counter(tab) == "Step 9 of 9" and marks(tab, 4) == ["tick"]
+  expect tab.texts(css("[data-lane=csmt_fast] .total")) == ["held 4 steps"]
+}
+
+test "a Cancel can be moved, removed and undone like any other line" {
+  tab = open_free_play(two_lines + ["Cancel S4 → PF3"])
+  tab.press_in("Step", "end")
+  expect counter(tab) == "Step 15 of 15" and marks(tab, 3) == ["no effect"]
+  raise(tab, 3, 1)
+  tab.click("Go to line 2")
+  expect marks(tab, 2) == ["tick"] and narration(tab).starts_with("S4 → PF3 is cancelled")
+  tab.click("Remove line 2")
+  expect lines(tab) == two_lines
+  tab.click("Undo")
+  expect lines(tab)[1] == "Cancel S4 → PF3"
+}
+
+test "a line that's added during a Time step is read in place of the first, so the page rewinds" {
+  tab = open_free_play(["Request S5 → Main", "Cancel S5 → Main"])
+  tab.type("Step", "9")
+  add(tab, "request", "S5 → Harbour")
+  expect tab.is_visible("Rewound to step 5, since what follows has changed.")
+  expect marks(tab, 3) == ["next"]
 }
 
 test "reordering the past rewinds, and the other train is then the one that waits" {

@@ -28,6 +28,9 @@ pub view Why(signal: Signal) {
         </p>
       }
     }
+    if status(session.now, signal) is :waiting(route, _) | :clear(route) {
+      <CancelButton route={route}/>
+    }
     if not @queue.is_empty() {
       <p class="queue muted">
         "Queued behind it: {listed(@queue)}. A signal serves its requests in order."
@@ -100,6 +103,26 @@ view RequestButton(route: Route) {
       "Add a request"
     </button>
   }
+}
+
+// A Cancel that's still to be read may be for a later lock, so it doesn't stand in for this button.
+view CancelButton(route: Route) {
+  live due = step_of_next(session.frames, session.step, :cancel(route))
+
+  <div class="cancel">
+    <button
+      class="small"
+      aria-label="Add a cancellation for {route.label()}"
+      on.click={session.add_line(:cancel(route))}
+    >
+      "Add a cancellation"
+    </button>
+    if @due is some(step) {
+      <button class="ghost small" on.click={session.go_to(step)}>
+        "There's one at step {step}"<Icon name={icons.chevron_right}/>
+      </button>
+    }
+  </div>
 }
 
 // The four things that the interlocking does for a request. With no `next`, they're all done.

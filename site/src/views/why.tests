@@ -1,5 +1,5 @@
 import test_tabs { BrowserTab, css, open_tab, role }
-import ../helpers { choose_section, reasons_shown }
+import ../helpers { choose_section, lines, narration, reasons_shown }
 
 with test_tabs
 
@@ -122,4 +122,17 @@ test "a signal says what its train is doing" {
   expect tab.is_visible("Platform 2 starter. Panvel local is about to leave.")
   tab.click("Next step")
   expect tab.is_visible("Platform 2 starter. Panvel local is on the move.")
+}
+
+test "a signal offers to cancel the route that's clear or being served, and no other" {
+  (signal, route) = each(("S5", "S5 → Harbour"), ("S2", "S2 → PF4"))
+  tab = open_tab("/")
+  tab.click("S1")
+  expect tab.count(css(".cancel")) == 0
+  tab.click(signal)
+  expect tab.texts(css(".cancel button")) == ["Add a cancellation"]
+  tab.click("Add a cancellation for {route}")
+  expect lines(tab)[3] == "Cancel {route}"
+  tab.click("There's one at step 9")
+  expect narration(tab).contains(route) and tab.count(css(".cancel")) == 0
 }

@@ -1,7 +1,7 @@
 // A route's obstacles in words, each with what would remove it.
 import ./frame { Frame }
 import ./layout { Route, Section, Signal, Switch }
-import ./story { describe, listed }
+import ./story { describe, holder_name, listed, time_left }
 import ./waits { Obstacle, obstacles }
 
 // `lead` is the signal to look at next, when the trouble comes from there.
@@ -54,12 +54,12 @@ fn occupation(now: Frame, section: Section) -> Reason {
 
 fn locking(now: Frame, sections: [Section], other: Route) -> Reason {
   names = listed(sections.map(section => "{section.label}"))
-  is_in_use = now.railway.interlocking.stage(other) is :in_use(_)
+  awaits_train = now.railway.interlocking.stage(other) is :locked | :cleared
   Reason {
     obstacle: :locked(sections[0], other),
-    text: "{names} {if sections.size == 1 { "is" } else { "are" }} locked for {other.label()}",
+    text: "{names} {if sections.size == 1 { "is" } else { "are" }} locked for {holder_name(now, other)}",
     detail: lock_detail(now, other, sections[sections.size - 1]),
-    lead: if is_in_use { none } else { other.signal },
+    lead: if awaits_train { other.signal } else { none },
   }
 }
 
@@ -67,9 +67,9 @@ fn locking(now: Frame, sections: [Section], other: Route) -> Reason {
 pub fn lock_detail(now: Frame, route: Route, section: Section) -> Text {
   interlocking = now.railway.interlocking
   signal = route.signal
-  if interlocking.stage(route) is not :in_use(_) {
+  if interlocking.stage(route) is :locked | :cleared {
     train = now.railway.train_on(signal.berth)
-      else return "Only a passing train unlocks that route, and there's none at {signal.label}."
+      else return "Only a passing train or a Cancel unlocks that route, and no train is at {signal.label}."
     return "That route unlocks behind {train.label}, which has yet to pass {signal.label}."
   }
 
@@ -82,9 +82,19 @@ pub fn lock_detail(now: Frame, route: Route, section: Section) -> Text {
     if earlier == section { break }
   }
 
-  if not failed.is_empty() {
-    detectors = if failed.size == 1 { "detector" } else { "detectors" }
-    return "That route unlocks in order, and can't get past the failed {detectors} in {listed(failed)}."
+  detectors = if failed.size == 1 { "detector" } else { "detectors" }
+  stop = if failed.is_empty() {
+    ""
+  } else {
+    ", and can't get past the failed {detectors} in {listed(failed)}"
+  }
+
+  if interlocking.steps_left(route) > 0 {
+    return "That route keeps every lock, with {time_left(interlocking, route)}. Then it unlocks in order{stop}."
+  }
+
+  if not failed.is_empty() or interlocking.stage(route) is :cancelled(_) {
+    return "That route unlocks in order{stop}."
   }
 
   if interlocking.releasable(route) == section {

@@ -24,7 +24,7 @@ fn busy_run(orders: [Order], faults: [(u8, Section, Bool)]) -> List<Frame> {
 test "the locks of one route are told together, and lead to its signal" {
   now = end_of(Railway([]), Plan([:request(:s3_harbour)]))
   expect told(now, :s5_main) == [
-    "2T and 3T are locked for S3 → Harbour. Only a passing train unlocks that route, and there's none at S3.",
+    "2T and 3T are locked for S3 → Harbour. Only a passing train or a Cancel unlocks that route, and no train is at S3.",
     "Switch 102 has to move to normal. It can't move while 2T is locked.",
     "Switch 103 has to move to normal. It can't move while 3T is locked.",
   ]
@@ -35,7 +35,7 @@ test "the locks of two routes are told apart" {
   now = end_of(Railway([(:panvel_local, :pf2)]), Plan([:request(:s5_harbour), :request(:s4_pf3)]))
   expect told(now, :s2_pf3) == [
     "XT is locked for S5 → Harbour. That route unlocks behind Panvel local, which has yet to pass S5.",
-    "4T, 5T and PF3 are locked for S4 → PF3. Only a passing train unlocks that route, and there's none at S4.",
+    "4T, 5T and PF3 are locked for S4 → PF3. Only a passing train or a Cancel unlocks that route, and no train is at S4.",
     "Switch 104 has to move to normal. It can't move while 4T is locked.",
   ]
 }
@@ -81,11 +81,14 @@ test "at every step of a busy run, the words leave no obstacle out" (
     texts = reasons(now, route).map(reason => reason.text)
     for obstacle in obstacles(now.railway.interlocking, route) {
       expect match obstacle {
-        :locked(section, other) => texts.any(
-          text => text.cut_text(" locked for ") is (names, some(holder))
-            and names.contains(section.label)
-            and holder == other.label()
-        )
+        :locked(section, other) => {
+          is_cancelled = now.railway.interlocking.stage(other) is :cancelled(_)
+          texts.any(
+            text => text.cut_text(" locked for ") is (names, some(holder))
+              and names.contains(section.label)
+              and holder == other.label() + if is_cancelled { ", which is cancelled" } else { "" }
+          )
+        }
         else => texts.has(describe(now, obstacle))
       }
     }
@@ -154,10 +157,13 @@ test "repairing the detectors that a signal names does as much for it as repairi
   used = each(Route.all)
   choice = each(0..1 << used.sections.size)
   railway = Railway([(:kalyan_slow, used.signal.berth)])
-  var plan = Plan([:request(used), :move(:kalyan_slow)]), failed = List<Section>()
+  var plan = Plan([:request(used), each(Order.move(:kalyan_slow), Order.cancel(used))])
+  var failed = List<Section>()
 
-  // Any of the route's detectors fail, just after its train has passed the signal.
-  passing = run(railway, plan).find_where(frame => frame.event is :advanced(_, _))
+  // Any of the route's detectors fail, just after its train has passed the signal or it's
+  // cancelled.
+  passing = run(railway, plan)
+      .find_where(frame => frame.event is :advanced(_, _) | :read(:cancel(_)))
     else panic("it never passed")
   for at, section in used.sections {
     if (choice >> at) % 2 == 0 { continue }
@@ -171,4 +177,20 @@ test "repairing the detectors that a signal names does as much for it as repairi
     expect obstacles(end_of(railway, repairing(plan, named)).railway.interlocking, wanted)
       == obstacles(mended.railway.interlocking, wanted)
   }
+}
+
+test "a cancelled route's locks give its steps left, and a failed detector that will keep them" {
+  plan = Plan([:request(:s5_main), :cancel(:s5_main)], faults: [
+    Fault { step: 5, section: :t3, has_failed: true },
+  ])
+  frames = run(Railway([(:panvel_local, :pf2)]), plan)
+  stop = "unlocks in order, and can't get past the failed detector in 3T."
+  expect told(frames[13], :s5_harbour)[0]
+    == "2T and 3T are locked for S5 → Main, which is cancelled. That route keeps every lock, with 1 step left. Then it {stop}"
+  expect [6, 14].map(step => lock_detail(frames[step], :s5_main, :t2)) == [
+    "That route keeps every lock, with 8 steps left. Then it unlocks in order.",
+    "That route unlocks in order.",
+  ]
+  expect told(frames[15], :s5_main)[1]
+    == "3T and DM are locked for S5 → Main, which is cancelled. That route {stop}"
 }

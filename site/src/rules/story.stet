@@ -128,9 +128,15 @@ pub fn describe(now: Frame, obstacle: Obstacle) -> Text {
     :occupied(section) =>
       "{section.label} is occupied by {now.railway.train_on(section)?.label else "a train"}"
     :failed(section) => "{section.label} has a failed detector"
-    :locked(section, route) => "{section.label} is locked for {route.label()}"
+    :locked(section, route) => "{section.label} is locked for {holder_name(now, route)}"
     :wrong_lie(switch, needed) => "Switch {switch.number} has to move to {needed.name}"
   }
+}
+
+// The route that a section is locked for, as the end of a sentence.
+pub fn holder_name(now: Frame, route: Route) -> Text {
+  is_cancelled = now.railway.interlocking.stage(route) is :cancelled(_)
+  "{route.label()}{if is_cancelled { ", which is cancelled" } else { "" }}"
 }
 
 fn tell_clearing(now: Frame, route: Route) -> Text {

@@ -93,5 +93,5 @@ test "a Time step counts for every route that's timing" {
 test "a new request for a cancelled route waits for that route's own locks" {
   plan = Plan([:request(:s5_main), :cancel(:s5_main), :request(:s5_main)])
   expect story(Railway([(:panvel_local, :pf2)]), plan)[7]
-    == "S5 → Main has to wait: 2T is locked for S5 → Main, and 2 more."
+    == "S5 → Main has to wait: 2T is locked for S5 → Main, which is cancelled, and 2 more."
 }

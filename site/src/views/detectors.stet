@@ -3,6 +3,7 @@ import icons { Icon }
 import ../rules/layout { Section }
 import ../rules/progress { step_of_fault }
 import ../rules/reasons { immobility, lock_detail }
+import ../rules/story { holder_name }
 import ../session
 
 // What the interlocking knows about one section.
@@ -31,7 +32,9 @@ pub view SectionReport(section: Section) {
       <dd>{reading(section)}</dd>
       <dt>"Lock"</dt>
       if @interlocking.holder(section) is some(route) {
-        <dd>"Locked for {route.label()}. {lock_detail(session.now, route, section)}"</dd>
+        <dd>
+          "Locked for {holder_name(session.now, route)}. {lock_detail(session.now, route, section)}"
+        </dd>
       } else {
         <dd>"Not locked."</dd>
       }

@@ -1,7 +1,8 @@
 import random
 import test_tabs { BrowserTab, css, open_tab, role, wait }
 import ../helpers {
-  choose_section, counter, lines, lit, narration, padlocked, reasons_shown, signals_showing,
+  choose_section, counter, lines, lit, narration, open_free_play, padlocked, reasons_shown,
+  signals_showing,
 }
 import ../rules/layout { Section }
 
@@ -162,4 +163,27 @@ test "a section says what's on it, and whether it's locked" {
   tab.type("Step", "12")
   expect tab.texts(css(".report dd"))[1]
     == "Locked for S5 → Harbour. The train has gone by, so it's about to unlock."
+}
+
+test "a cancelled route's report gives its steps left, and the detector that keeps its lock" {
+  tab = open_free_play(["Request S5 → Main", "Cancel S5 → Main", "Request S5 → Main"])
+  tab.type("Step", "4")
+  choose_section(tab, "3T")
+  tab.click("Fail the detector")
+  tab.type("Step", "6")
+  choose_section(tab, "DM")
+  locked = "Locked for S5 → Main, which is cancelled. That route"
+  stop = "unlocks in order, and can't get past the failed detector in 3T."
+  expect tab.texts(css(".report dd"))[1]
+    == "{locked} keeps every lock, with 8 steps left. Then it {stop}"
+  tab.press_in("Step", "end")
+  expect counter(tab) == "Step 15 of 15" and padlocked(tab) == ["3T", "DM"]
+  expect tab.texts(css(".report dd"))[1] == "{locked} {stop}"
+
+  tab.click("S5")
+  tab.click("Repair 3T")
+  for step in 16..=21 {
+    tab.type("Step", "{step}")
+    expect signals_showing(tab, "green").has("S5") == (step == 21)
+  }
 }

@@ -1,4 +1,5 @@
 import test_tabs { BrowserTab, css, open_tab }
+import ../helpers { open_free_play }
 
 with test_tabs
 
@@ -19,4 +20,11 @@ test "the route table says what each route needs, and how it stands now" {
   expect row(tab, "S4 → PF4") == ["7T, 4T, 5T, PF4", "–", "104, 105", "–"]
   tab.click("Close")
   expect tab.count(css("dialog")) == 0
+}
+
+test "a cancelled route is shown with what it still holds" {
+  tab = open_free_play(["Request S5 → Main", "Cancel S5 → Main"])
+  tab.type("Step", "14")
+  tab.click("Route table")
+  expect row(tab, "S5 → Main")[3] == "Cancelled, holding 3T and DM"
 }

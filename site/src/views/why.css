@@ -5,6 +5,7 @@ h3 { font-size: 1rem; }
 h3 small { color: var(--muted-foreground); font-size: inherit; font-weight: 400; }
 
 .progress, .option { display: flex; flex-wrap: wrap; align-items: center; justify-content: space-between; gap: 6px 16px; }
+.cancelled { padding: 6px 12px; border-radius: 8px; background: color-mix(in srgb, var(--locked) 25%, var(--card)); }
 .cancel { display: flex; flex-wrap: wrap; gap: 6px; }
 
 .phases { display: flex; gap: 2px; margin: 0 6px 0 0; padding: 0; list-style: none; }

@@ -2,7 +2,7 @@
 import icons { Icon }
 import ../rules/layout { Route, Signal }
 import ../rules/progress { step_of_next }
-import ../rules/reasons { Reason, reasons }
+import ../rules/reasons { Reason, lock_detail, reasons }
 import ../rules/story { listed }
 import ../rules/waits { Phase, aspect, queued, signal_holding, status }
 import ../selection
@@ -17,6 +17,14 @@ pub view Why(signal: Signal) {
       <h2>"Why {signal.label} is {@shown.name}"</h2>
       <p>"{signal.title}. {train_note(signal)}"</p>
     </hgroup>
+    for route in signal.routes() key route {
+      if session.now.railway.interlocking.stage(route) is :cancelled(_) {
+        <p class="cancelled">
+          <strong>"{route.label()} is cancelled. "</strong>
+          {lock_detail(session.now, route, route.end())}
+        </p>
+      }
+    }
     match status(session.now, signal) {
       :unrequested => <Unrequested signal={signal}/>
       :waiting(route, next) => <Waiting route={route} next={next}/>

@@ -1,5 +1,5 @@
 import test_tabs { BrowserTab, css, open_tab, role }
-import ../helpers { choose_section, lines, narration, reasons_shown }
+import ../helpers { choose_section, lines, narration, open_free_play, reasons_shown }
 
 with test_tabs
 
@@ -135,4 +135,35 @@ test "a signal offers to cancel the route that's clear or being served, and no o
   expect lines(tab)[3] == "Cancel {route}"
   tab.click("There's one at step 9")
   expect narration(tab).contains(route) and tab.count(css(".cancel")) == 0
+}
+
+test "a signal says that its route is cancelled, while it serves the next" {
+  tab = open_free_play(["Request S5 → Main", "Cancel S5 → Main", "Request S5 → Harbour"])
+  timing = "That route keeps every lock, with 5 steps left. Then it unlocks in order."
+  tab.type("Step", "8")
+  tab.click("S5")
+  expect tab.texts(css(".cancelled")) == ["S5 → Main is cancelled. {timing}"]
+  expect tab.texts(css(".progress h3")) == ["S5 → Harbour"] and next_phase(tab) == ["check"]
+  expect reasons_shown(tab)[0] == "2T and 3T are locked for S5 → Main, which is cancelled"
+  expect tab.texts(css(".reasons small"))[0] == timing
+
+  tab.click("S3")
+  expect tab.count(css(".cancelled")) == 0
+  expect reasons_shown(tab)[0] == "2T, 3T and DM are locked for S5 → Main, which is cancelled"
+  tab.click("S5")
+  tab.type("Step", "16")
+  expect tab.count(css(".cancelled")) == 0
+}
+
+test "a signal that's clear for one route still names the detector that keeps a cancelled one" {
+  tab = open_free_play(["Request S5 → Main", "Cancel S5 → Main", "Request S5 → Harbour"])
+  tab.type("Step", "4")
+  choose_section(tab, "DM")
+  tab.click("Fail the detector")
+  tab.press_in("Step", "end")
+  tab.click("S5")
+  expect tab.is_visible("Why S5 is green")
+  expect tab.texts(css(".cancelled")) == [
+    "S5 → Main is cancelled. That route unlocks in order, and can't get past the failed detector in DM.",
+  ]
 }

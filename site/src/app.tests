@@ -108,6 +108,13 @@ test "changing drill while playing stops, and opens the new one at its own step"
   expect counter(tab) == "Step 4 of 9" and reasons_shown(tab) == ["PF3 has a failed detector"]
 }
 
+test "the help explains approach locking" {
+  tab = open_tab("/")
+  tab.click("How it works")
+  expect tab.is_visible("Cancelling, and approach locking")
+  expect tab.has_text(css("dialog"), "route keeps every lock for 8 steps")
+}
+
 test "the page fits a phone, a tablet and a laptop" {
   tab = open_tab("/")
   tab.click(role(:tab, "Gridlock"))

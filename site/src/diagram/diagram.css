@@ -22,6 +22,10 @@
 .signal text { fill: white; font-size: 14px; font-weight: 700; text-anchor: middle; }
 .signal .lamp { fill: var(--lamp); filter: drop-shadow(0 0 7px var(--lamp)); }
 
+.timer { pointer-events: none; }
+.timer rect, .timer-key { fill: var(--locked); }
+.timer text { fill: var(--panel); font-size: 16px; font-weight: 800; text-anchor: middle; }
+
 .train { pointer-events: none; }
 .body { fill: #f1f0f6; stroke: var(--panel); stroke-width: 1.5; }
 .stripe { stroke: #7a3fc2; stroke-width: 6; }

@@ -1,11 +1,12 @@
 // The panel that shows the junction at the current step.
-import ../rules/layout { Section, Signal, Switch }
+import ../rules/layout { Route, Section, Signal, Switch }
+import ../rules/story { time_left }
 import ../rules/trains { Train }
 import ../rules/waits { aspect, signal_holding }
 import ../selection
 import ../session
 import ./geometry { height, is_down, joined, path, stretches, width }
-import ./labels { signal_point }
+import ./labels { signal_point, timer_point }
 import ./lights { Light }
 import ./motion { Car, cars }
 import ./track { Blade, Track }
@@ -20,6 +21,7 @@ pub view Diagram() {
     for switch in Switch.all key switch { <Blade switch={switch}/> }
     for train in Train.all key train { <Rake train={train}/> }
     for signal in Signal.all key signal { <SignalHead signal={signal}/> }
+    for route in Route.all key route { <Timer route={route}/> }
     <Legend/>
   </svg>
 }
@@ -60,6 +62,24 @@ view SignalHead(signal: Signal) {
     <circle class="lamp" cx={14 * @side} r="8.5"/>
     <text x={-10 * @side} y="5">{signal.label}</text>
   </g>
+}
+
+// A route that's timing holds its signal's first section, so a signal never has two of these.
+view Timer(route: Route) {
+  live interlocking = session.now.railway.interlocking
+  live at = timer_point(route.signal)
+
+  if @interlocking.steps_left(route) > 0 {
+    <g
+      class="timer"
+      transform="translate({@at.x} {@at.y})"
+      role="img"
+      aria-label="{route.label()} is cancelled, with {time_left(@interlocking, route)}"
+    >
+      <rect x="-10" y="-11" width="20" height="22" rx="5"/>
+      <text y="5.5">"{@interlocking.steps_left(route)}"</text>
+    </g>
+  }
 }
 
 view Rake(train: Train) {
@@ -106,6 +126,10 @@ view Legend() {
         <text x="37" y="4.5">{light.label}</text>
       </g>
     }
+    <g transform="translate(456 350)">
+      <rect class="timer-key" x="6" y="-9" width="16" height="18" rx="4"/>
+      <text x="37" y="4.5">"Steps left of a time release"</text>
+    </g>
     <g transform="translate(456 376)">
       <path class="awaited" d="M 0 0 h 28"/>
       <text x="37" y="4.5">"Awaited route"</text>

@@ -5,20 +5,20 @@ import ./geometry { Point, is_down, stretch }
 pub table section_label(section: Section) -> (Int, Int) {
   :da  => (62, 106)
   :t1  => (258, 151)
-  :pf1 => (400, 36)
-  :pf2 => (400, 106)
+  :pf1 => (390, 36)
+  :pf2 => (390, 106)
   :t2  => (545, 151)
   :t3  => (685, 106)
   :dm  => (960, 106)
   :xt  => (858, 178)
   :dh  => (960, 261)
-  :um  => (1010, 224)
-  :uh  => (1010, 374)
+  :um  => (1020, 224)
+  :uh  => (1020, 374)
   :t7  => (742, 318)
   :t4  => (716, 178)
   :t5  => (545, 178)
-  :pf3 => (400, 224)
-  :pf4 => (400, 294)
+  :pf3 => (430, 224)
+  :pf4 => (430, 294)
   :t6  => (258, 178)
   :ux  => (110, 224)
 }
@@ -37,4 +37,10 @@ pub fn signal_point(signal: Signal) -> Point {
   end = stretch(signal.berth)[1]
   side = if is_down(signal.berth) { -1.0 } else { 1.0 }
   Point { x: end.x + 32.0 * side, y: end.y + 24.0 * side }
+}
+
+// A time release counts down beside its signal, at the end that's away from the lamp.
+pub fn timer_point(signal: Signal) -> Point {
+  head = signal_point(signal)
+  Point { ..head, x: head.x + if is_down(signal.berth) { -42.0 } else { 42.0 } }
 }

@@ -2,6 +2,7 @@
 import widgets/dialog
 import widgets/shortcuts
 import ../commands
+import ../rules/interlocking { release_time }
 import ../rules/story { Kind }
 import ./player { KindBadge }
 
@@ -38,9 +39,23 @@ pub view Help(on.close) {
         <shortcuts.Sheet commands={commands.all}/>
       </div>
     </div>
+    <h3>"Cancelling, and approach locking"</h3>
+    <p>
+      "Cancel a locked route, and its signal goes red at once. But a driver who has seen it clear "
+      "may be unable to stop. So if the signal's approach has a train or a failed detector, the "
+      "route keeps every lock for {release_time} steps, which count down beside the signal. Then, or "
+      "at once if the approach is empty, its sections unlock in order."
+    </p>
+    <p>
+      "The approach is the section where trains stand at the signal. While another signal is clear "
+      "into that section, it includes that signal's approach too. A route that a train has entered "
+      "can't be cancelled. A Cancel that finds no lock to cancel withdraws the route's oldest "
+      "waiting request, if it has one."
+    </p>
+    <Stage kind={:time}>"Every step counts. This one passes when nothing else can happen."</Stage>
     <p class="muted">
       "Gulmohar Junction is made up, and simpler than a real one. It has no overlaps or flank "
-      "protection, and a route can't be cancelled. To take one back, remove its line from the list."
+      "protection."
     </p>
     <footer><button on.click={on.close()}>"Close"</button></footer>
   </dialog.Dialog>

@@ -25,6 +25,7 @@
 .kind:is([data-kind="lock"], [data-kind="release"]) { background: var(--locked); }
 .kind:is([data-kind="wait"], [data-kind="detector"]) { background: #ff8f96; }
 .kind[data-kind="clear"] { background: #62e69f; }
+.kind[data-kind="time"] { background: #ffe6bd; }
 .kind[data-kind="train"] { background: #cfb0f7; }
 
 @media (max-width: 700px) {

@@ -118,12 +118,8 @@ view CancelButton(route: Route) {
   live due = step_of_next(session.frames, session.step, :cancel(route))
 
   <div class="cancel">
-    <button
-      class="small"
-      aria-label="Add a cancellation for {route.label()}"
-      on.click={session.add_line(:cancel(route))}
-    >
-      "Add a cancellation"
+    <button class="small" on.click={session.add_line(:cancel(route))}>
+      "Add a cancellation for {route.label()}"
     </button>
     if @due is some(step) {
       <button class="ghost small" on.click={session.go_to(step)}>

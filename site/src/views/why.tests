@@ -130,7 +130,7 @@ test "a signal offers to cancel the route that's clear or being served, and no o
   tab.click("S1")
   expect tab.count(css(".cancel")) == 0
   tab.click(signal)
-  expect tab.texts(css(".cancel button")) == ["Add a cancellation"]
+  expect tab.texts(css(".cancel button")) == ["Add a cancellation for {route}"]
   tab.click("Add a cancellation for {route}")
   expect lines(tab)[3] == "Cancel {route}"
   tab.click("There's one at step 9")

@@ -1,5 +1,7 @@
 import test_tabs { BrowserTab, css, open_tab, role, wait }
-import ./helpers { choose_section, counter, lines, narration, raise, reasons_shown }
+import ./helpers {
+  add_lines, choose_section, counter, lines, narration, padlocked, raise, reasons_shown,
+}
 
 with test_tabs
 
@@ -97,6 +99,33 @@ test "in the gridlock, one signal leads to the next as far as the cause" {
   expect reasons_shown(tab)[0] == "6T and UX are locked for S6 → City"
   tab.click("Ask S6")
   expect tab.is_visible("Platform 3 starter. No train is here.")
+}
+
+test "Change of platform follows Gridlock, and is solved by cancelling both routes" {
+  diverted = "Kalyan fast is diverted to platform 1"
+  tab = open_tab("/")
+  expect tab.texts(css("[role=tab]"))[5..] == ["Gridlock", "Change of platform", "Free play"]
+  tab.click(role(:tab, "Change of platform"))
+  expect counter(tab) == "Step 11 of 11" and tab.is_visible("Why S1 is red")
+  expect goals(tab, "missed") == ["Every train leaves by its booked line", diverted]
+
+  add_lines(tab, ["Cancel S1 → PF2", "Cancel S5 → Main", "Request S1 → PF1", "Request S3 → Main"])
+  tab.type("Step", "13")
+  expect tab.is_visible(role(:img, "S1 → PF2 is cancelled, with 7 steps left"))
+  expect tab.is_visible(role(:img, "S5 → Main is cancelled, with 8 steps left"))
+  tab.type("Step", "24")
+  expect tab.texts(css(".log .kind"))[..8]
+    == ["Release", "Release", "Release", "Release", "Time", "Time", "Time", "Wait"]
+  expect tab.texts(css(".log .words"))[..4].map(words => words[..2]) == ["DM", "3T", "2T", "1T"]
+
+  tab.type("Step", "32")
+  expect goals(tab, "met") == [] and goals(tab, "missed") == []
+  tab.click("Next step")
+  expect goals(tab, "met") == [diverted]
+  tab.press_in("Step", "end")
+  expect counter(tab) == "Step 45 of 45" and padlocked(tab) == ["PF2"]
+  tab.reload()
+  expect tab.texts(css("[role=tab]:has(.done)")) == ["Change of platform"] and lines(tab).size == 8
 }
 
 test "changing drill while playing stops, and opens the new one at its own step" {

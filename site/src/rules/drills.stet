@@ -7,14 +7,15 @@ import ./railway { Railway }
 import ./trains { Place }
 
 // A drill opens at the step where its trouble shows, with the signal that's in question chosen.
-pub table Drill | title: Str        | opening_step: Size | signal: Signal {
-  diamond       | "The diamond"     | 8                  | :s2
-  forgotten     | "Nobody asked"    | 15                 | :s3
-  dead_detector | "Dead detector"   | 4                  | :s2
-  wrong_line    | "Safe, but wrong" | 7                  | :s5
-  put_back      | "Back to red"     | 8                  | :s1
-  gridlock      | "Gridlock"        | 29                 | :s4
-  free_play     | "Free play"       | 0                  | :s2
+pub table Drill | title: Str           | opening_step: Size | signal: Signal {
+  diamond       | "The diamond"        | 8                  | :s2
+  forgotten     | "Nobody asked"       | 15                 | :s3
+  dead_detector | "Dead detector"      | 4                  | :s2
+  wrong_line    | "Safe, but wrong"    | 7                  | :s5
+  put_back      | "Back to red"        | 8                  | :s1
+  gridlock      | "Gridlock"           | 29                 | :s4
+  diversion     | "Change of platform" | 11                 | :s1
+  free_play     | "Free play"          | 0                  | :s2
 }
 
 pub table brief(drill: Drill) -> Str {
@@ -24,6 +25,7 @@ pub table brief(drill: Drill) -> Str {
   :wrong_line    => "S5 is green, and the Panvel local is about to go. Play on to see where it ends up, and then put that right."
   :put_back      => "The Kalyan fast has greens all the way. Click a stretch of track ahead of it and fail its detector. See what stays locked, and then repair it."
   :gridlock      => "It's the evening peak, and five trains are at red signals. Ask each signal in turn, and follow the trail. Replacing one line frees them all."
+  :diversion     => "Platform 2's detector has failed ahead of the Kalyan fast, and its route is still locked. Cancel what's in the way, and send it through platform 1 instead."
   :free_play     => "Six trains, and an empty list. Click a signal to request a route from it, add a movement, and press Play."
 }
 
@@ -35,6 +37,7 @@ pub table lesson(drill: Drill) -> Str {
   :wrong_line    => "The interlocking keeps trains apart, but doesn't know where they're going. That's your job."
   :put_back      => "The signal drops at once, but the route stays locked, since a driver may already have seen it clear."
   :gridlock      => "A route that's locked for a train that can't reach it holds up everything that needs its track."
+  :diversion     => "Taking a route back costs time. It stays locked for as long as a driver who saw the signal clear may need to stop."
   :free_play     => "The junction is clear. Can you do it without holding a single train?"
 }
 
@@ -42,6 +45,7 @@ pub table goals_of(drill: Drill) -> List<Goal> {
   :diamond       => [:never_held(:csmt_fast), :all_home, :first_over_diamond(:csmt_fast, :s2)]
   :dead_detector => [:stays_failed(:pf3), :all_home]
   :put_back      => [:signal_put_back, :all_home, :passes_after_repair(:kalyan_fast)]
+  :diversion     => [:all_home, :diverted(:kalyan_fast, :s1_pf2, :s1_pf1)]
   else           => [:all_home]
 }
 
@@ -52,6 +56,7 @@ pub table start(drill: Drill) -> Railway {
   :wrong_line    => Railway([(:panvel_local, :pf2), (:kalyan_fast, :da)])
   :put_back      => Railway([(:kalyan_fast, :da)])
   :gridlock      => Railway([(:kalyan_slow, :pf2), (:panvel_local, :da), (:csmt_fast, :um), (:csmt_slow, :uh), (:ladies_special, :pf4)])
+  :diversion     => Railway([(:kalyan_fast, :da)])
   :free_play     => Railway([(:kalyan_slow, :pf1), (:kalyan_fast, :da), (:panvel_local, :pf2), (:csmt_fast, :um), (:csmt_slow, :uh), (:ladies_special, :pf4)])
 }
 
@@ -102,6 +107,10 @@ pub table given_plan(drill: Drill) -> Plan {
     :move(:panvel_local),
     :move(:panvel_local),
   ])
+  :diversion     => Plan(
+    [:request(:s1_pf2), :move(:kalyan_fast), :request(:s5_main), :move(:kalyan_fast)],
+    faults: [Fault { step: 5, section: :pf2, has_failed: true }],
+  )
   :free_play     => Plan([])
 }
 

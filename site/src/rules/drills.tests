@@ -32,6 +32,7 @@ test "no drill is solved as it's given, and each says why" {
     :missed("Kalyan fast has gone to Panvel."),
     :missed("None was put back."),
     :missed("Kalyan slow, Panvel local, CSMT fast, CSMT slow and Ladies special are still here."),
+    :missed("Kalyan fast is still here."),
     :open,
   ]
   expect verdicts(:dead_detector, given_plan(:dead_detector))[1]
@@ -44,6 +45,7 @@ test "each drill opens on what its brief describes" {
   expect signal_holding(opening(:dead_detector), :ladies_special) == Signal.s2
   expect opening(:wrong_line).railway.interlocking.cleared_route(:s5) is some(:s5_main)
   expect opening(:put_back).event == :cleared(:s1_pf2)
+  expect signal_holding(opening(:diversion), :kalyan_fast) == Signal.s1
   stuck = opening(:gridlock)
   expect stuck.railway.trains().count(train => signal_holding(stuck, train) is not none) == 5
   expect run(start(:gridlock), given_plan(:gridlock)).last() == stuck
@@ -142,6 +144,51 @@ test "nor does one that was put back for an earlier train, before its route was 
   expect goals_of(:put_back)[0].judge(frames, 5) == :met
   expect frames[frames.size - 1].railway.place(:kalyan_fast) == :away
   expect not repair_verdicts(:free_play, plan).has(:met)
+}
+
+test "a cancellation isn't a failure putting a signal back" {
+  expect verdicts(:put_back, Plan([:request(:s5_main), :request(:s1_pf2), :cancel(:s5_main)])) == [
+    :missed("None was put back."),
+    :missed("Kalyan fast is still here."),
+    :missed("It never passes a signal that was put back."),
+  ]
+}
+
+test "a signal that's put back and then cancelled isn't passed after the repair on its next lock" {
+  var plan = Plan { ..given_plan(:put_back), faults: failing_briefly(:t1, 9) }
+  plan.insert(2, :cancel(:s1_pf2))
+  plan.insert(3, :request(:s1_pf2))
+  expect verdicts(:put_back, plan)
+    == [:met, :met, :missed("It never passes a signal that was put back.")]
+}
+
+// The verdict on "Kalyan fast is diverted to platform 1" at each step, with the drill's own fault.
+fn diversion_verdicts(orders: [Order]) -> List<Verdict> {
+  frames = run(start(:diversion), Plan(orders, faults: given_plan(:diversion).faults))
+  List.filled_by(frames.size, step => goals_of(:diversion)[1].judge(frames, step))
+}
+
+const never_cancelled = Verdict.missed("S1 → PF2 is never cancelled while it's locked.")
+
+const through_loop: List<Order> = [
+  :request(:s1_pf1), :move(:kalyan_fast), :request(:s3_main), :move(:kalyan_fast),
+]
+
+test "the diversion is met from when the train passes S1 for PF1, after the cancellation" {
+  expect diversion_verdicts(solution(:diversion).lines.map(line => line.order))
+    == List.filled(33, Verdict.open) + List.filled(13, Verdict.met)
+}
+
+test "it's missed at the end if the route was edited out, withdrawn, or cancelled too late" {
+  expect diversion_verdicts(through_loop) == List.filled(26, Verdict.open) + [never_cancelled]
+
+  withdrawn: List<Order> = [
+    :cancel(:s6_city), :cancel(:s6_city), :cancel(:s6_city), :request(:s1_pf2), :cancel(:s1_pf2),
+  ]
+  expect verdicts(:diversion, Plan(withdrawn + through_loop, faults: given_plan(:diversion).faults))
+    == [:met, never_cancelled]
+  expect verdicts(:diversion, Plan(through_loop + [:request(:s1_pf2), :cancel(:s1_pf2)]))
+    == [:met, :missed("It doesn't pass S1 for PF1 after S1 → PF2 is cancelled.")]
 }
 
 test "an empty list with a detector fault is judged" {

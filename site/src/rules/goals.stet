@@ -12,6 +12,7 @@ pub type Goal =
   | stays_failed(Section)
   | signal_put_back
   | passes_after_repair(Train)
+  | diverted(Train, from: Route, to: Route)
 
 pub type Verdict = open | met | missed(why: Text)
 
@@ -23,6 +24,7 @@ pub fn Goal.label(self) -> Text {
     :stays_failed(section) => "{section.label} stays failed throughout"
     :signal_put_back => "A failure puts a clear signal back to red"
     :passes_after_repair(train) => "{train.label} passes that signal after the repair"
+    :diverted(train, _, to) => "{train.label} is diverted to {to.end().title.lower_ascii()}"
   }
 }
 
@@ -66,6 +68,7 @@ pub fn Goal.judge(self, frames: [Frame], step: Size) -> Verdict {
       if is_over { :missed("None was put back.") } else { :open }
     }
     :passes_after_repair(train) => judge_passes_after_repair(seen, is_over, train)
+    :diverted(train, from, to) => judge_diverted(seen, is_over, train, from, to)
   }
 }
 
@@ -77,6 +80,7 @@ pub spec fn Goal.is_met(self, seen: [Frame], is_over: Bool) -> Bool {
     :stays_failed(section) => is_over and not ever_works(seen, section)
     :signal_put_back => any step in 1..seen.size { puts_back(seen[step - 1], seen[step]) }
     :passes_after_repair(train) => passes_signal_put_back(seen, train)
+    :diverted(train, from, to) => is_diverted(seen, train, from, to)
   }
 }
 
@@ -87,7 +91,7 @@ spec fn Goal.is_ruled_out(self, seen: [Frame]) -> Bool {
     :never_held(train) => is_ever_held(seen, train)
     :first_over_diamond(_, signal) => any frame in seen { not is_diamond_kept(frame, signal) }
     :stays_failed(section) => ever_works(seen, section)
-    :signal_put_back | :passes_after_repair(_) => false
+    :signal_put_back | :passes_after_repair(_) | :diverted(_, _, _) => false
   }
 }
 
@@ -239,6 +243,36 @@ pub spec fn is_put_back_since_locked(seen: [Frame], route: Route, step: Int) -> 
     seen[failure - 1].railway.interlocking.stage(route) == :cleared
       and seen[failure].railway.interlocking.stage(route) == :locked
       and every later in failure + 1..step { seen[later].event != :locked(route) }
+  }
+}
+
+fn judge_diverted(seen: [Frame], is_over: Bool, train: Train, from: Route, to: Route) -> Verdict {
+  claim (result == :met) == is_diverted(seen, train, from, to)
+  claim (result == :open) == (not is_over and not is_diverted(seen, train, from, to))
+
+  var was_cancelled = false
+  for frame in seen {
+    is_passing = frame.event == :advanced(train, :standing(to.signal.berth))
+    if was_cancelled and is_passing and frame.railway.place(train).route() == to { return :met }
+    if frame.railway.interlocking.stage(from) is :cancelled(_) { was_cancelled = true }
+  }
+
+  if not is_over { return :open }
+  if not was_cancelled {
+    return :missed("{from.label()} is never cancelled while it's locked.")
+  }
+
+  :missed("It doesn't pass {to.signal.label} for {to.to} after {from.label()} is cancelled.")
+}
+
+spec fn is_diverted(seen: [Frame], train: Train, from: Route, to: Route) -> Bool {
+  any step in 0..seen.size {
+    seen[step].event == :advanced(train, :standing(to.signal.berth))
+      and seen[step].railway.place(train) is :running(route, _)
+      and route == to
+      and any earlier in 0..step {
+        seen[earlier].railway.interlocking.stage(from) is :cancelled(_)
+      }
   }
 }
 

@@ -17,11 +17,16 @@ pub fn solution(drill: Drill) -> Plan {
       plan.add_fault(1, Fault { step: 10, section: :t3, has_failed: false })
     }
     :gridlock => plan.lines[2].order = :request(:s1_pf1)
+    :diversion => for order in by_platform_1 { plan.insert(plan.lines.size, order) }
     :free_play => plan = Plan(one_at_a_time)
   }
 
   plan
 }
+
+const by_platform_1: List<Order> = [
+  :cancel(:s1_pf2), :cancel(:s5_main), :request(:s1_pf1), :request(:s3_main),
+]
 
 const one_at_a_time: List<Order> = [
   :request(:s3_main), :move(:kalyan_slow), :request(:s5_harbour), :move(:panvel_local),

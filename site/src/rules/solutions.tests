@@ -15,6 +15,7 @@ type Edit =
 // Every way to remove, move, replace or add one line.
 fn line_edits(drill: Drill, plan: Plan) -> List<Edit> {
   orders = Route.all.map(route => Order.request(route))
+    + Route.all.map(route => Order.cancel(route))
     + start(drill).trains().map(train => Order.move(train))
   var edits = List<Edit>()
   for line in 0..plan.lines.size {
@@ -96,7 +97,8 @@ test "one change solves Gridlock only if it sends the Panvel local to platform 1
 }
 
 test "no change of one line solves the other drills" {
-  expect solving_edits(each(Drill.dead_detector, Drill.put_back, Drill.free_play)) == []
+  expect solving_edits(each(Drill.dead_detector, Drill.put_back, Drill.diversion, Drill.free_play))
+    == []
 }
 
 test "a fault solves Back to red just when it's in a clear route, and is repaired" {
@@ -119,7 +121,7 @@ fn decision(goal: Goal, frames: [Frame]) -> (Size, Verdict) {
     if decided_by(goal, frames, step) is some(verdict) { return (step, verdict) }
   }
 
-  (frames.size - 1, verdict_at_end(goal, frames[frames.size - 1]))
+  (frames.size - 1, verdict_at_end(goal, frames))
 }
 
 fn decided_by(goal: Goal, frames: [Frame], step: Int) -> Verdict? {
@@ -170,6 +172,11 @@ fn decided_by(goal: Goal, frames: [Frame], step: Int) -> Verdict? {
       has_passed = now.railway.place(train) != was.railway.place(train)
       if has_passed and dropped_signals(frames[..step]).has(signal) { return :met }
     }
+    :diverted(train, from, to) => {
+      has_passed = was.railway.place(train).signal() == to.signal
+        and now.railway.place(train) == :running(to, 0)
+      if has_passed and is_taken_back(frames[..step], from) { return :met }
+    }
   }
 
   none
@@ -190,10 +197,22 @@ fn dropped_signals(seen: [Frame]) -> List<Signal> {
   dropped
 }
 
-fn verdict_at_end(goal: Goal, end: Frame) -> Verdict {
+// Whether a Cancel was read after the route was locked, and before a train had entered it.
+fn is_taken_back(seen: [Frame], route: Route) -> Bool {
+  var is_locked = false
+  for frame in seen {
+    if frame.event == :read(:cancel(route)) and is_locked { return true }
+    if frame.event == :locked(route) { is_locked = true }
+    if Train.all.any(train => frame.railway.place(train).route() == route) { is_locked = false }
+  }
+
+  false
+}
+
+fn verdict_at_end(goal: Goal, frames: [Frame]) -> Verdict {
   match goal {
     :all_home => {
-      names = end.railway.trains().map(train => "{train.label}")
+      names = frames[frames.size - 1].railway.trains().map(train => "{train.label}")
       (others, last) = (names[..names.size - 1].join(", "), names[names.size - 1])
       :missed(
         if others == "" { "{last} is still here." } else { "{others} and {last} are still here." }
@@ -204,6 +223,11 @@ fn verdict_at_end(goal: Goal, end: Frame) -> Verdict {
     :stays_failed(_) => :met
     :signal_put_back => :missed("None was put back.")
     :passes_after_repair(_) => :missed("It never passes a signal that was put back.")
+    :diverted(_, from, _) => if is_taken_back(frames, from) {
+      :missed("It doesn't pass S1 for PF1 after S1 → PF2 is cancelled.")
+    } else {
+      :missed("S1 → PF2 is never cancelled while it's locked.")
+    }
   }
 }
 

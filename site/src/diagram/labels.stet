@@ -2,24 +2,26 @@
 import ../rules/layout { Section, Signal, Switch }
 import ./geometry { Point, is_down, stretch }
 
+// A name between the two main lines could be either one's, so those of 1T, 2T, 5T and 6T are in
+// their own forks.
 pub table section_label(section: Section) -> (Int, Int) {
   :da  => (62, 106)
-  :t1  => (258, 151)
+  :t1  => (272, 107)
   :pf1 => (390, 36)
   :pf2 => (390, 106)
-  :t2  => (545, 151)
+  :t2  => (545, 107)
   :t3  => (685, 106)
   :dm  => (960, 106)
-  :xt  => (858, 178)
+  :xt  => (797, 222)
   :dh  => (960, 261)
   :um  => (1020, 224)
   :uh  => (1020, 374)
   :t7  => (742, 318)
   :t4  => (716, 178)
-  :t5  => (545, 178)
+  :t5  => (545, 223)
   :pf3 => (430, 224)
   :pf4 => (430, 294)
-  :t6  => (258, 178)
+  :t6  => (272, 223)
   :ux  => (110, 224)
 }
 

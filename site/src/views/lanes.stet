@@ -1,5 +1,6 @@
 // A lane for each train, which shows when it's held and when it runs, over the whole run.
 import ../rules/goals { exit_taken }
+import ../rules/layout { Route, Section }
 import ../rules/story { destination }
 import ../rules/timeline { Span, activity, spans, steps_held }
 import ../rules/trains { Train }
@@ -27,6 +28,7 @@ view Lane(train: Train) {
       <span class="playhead" style.left="{percent(F64(session.step) + 0.5)}%"></span>
     </div>
     <small class="total number">{total(train)}</small>
+    <small class="booked">"Booked: {line_name(train.exit)}, to {destination(train.exit)}"</small>
   </div>
 }
 
@@ -42,6 +44,11 @@ view SpanButton(train: Train, span: Span) {
     data-tip={@words}
     on.click={session.go_to(span.from)}
   ></button>
+}
+
+// The line that leaves by this section, as the routes and the diagram name it.
+fn line_name(exit: Section) -> Str {
+  Route.all.first_where(route => route.end() == exit)?.to else panic("no route leads there")
 }
 
 fn percent(steps: F64) -> F64 { 100.0 * steps / F64(session.frames.size) }

@@ -46,3 +46,11 @@ test "a train whose route is blocked for good is held for good, though it's neve
   expect tab.is_visible("CSMT fast is held from step 1")
   expect tab.count(css(".total", text: "not held")) == 5
 }
+
+test "a lane gives its train's booked line, wherever it has gone" {
+  tab = open_tab("/")
+  expect tab.texts(css(".booked")) == ["Booked: Harbour, to Panvel", "Booked: City, to CSMT"]
+  tab.click(role(:tab, "Safe, but wrong"))
+  tab.press_in("Step", "end")
+  expect tab.texts(css("[data-lane=kalyan_fast] .booked")) == ["Booked: Main, to Kalyan"]
+}

@@ -1,6 +1,6 @@
 .desk { display: grid; grid-template-columns: minmax(0, 1fr); gap: 10px; max-width: 1720px; margin: 0 auto; padding: 8px 16px 24px; }
 
-.masthead { display: flex; flex-wrap: wrap; align-items: center; gap: 4px 28px; }
+.masthead { display: flex; flex-wrap: wrap; align-items: center; gap: 4px 20px; }
 h1 { display: flex; align-items: center; gap: 10px; margin: 0; font-size: 1.25rem; white-space: nowrap; }
 .references { display: flex; margin-inline-start: auto; }
 .done { display: flex; color: #16a35a; }

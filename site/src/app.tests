@@ -144,6 +144,13 @@ test "the help explains approach locking" {
   expect tab.has_text(css("dialog"), "route keeps every lock for 8 steps")
 }
 
+test "the help opens at its top, in a window that's too short for it" {
+  tab = open_tab("/")
+  tab.resize(1280, 600)
+  tab.click("How it works")
+  expect tab.bounding_box(css("dialog h2")).y > 0.0
+}
+
 test "the page fits a phone, a tablet and a laptop" {
   tab = open_tab("/")
   tab.click(role(:tab, "Gridlock"))

@@ -8,7 +8,8 @@ import ./player { KindBadge }
 
 pub view Help(on.close) {
   <dialog.Dialog class="broad" aria-label="How it works" on.close={on.close()}>
-    <h2>"How it works"</h2>
+    // Otherwise the focus goes to Close, and a short window opens scrolled to the end.
+    <h2 tabindex="-1" autofocus>"How it works"</h2>
     <p>
       "You ask for a route, from a signal to a platform or a line out. The interlocking decides "
       "whether you can have it. The track is cut into sections, each with a detector."

@@ -1,7 +1,9 @@
 // The junction at one step of a run, and the event that brought it there.
 import ./history {
-  asked_of, is_passing_signal, is_true_to_event, locked_for, takes_from_front, waiting_for,
+  is_passing_signal, is_true_to_event, keeps_queue, keeps_time, leaves_other_queues, locked_for,
+  takes_from_front, waiting_for,
 }
+import ./interlocking { is_approach_occupied }
 import ./layout { Lie, Route, Section, Signal, Switch }
 import ./plan { Order }
 import ./railway { Action, Railway, is_safe_change }
@@ -84,6 +86,7 @@ pub fn Frame.after(self, event: Event) -> Frame {
   claim result.last_to_move
     == if event is :advanced(train, _) { some(train) } else { @last_to_move }
   claim is_true_to_event(self, result)
+  claim keeps_time(self, result)
   claim result.lines_read == @lines_read + if event is :read(_) { 1 } else { 0 }
   claim result.faults_done == @faults_done + if event is :detector(_, _) { 1 } else { 0 }
   claim every train: Train { keeps_count(self, result, event, train) }
@@ -97,8 +100,18 @@ pub fn Frame.after(self, event: Event) -> Frame {
   // The step is counted first, so that it isn't one of the 8 of a route that it cancels.
   var railway = @railway
   railway.count_step()
+  prove every signal: Signal {
+    is_approach_occupied(railway.interlocking, signal)
+      == is_approach_occupied(@railway.interlocking, signal)
+  }
+
   if @action_of(event) is some(action) and not railway.apply(action) {
     panic("the railway refused a step that was chosen for it")
+  }
+
+  prove every route: Route {
+    @railway.interlocking.steps_left(route) == 0
+      or railway.interlocking.stage(route) == :cancelled(0)
   }
 
   Frame { ..@noting(event), railway, event }
@@ -109,13 +122,6 @@ spec fn keeps_count(was: Frame, now: Frame, event: Event, train: Train) -> Bool 
   given = if event == :read(:move(train)) { 1 } else { 0 }
   used = if is_passing_signal(event, train) { 1 } else { 0 }
   now.movements.count_of(train) == was.movements.count_of(train) + given - used
-}
-
-// A request joins the back of its signal's queue, and leaves the front when its route is locked.
-spec fn keeps_queue(was: Frame, now: Frame, event: Event, signal: Signal) -> Bool {
-  asked = if event is :read(order) { asked_of(signal, order) } else { [] }
-  locked_for(signal, event) + waiting_for(signal, now.requests)
-    == waiting_for(signal, was.requests) + asked
 }
 
 pub spec fn Event.route_being_set(self) -> Route? {
@@ -179,7 +185,15 @@ fn Frame.accept(edit self, order: Order) {
     :request(route) => @requests.push(Request { route })
     :move(train) => @movements.push(train)
     :cancel(route) => if @effect_of_cancel(route) == :withdraws {
-      _ = @requests.remove(@position_of(route))
+      at = @position_of(route)
+      prove every signal: Signal {
+        signal == route.signal
+          or waiting_for(signal, @requests.without(at)) == waiting_for(signal, @requests)
+      } by {
+        leaves_other_queues(@requests, at, signal)
+      }
+
+      _ = @requests.remove(at)
     }
   }
 }

@@ -251,7 +251,11 @@ fn judge_diverted(seen: [Frame], is_over: Bool, train: Train, from: Route, to: R
   claim (result == :open) == (not is_over and not is_diverted(seen, train, from, to))
 
   var was_cancelled = false
-  for frame in seen {
+  for step, frame in seen {
+    invariant was_cancelled == any earlier in 0..step {
+      seen[earlier].railway.interlocking.stage(from) is :cancelled(_)
+    }
+
     is_passing = frame.event == :advanced(train, :standing(to.signal.berth))
     if was_cancelled and is_passing and frame.railway.place(train).route() == to { return :met }
     if frame.railway.interlocking.stage(from) is :cancelled(_) { was_cancelled = true }

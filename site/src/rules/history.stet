@@ -1,19 +1,78 @@
 // What has to hold over a whole run. Only claims use this file.
 import ./frame { Event, Frame, Request }
-import ./interlocking { Interlocking }
+import ./interlocking { Interlocking, is_approach_occupied }
 import ./layout { Route, Section, Signal, Switch }
 import ./plan { Line, Order }
 import ./railway { is_safe_change }
 import ./trains { Place, Train }
 
 pub spec fn is_safe_step(was: Frame, now: Frame) -> Bool {
-  is_safe_change(was.railway, now.railway) and is_true_to_event(was, now)
+  is_safe_change(was.railway, now.railway) and is_true_to_event(was, now) and keeps_time(was, now)
 }
 
-// A train moves, a route is locked, a detector fails or a signal is put back just when the step's
-// event says so. That lets the other claims read a run from its events.
+// A train moves, a route is locked or cancelled, a detector fails or a signal is put back just when
+// the step's event says so. That lets the other claims read a run from its events.
 pub spec fn is_true_to_event(was: Frame, now: Frame) -> Bool {
-  tells_of_trains(was, now) and tells_of_routes(was, now) and tells_of_detectors(was, now)
+  tells_of_trains(was, now)
+    and tells_of_routes(was, now)
+    and tells_of_detectors(was, now)
+    and tells_of_cancels(was, now)
+}
+
+// A Cancel cancels its route if that's locked and no train has entered it, and changes no other.
+spec fn tells_of_cancels(was: Frame, now: Frame) -> Bool {
+  every route: Route {
+    (before, after) = (was.railway.interlocking.stage(route), now.railway.interlocking.stage(route))
+    if is_cancelling(was, now.event, route) {
+      after == :cancelled(0)
+    } else if now.event is :read(_) | :time {
+      after == before
+    } else {
+      after is not :cancelled(_) or before is :cancelled(_)
+    }
+  }
+}
+
+pub spec fn is_cancelling(was: Frame, event: Event, route: Route) -> Bool {
+  event == :read(:cancel(route)) and was.railway.interlocking.stage(route) is :locked | :cleared
+}
+
+// A time release starts at 8, if the approach is occupied, and then every step takes just one off.
+pub spec fn keeps_time(was: Frame, now: Frame) -> Bool {
+  every route: Route {
+    now.railway.interlocking.steps_left(route)
+      == if is_cancelling(was, now.event, route) {
+        if is_approach_occupied(was.railway.interlocking, route.signal) { 8 } else { 0 }
+      } else {
+        max(was.railway.interlocking.steps_left(route) - 1, 0)
+      }
+  }
+}
+
+// Each line is read once, in the order of the list.
+pub spec fn reads_in_order(was: Frame, now: Frame, lines: [Line]) -> Bool {
+  if now.event is :read(order) {
+    lines.get(was.lines_read)?.order == order and now.lines_read == was.lines_read + 1
+  } else {
+    now.lines_read == was.lines_read
+  }
+}
+
+// A request joins the back of its signal's queue, and leaves the front when its route is locked.
+// Otherwise it leaves only as its route's oldest, for a Cancel that finds no lock to cancel.
+pub spec fn keeps_queue(was: Frame, now: Frame, event: Event, signal: Signal) -> Bool {
+  if event is :read(:cancel(route)) and route.signal == signal {
+    oldest = was.requests.find_where(request => request.route == route)
+    if oldest is some(at) and not is_cancelling(was, event, route) {
+      now.requests == was.requests.without(at)
+    } else {
+      now.requests == was.requests
+    }
+  } else {
+    asked = if event is :read(order) { asked_of(signal, order) } else { [] }
+    locked_for(signal, event) + waiting_for(signal, now.requests)
+      == waiting_for(signal, was.requests) + asked
+  }
 }
 
 spec fn tells_of_trains(was: Frame, now: Frame) -> Bool {
@@ -60,6 +119,10 @@ pub spec fn accounts_for_movements(seen: [Frame], lines: [Line], train: Train) -
       == lines[..now.lines_read].count(line => line.order == :move(train))
 }
 
+pub spec fn is_cancel_for(signal: Signal, event: Event) -> Bool {
+  event is :read(:cancel(route)) and route.signal == signal
+}
+
 // The routes that have been locked for the signal, and then those still waiting, are just those
 // that it has been asked for, in the same order. So none is lost, made up or overtaken.
 pub spec fn serves_in_order(seen: [Frame], lines: [Line], signal: Signal) -> Bool {
@@ -86,6 +149,19 @@ pub proof fn lists_the_queue(requests: [Request], signal: Signal) {
     == requests.map(request => request.route).filter(route => route.signal == signal)
 }
 
+// Taking out a request leaves the other signals' queues alone.
+pub proof fn leaves_other_queues(requests: [Request], at: Size, signal: Signal) {
+  require at < requests.size
+  claim requests[at].route.signal == signal
+    or waiting_for(signal, requests.without(at)) == waiting_for(signal, requests)
+
+  (ahead, behind) = (requests[..at], requests[at + 1..])
+  prove waiting_for(signal, requests)
+    == waiting_for(signal, ahead)
+      + waiting_for(signal, [requests[at]])
+      + waiting_for(signal, behind)
+}
+
 // Taking out a signal's oldest request takes the front off its queue, and leaves the others alone.
 pub proof fn takes_from_front(requests: [Request], at: Size, signal: Signal) {
   require at < requests.size
@@ -100,8 +176,8 @@ pub proof fn takes_from_front(requests: [Request], at: Size, signal: Signal) {
       + waiting_for(signal, behind)
 }
 
-// Nothing is left to do. Each train has gone or is at a signal, and if it has been told to move,
-// that's red. A route that's still waiting, locked or in use has something in its way.
+// Nothing is left to do but wait. Each train has gone or is at a signal, and if it has been told to
+// move, that's red. Any route that isn't free or clear is timing, or has something in its way.
 pub spec fn has_settled(now: Frame) -> Bool {
   are_routes_settled(now.railway.interlocking)
     and are_requests_settled(now)

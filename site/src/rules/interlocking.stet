@@ -106,6 +106,27 @@ pub spec fn keeps_stages_in_order(was: Interlocking, now: Interlocking) -> Bool 
   }
 }
 
+// A signal's approach is its berth, and that of any signal that's clear into it.
+pub spec fn is_approach_occupied(interlocking: Interlocking, signal: Signal) -> Bool {
+  any section: Section {
+    (interlocking.has_train(section) or interlocking.has_failed(section))
+      and (section == signal.berth or any route: Route {
+        interlocking.stage(route) == :cleared
+          and route.sections.has(signal.berth)
+          and section == route.signal.berth
+      })
+  }
+}
+
+// An approach never reaches further back than that, since no route leads to the signal in rear.
+claim every route: Route {
+  every signal: Signal {
+    if route.sections.has(signal.berth) {
+      every other: Route { not other.sections.has(route.signal.berth) }
+    }
+  }
+}
+
 // The claims above ask `holds` what's locked, as the code does, so this says what it has to answer.
 pub proof fn holds_what_is_not_released(interlocking: Interlocking, route: Route, at: Size) {
   require at < route.sections.size
@@ -195,6 +216,8 @@ pub fn Interlocking.can_cancel(self, route: Route) -> Bool { @stage(route) is :l
 
 // Whether there may be a driver at this signal, or at one that's clear as far as this one.
 fn Interlocking.is_approached(self, signal: Signal) -> Bool {
+  claim result == is_approach_occupied(self, signal)
+
   @reads_occupied(signal.berth)
     or Route.all.any(
       route => route.end() == signal.berth
@@ -262,6 +285,10 @@ pub fn Interlocking.cancel(edit self, route: Route) -> Bool {
 // Time, and what a detector reports, can't be refused.
 
 pub fn Interlocking.count_step(edit self) {
+  claim self == Interlocking { ..old self, timers: @timers }
+  claim every route: Route { @steps_left(route) == max(old @steps_left(route) - 1, 0) }
+  claim (old self).is_timing() or self == old self
+
   for edit left in @timers {
     if left > 0 { left -= 1 }
   }

@@ -1,7 +1,8 @@
 // Trains on the track, under the interlocking. A driver obeys signals and sees nothing else, so
 // only the interlocking keeps the trains apart.
 import ./interlocking {
-  Interlocking, keeps_stages_in_order, moves_only_free_switches, unlocks_in_order,
+  Interlocking, is_approach_occupied, keeps_stages_in_order, moves_only_free_switches,
+  unlocks_in_order,
 }
 import ./layout { Lie, Route, Section, Signal, Switch }
 import ./trains { Place, Train, behind }
@@ -51,6 +52,14 @@ pub type Railway {
     every train: Train {
       if @place(train) is :running(route, head) and is_ahead(section, route, head) {
         every other: Train { other == train or not @place(other).covers(section) }
+      }
+    }
+  }
+  // No train is on track that's locked for a route which none has entered, or which is cancelled.
+  claim every section: Section {
+    every route: Route {
+      if @interlocking.holds(route, section) and @interlocking.stage(route) is not :in_use(_) {
+        not @interlocking.has_train(section)
       }
     }
   }
@@ -134,7 +143,22 @@ pub fn Railway.new(standing: [(Train, Section)]) -> Railway {
   }
 
   var railway = Railway {}
-  for (train, section) in standing { railway.put(train, section) }
+  for at, (train, section) in standing {
+    invariant every route: Route { railway.interlocking.stage(route) == :free }
+    invariant every any_section: Section { not railway.interlocking.has_failed(any_section) }
+    invariant every placed: Train {
+      railway.place(placed) == :away
+        or (railway.place(placed) is :standing(berth) and standing.has((placed, berth)))
+    }
+
+    invariant every (earlier, berth) in standing[..at] {
+      railway.place(earlier) != :away
+        or any other: Train { railway.place(other) == :standing(berth) }
+    }
+
+    railway.put(train, section)
+  }
+
   railway
 }
 
@@ -207,6 +231,32 @@ pub fn Railway.apply(edit self, action: Action) -> Bool {
     }
   }
 
+  // Only its own Cancel cancels a route, or starts its time release.
+  claim every route: Route {
+    if result and action == :cancel(route) {
+      @interlocking.stage(route) == :cancelled(0)
+        and @interlocking.steps_left(route)
+          == if is_approach_occupied(old @interlocking, route.signal) { 8 } else { 0 }
+    } else {
+      (@interlocking.stage(route) is not :cancelled(_)
+          or old @interlocking.stage(route) is :cancelled(_))
+        and @interlocking.steps_left(route) == old @interlocking.steps_left(route)
+    }
+  }
+
+  // It then gives up a section only when that's asked for.
+  claim every route: Route {
+    if old @interlocking.stage(route) is :cancelled(_) and action != :release(route) {
+      @interlocking.stage(route) == old @interlocking.stage(route)
+    }
+  }
+
+  claim if action is :cancel(cancelled) {
+    every route: Route {
+      route == cancelled or @interlocking.stage(route) == old @interlocking.stage(route)
+    }
+  }
+
   match action {
     :move_switch(switch, lie) => @interlocking.move_switch(switch, lie)
     :lock(route) => @interlocking.lock(route)
@@ -239,7 +289,21 @@ fn Railway.depart(edit self, train: Train, berth: Section) -> Bool {
 
   if berth.signal() is some(signal) {
     route = @interlocking.cleared_route(signal) else return false
+    spec was = @interlocking
     if not @interlocking.admit_train(route) { return false }
+
+    // The train enters only a section that's locked for its own route.
+    prove was.holds(route, route.sections[0])
+    prove every section: Section {
+      section == route.sections[0] or @interlocking.has_train(section) == was.has_train(section)
+    }
+
+    prove every other: Route {
+      other == route
+        or (@interlocking.stage(other) == was.stage(other)
+          and not was.holds(other, route.sections[0]))
+    }
+
     @places[Int(train)] = :running(route, 0)
   } else {
     @interlocking.detect(berth, false)

@@ -3,7 +3,8 @@
 import ./frame { Event, Frame, Request }
 import ./history {
   accounts_for_movements, are_requests_settled, are_routes_settled, are_trains_settled, has_settled,
-  is_passing_signal, is_safe_step, is_stuck, serves_in_order,
+  is_cancel_for, is_passing_signal, is_safe_step, is_stuck, keeps_queue, reads_in_order,
+  serves_in_order,
 }
 import ./interlocking { Interlocking }
 import ./layout { Route, Signal, Switch }
@@ -34,14 +35,26 @@ pub fn run(railway: Railway, plan: Plan) -> List<Frame> {
     }
   }
 
-  // One signal's requests are served in the order that they're listed.
+  // One signal's requests are served in the order that they're listed, unless they're withdrawn.
+  claim every step in 1..result.size { reads_in_order(result[step - 1], result[step], plan.lines) }
+  claim every step in 1..result.size {
+    every signal: Signal {
+      keeps_queue(result[step - 1], result[step], result[step].event, signal)
+    }
+  }
+
+  // So until it has had a Cancel, they can all be accounted for in that order.
   claim every step in 0..result.size {
-    every signal: Signal { serves_in_order(result[..step + 1], plan.lines, signal) }
+    every signal: Signal {
+      result[..step + 1].any(frame => is_cancel_for(signal, frame.event))
+        or serves_in_order(result[..step + 1], plan.lines, signal)
+    }
   }
 
   // It ends only once the whole plan has been read, and nothing more can be done.
   claim result.last() is some(end)
     and has_settled(end)
+    and not end.railway.interlocking.is_timing()
     and end.lines_read == plan.lines.size
     and end.faults_done == plan.faults.size
 
@@ -54,7 +67,10 @@ pub fn run(railway: Railway, plan: Plan) -> List<Frame> {
     }
 
     invariant every step in 0..frames.size {
-      every signal: Signal { serves_in_order(frames[..step + 1], plan.lines, signal) }
+      every signal: Signal {
+        frames[..step + 1].any(frame => is_cancel_for(signal, frame.event))
+          or serves_in_order(frames[..step + 1], plan.lines, signal)
+      }
     }
 
     invariant frames[frames.size - 1].faults_done <= plan.faults.size
@@ -69,6 +85,7 @@ pub fn run(railway: Railway, plan: Plan) -> List<Frame> {
       left.3,
       left.4,
       left.5,
+      left.6,
     )
 
     frames.push(next_frame(frames[frames.size - 1], plan, frames.size) else return frames)
@@ -101,9 +118,18 @@ fn next_event(now: Frame, plan: Plan, step: Int) -> Event? {
     now.lines_read >= plan.lines.size and now.faults_done >= plan.faults.size
   }
 
+  // Time has a step just when a route is timing and nothing else can happen.
+  claim (result == :time)
+    == (now.railway.interlocking.is_timing()
+      and has_settled(now)
+      and now.lines_read >= plan.lines.size
+      and not (plan.faults.get(now.faults_done) is some(fault) and fault.step <= step))
+
   // A fault happens as soon as it's due, and any sooner only if the run would have ended.
   claim if plan.faults.get(now.faults_done) is some(fault) {
-    is_over = has_settled(now) and now.lines_read >= plan.lines.size
+    is_over = has_settled(now)
+      and now.lines_read >= plan.lines.size
+      and not now.railway.interlocking.is_timing()
     (result == :detector(fault.section, fault.has_failed)) == (fault.step <= step or is_over)
   }
 

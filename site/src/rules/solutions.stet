@@ -158,7 +158,8 @@ proof fn goes_by_its_exit(frames: [Frame], train: Train, step: Int) {
 // No train is on the section, or has been let onto a route over it.
 spec fn is_kept_out(now: Frame, section: Section) -> Bool {
   (every train: Train { not now.railway.place(train).covers(section) }) and every route: Route {
-    not route.uses(section) or now.railway.interlocking.stage(route) is :free | :locked
+    not route.uses(section)
+      or now.railway.interlocking.stage(route) is :free | :locked | :cancelled(_)
   }
 }
 

@@ -7,11 +7,12 @@ import ./layout { Route, Section, Switch }
 import ./railway { Railway }
 import ./trains { Place, Train }
 
-pub spec fn work_left(now: Frame) -> (Int, Int, Int, Int, Int, Int) {
+pub spec fn work_left(now: Frame) -> (Int, Int, Int, Int, Int, Int, Int) {
   opaque
 
   interlocking = now.railway.interlocking
   (
+    time_work(interlocking),
     now.requests.size,
     now.movements.size,
     train_work(now.railway),
@@ -19,6 +20,13 @@ pub spec fn work_left(now: Frame) -> (Int, Int, Int, Int, Int, Int) {
     check_work(interlocking, now.requests),
     switch_work(now),
   )
+}
+
+// Every step takes one off each time release, whatever else it does.
+spec fn time_work(interlocking: Interlocking) -> Int {
+  claim result >= 0
+
+  Route.all.sum(route => Int(interlocking.steps_left(route)))
 }
 
 spec fn train_work(railway: Railway) -> Int {
@@ -96,6 +104,15 @@ pub spec fn is_needed(now: Frame, event: Event) -> Bool {
   }
 }
 
+proof fn time_gets_on(was: Interlocking, now: Interlocking) {
+  require every route: Route { now.steps_left(route) == max(was.steps_left(route) - 1, 0) }
+  claim if was.is_timing() {
+    time_work(now) < time_work(was)
+  } else {
+    time_work(now) == time_work(was)
+  }
+}
+
 proof fn a_train_gets_on(was: Railway, now: Railway, mover: Train) {
   require moves_left(now.place(mover)) < moves_left(was.place(mover))
   require every train: Train { train == mover or now.place(train) == was.place(train) }
@@ -121,6 +138,17 @@ proof fn a_check_gets_on(was: Frame, event: Event) {
     and event is :check_passed(_) | :check_failed(_)
   claim check_work(was.railway.interlocking, was.after(event).requests)
     < check_work(was.railway.interlocking, was.requests)
+
+  route = event.route_being_set() else return
+  at = was.requests.find_where(request => request.route == route) else return
+  now = was.after(event)
+  prove was.first_request(route.signal) == was.requests[at]
+  prove not is_checked(was.railway.interlocking, was.requests[at])
+  prove now.requests.size == was.requests.size
+    and is_checked(was.railway.interlocking, now.requests[at])
+  prove every other in 0..now.requests.size {
+    other == at or now.requests[other] == was.requests[other]
+  }
 }
 
 proof fn a_switch_gets_on(was: Frame, now: Frame, route: Route, moved: Switch) {
@@ -156,7 +184,10 @@ pub proof fn every_step_gets_on(was: Frame, event: Event) {
   require was.allows(event) and is_needed(was, event)
   claim if event is not :read(_) | :detector(_, _) { work_left(was.after(event)) < work_left(was) }
 
+  if event is :read(_) | :detector(_, _) { return }
   now = was.after(event)
+  time_gets_on(was.railway.interlocking, now.railway.interlocking)
+  if was.railway.interlocking.is_timing() { return }
   match event {
     :advanced(train, from) => if from.signal() is none {
       a_train_gets_on(was.railway, now.railway, train)

@@ -3,7 +3,7 @@
 import ./drills { Drill, goals_of, start }
 import ./frame { Frame }
 import ./goals { Goal, is_leaving, is_put_back_since_locked, leaves_by }
-import ./history { is_safe_step }
+import ./history { is_cancelling, is_safe_step }
 import ./layout { Route, Section }
 import ./plan { Plan }
 import ./run { run }
@@ -92,6 +92,46 @@ pub proof fn solutions_repair_ahead_of_the_train(plan: Plan) {
       }
     }
   }
+}
+
+// Change of platform isn't solved unless a Cancel took back S1 → PF2 while it was locked, and the
+// Kalyan fast then ran towards platform 1.
+pub proof fn solutions_cancel_and_divert(plan: Plan) {
+  claim if run(start(:diversion), plan) returns frames {
+    if Drill.diversion.is_solved_by(frames) {
+      any step in 1..frames.size {
+        frames[step].railway.place(:kalyan_fast).route() == Route.s1_pf1
+          and is_cancelled_by(frames, :s1_pf2, step - 1)
+      }
+    }
+  }
+
+  frames = run(start(:diversion), plan)
+  if Drill.diversion.is_solved_by(frames) {
+    prove Goal.diverted(:kalyan_fast, :s1_pf2, :s1_pf1).is_met(frames, true)
+    prove every step in 0..frames.size {
+      if frames[step].railway.interlocking.stage(:s1_pf2) is :cancelled(_) {
+        is_cancelled_by(frames, :s1_pf2, step)
+      }
+    } by {
+      takes_a_cancel(frames, :s1_pf2, step)
+    }
+  }
+}
+
+spec fn is_cancelled_by(frames: [Frame], route: Route, step: Int) -> Bool {
+  step < frames.size
+    and any at in 1..=step { is_cancelling(frames[at - 1], frames[at].event, route) }
+}
+
+proof fn takes_a_cancel(frames: [Frame], route: Route, step: Int) {
+  require 0 <= step < frames.size and frames[0].railway.interlocking.stage(route) == :free
+  require every at in 1..frames.size { is_safe_step(frames[at - 1], frames[at]) }
+  claim if frames[step].railway.interlocking.stage(route) is :cancelled(_) {
+    is_cancelled_by(frames, route, step)
+  }
+
+  if step > 0 { takes_a_cancel(frames, route, step - 1) }
 }
 
 // Before this step, a failure put back the route's signal, and then that detector was repaired.

@@ -103,7 +103,6 @@ proof fn waits_for_its_train(was: Frame, now: Frame, train: Train, route: Route)
   claim was.railway.interlocking.stage(route) is :in_use(_)
     or now.railway.interlocking.stage(route) is not :in_use(_)
 
-  prove was.railway.place(train).covers(route.signal.berth)
   prove every other: Train {
     other == train or not was.railway.place(other).covers(route.signal.berth)
   }

@@ -3,7 +3,6 @@ import ./history {
   is_passing_signal, is_true_to_event, keeps_queue, keeps_time, leaves_other_queues, locked_for,
   takes_from_front, waiting_for,
 }
-import ./interlocking { is_approach_occupied }
 import ./layout { Lie, Route, Section, Signal, Switch }
 import ./plan { Order }
 import ./railway { Action, Railway, is_safe_change }
@@ -100,11 +99,6 @@ pub fn Frame.after(self, event: Event) -> Frame {
   // The step is counted first, so that it isn't one of the 8 of a route that it cancels.
   var railway = @railway
   railway.count_step()
-  prove every signal: Signal {
-    is_approach_occupied(railway.interlocking, signal)
-      == is_approach_occupied(@railway.interlocking, signal)
-  }
-
   if @action_of(event) is some(action) and not railway.apply(action) {
     panic("the railway refused a step that was chosen for it")
   }

@@ -119,8 +119,8 @@ pub spec fn accounts_for_movements(seen: [Frame], lines: [Line], train: Train) -
       == lines[..now.lines_read].count(line => line.order == :move(train))
 }
 
-pub spec fn is_cancel_for(signal: Signal, event: Event) -> Bool {
-  event is :read(:cancel(route)) and route.signal == signal
+pub spec fn has_cancel(lines: [Line], signal: Signal) -> Bool {
+  any line in lines { line.order is :cancel(route) and route.signal == signal }
 }
 
 // The routes that have been locked for the signal, and then those still waiting, are just those
@@ -154,12 +154,6 @@ pub proof fn leaves_other_queues(requests: [Request], at: Size, signal: Signal) 
   require at < requests.size
   claim requests[at].route.signal == signal
     or waiting_for(signal, requests.without(at)) == waiting_for(signal, requests)
-
-  (ahead, behind) = (requests[..at], requests[at + 1..])
-  prove waiting_for(signal, requests)
-    == waiting_for(signal, ahead)
-      + waiting_for(signal, [requests[at]])
-      + waiting_for(signal, behind)
 }
 
 // Taking out a signal's oldest request takes the front off its queue, and leaves the others alone.

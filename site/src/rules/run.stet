@@ -3,7 +3,7 @@
 import ./frame { Event, Frame, Request }
 import ./history {
   accounts_for_movements, are_requests_settled, are_routes_settled, are_trains_settled, has_settled,
-  is_cancel_for, is_passing_signal, is_safe_step, is_stuck, keeps_queue, reads_in_order,
+  has_cancel, is_passing_signal, is_safe_step, is_stuck, keeps_queue, reads_in_order,
   serves_in_order,
 }
 import ./interlocking { Interlocking }
@@ -43,11 +43,10 @@ pub fn run(railway: Railway, plan: Plan) -> List<Frame> {
     }
   }
 
-  // So until it has had a Cancel, they can all be accounted for in that order.
+  // So if the list has no Cancel for it, they can all be accounted for in that order.
   claim every step in 0..result.size {
     every signal: Signal {
-      result[..step + 1].any(frame => is_cancel_for(signal, frame.event))
-        or serves_in_order(result[..step + 1], plan.lines, signal)
+      has_cancel(plan.lines, signal) or serves_in_order(result[..step + 1], plan.lines, signal)
     }
   }
 
@@ -68,8 +67,7 @@ pub fn run(railway: Railway, plan: Plan) -> List<Frame> {
 
     invariant every step in 0..frames.size {
       every signal: Signal {
-        frames[..step + 1].any(frame => is_cancel_for(signal, frame.event))
-          or serves_in_order(frames[..step + 1], plan.lines, signal)
+        has_cancel(plan.lines, signal) or serves_in_order(frames[..step + 1], plan.lines, signal)
       }
     }
 

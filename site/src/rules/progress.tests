@@ -27,7 +27,11 @@ test "two runs part at the first line that differs" {
 // With only three, a trainee's clicks often come back to the same detector.
 const clicked: [Section] = [:t1, :xt, :pf3]
 
-type Click = toggle(step: u8, detector: u8) | remove_fault(u8) | swap_lines(u8, u8)
+type Click =
+  | toggle(step: u8, detector: u8)
+  | remove_fault(u8)
+  | swap_lines(u8, u8)
+  | cancel(line: u8)
 
 test "a new fault is the very next step, and faults alternate and keep their steps" (
   drill: Drill,
@@ -50,6 +54,12 @@ test "a new fault is the very next step, and faults alternate and keep their ste
       }
       :swap_lines(a, b) => if not plan.lines.is_empty() {
         plan.lines.swap(Int(a) % plan.lines.size, Int(b) % plan.lines.size)
+      }
+      :cancel(line) => {
+        at = Int(line) % max(plan.lines.size, 1)
+        if plan.lines.get(at)?.order is some(:request(route)) {
+          plan.insert(at + 1, :cancel(route))
+        }
       }
     }
 

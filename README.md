@@ -11,11 +11,12 @@ It's written in Stet, whose pages are experimental. It has been tried only in Ch
 
 ## Using it
 
-Pick a drill. There are six puzzles, and a free play with six trains.
+Pick a drill. There are seven puzzles, and a free play with six trains.
 
 - **Click a signal** to list everything that it's waiting for. What's blocking its route comes first, in red, and is boxed on the diagram. A switch that has to move, and whose section has no train, failed detector or lock, comes after that in blue, with no box. Each group is in the order that a train meets them. Where the trouble comes from another signal, "Ask" follows the trail there.
 - **Play, step or rewind** with the buttons, the slider, or the keys P, N, B and R.
-- **Drag, add or remove lines** in the list of requests and movements. If that changes the past, the page rewinds to just before the first difference.
+- **Drag, add or remove lines** in the list of requests, movements and cancellations. If that changes the past, the page rewinds to just before the first difference.
+- **Cancel a route** from the list's menu, or from the explanation of the signal that's clear for it or serving it. Any steps left of its time release show beside the signal.
 - **Undo** takes back the last change to the drill that's open, even a Reset. Each drill keeps its own steps until the page is reloaded or closed. There's no Redo.
 - **Reset** puts back the drill's lines and faults as they were given. It asks first, and keeping the list is the default.
 - **Click a stretch of track** for its report, whose button fails or repairs its detector as the next step. That replaces the detector's later failures and repairs.
@@ -42,7 +43,7 @@ Then, or at once if the approach was empty, the sections unlock as they do behin
 
 ## The rules
 
-These are proved, for every order of requests, movements and detector failures.
+These are proved, for every order of requests, movements, cancellations and detector failures.
 
 **Safety**
 
@@ -50,19 +51,28 @@ These are proved, for every order of requests, movements and detector failures.
 - A switch never moves while it's locked, while a train is on it, or while its detector has failed.
 - A signal is clear only while its whole route is set, locked and empty, with no failed detector.
 - A clear signal is green just when the next one is clear too, or there's none. Otherwise it's yellow.
-- A route's locks go only once a train has passed its signal, and only behind that train. They go in order, and never from a section that has a train or a failed detector.
-- A failure in a clear route puts its signal back to red, and the route stays locked. Nothing else turns a signal red, but a train that passes it.
+- A route's locks go only behind a train that has passed its signal, or once it's cancelled and has no steps left. They go in order, and never from a section that has a train or a failed detector.
+- A failure in a clear route puts its signal back to red, and the route stays locked. Nothing else turns a signal red, but a train that passes it or a Cancel.
 - Two trains are never on the same section, though a driver obeys nothing but signals. A working detector shows a train just where there is one.
 - A train passes only a clear signal, and then follows that route to its end. The route stays locked under it and ahead of it, and each switch there leads it on along the rails.
+
+**Cancelling**
+
+- A route is cancelled just when its Cancel is read while it's locked and no train has entered it. It then never clears on that lock again.
+- Its time release starts at 8 if its approach is occupied, and otherwise there's none. Every step takes one off, and nothing else changes it.
+- A route that's cancelled with its approach occupied keeps every lock for 8 full steps, and the run doesn't end before then.
+- While a train stays at a signal that it has seen clear, that route keeps every lock for at least the next 9 steps.
+- No train is ever on a section that's locked for a cancelled route.
+- The step that reads a Cancel takes no lock from any route, and leaves one that a train has entered as it was.
 
 **A whole run**
 
 - Each signal that a train passes uses up exactly one of the movements that have been read for it. So it never passes one without being told to.
 - A train is left out at the start only if another is standing in its place.
 - A route's switches move, and it's locked, only after its check has passed in a step of its own, and while nothing is in its way.
-- One signal's routes are locked in the order that they're listed, and no request is lost or made up.
-- Every run comes to an end, and only once every line and fault has been read and nothing more can be done. By then, any route that's still waiting to be locked, cleared or released has a train, a failed detector or a lock in its way, or is queued behind one that has.
-- The next step is always chosen in the order below, and a fault is chosen as soon as it's due. That a run counts its steps rightly for this is only tested.
+- Lines are read in order. One signal's routes are locked in the order that they're listed, and no request is made up. One is dropped just when it's its route's oldest, and a Cancel finds no lock to cancel.
+- Every run comes to an end, and only once every line and fault has been read, no route is timing and nothing more can be done. By then, any route that's still waiting to be locked, cleared or released has a train, a failed detector or a lock in its way, or is queued behind one that has.
+- The next step is always chosen in the order below, and a fault is chosen as soon as it's due. A Time step is chosen just when a route is timing and nothing else can happen. That a run counts its steps rightly for a fault is only tested.
 - Working out a run, telling its steps, listing a route's reasons and judging a goal never panic.
 
 **Explanations**
@@ -76,11 +86,12 @@ These are proved, for every order of requests, movements and detector failures.
 
 **Goals**
 
-- Each of the six kinds of goal is met just when it should be. It's missed from the step that rules it out, or else at the end. A drill is solved just when its run has a step and all of its goals are met.
+- Each of the seven kinds of goal is met just when it should be. It's missed from the step that rules it out, or else at the end. A drill is solved just when its run has a step and all of its goals are met.
 - No drill is solved with a train left behind, or sent down the wrong line.
 - The diamond is never solved by a run in which the Panvel local is on the diamond, bound for the harbour line, before the CSMT fast has been on it.
 - Dead detector is never solved with a train in platform 3.
 - Back to red is never solved unless a failure put a signal back ahead of the Kalyan fast, and that detector was repaired before the train passed it.
+- Change of platform is never solved unless a Cancel took back S1 → PF2 while it was locked, and the Kalyan fast then ran towards platform 1.
 
 **A trainee's work**
 
@@ -96,7 +107,9 @@ These are only tested:
 
 - The routes match the track in the drawing.
 - The page puts a route's obstacles into the right words, order and colours, and leaves none out. It names every failed detector that's keeping a section of the route locked.
-- The diagram, the list, the train lanes, the route table and the goals show what the run holds.
+- The diagram, the list, the train lanes, the route table and the goals show what the run holds. That includes the steps left, and what the log and the explanations say of a cancellation.
+- The marks "withdrawn" and "no effect" go on the right lines, against a model that marks the lines off one event at a time.
+- Each section's name is nearer its own track than any other.
 - A missed goal says why, from the right step. A second judge checks that on every list that's one changed line or one added failure from a drill's given list or its solution.
 - Every drill can be solved, and none is solved as it's given. Each change of one line that solves a drill is listed in a test.
 - A new fault is the very next step, but for the one case in Dead detector below, and leaves the past alone. A detector's failures and repairs alternate, and each keeps its step.
@@ -110,7 +123,7 @@ That the page asks only for a step that's in the run is checked as it runs.
 
 The brief leaves these open. The owner has confirmed three of them: a signal clears again by itself after a repair, a platform stays locked until its train leaves, and there are no overlaps or flank protection.
 
-- A step is one event. A fault that's due comes first, then the interlocking's work, and then the trains, which take turns. The next line is read once all of those have settled. Steps aren't seconds.
+- A step is one event. A fault that's due comes first, then the interlocking's work, and then the trains, which take turns. The next line is read once all of those have settled. With no line left, a Time step passes if a route is timing. Steps aren't seconds.
 - A request that fails its check waits, and is taken up as soon as it can pass. One signal's requests are served in order, but another signal's may overtake them.
 - A route belongs to no train. Whichever train is at the signal takes it, even to the wrong line.
 - A movement takes a train past one signal, and waits for as long as that's red. One that has been read and not used is marked "train has left" once its train has left the junction. It affects no goal.
@@ -122,6 +135,8 @@ The brief leaves these open. The owner has confirmed three of them: a signal cle
 - "Kalyan fast passes that signal after the repair" is met from the step at which it passes a signal that a failure has put back since that route was locked. Otherwise it's missed at the end.
 - "Kalyan fast is diverted to platform 1" is met from the step at which it passes S1 for PF1, if S1 → PF2 was cancelled earlier while it was locked. Otherwise it's missed at the end.
 - "Never held" is met once the train has left the junction. "Stays failed throughout" counts from step 1, and is met only at the end.
+- Lines are read ahead of Time steps. So a line that's added at or after one is read in place of the first of them, and the page rewinds to there.
+- A signal's Cancel button always adds a line. If a Cancel of that route is still to be read, it's pointed out beside the button.
 - There are no overlaps or flank protection. This teaches the idea, and isn't any railway's rule book.
 
 The owner has decided these too.
@@ -139,7 +154,7 @@ The owner has decided these too.
 |-|-|
 | rules/layout, interlocking, trains, railway | The junction, and the safety rules with their claims |
 | rules/plan, frame, run | Turning a list into a run of steps |
-| rules/track_plan, history, work_left, solutions | Only claims and proofs: about the rails, a whole run, why it ends, and what solves a drill |
+| rules/track_plan, history, work_left, cancellations, solutions | Only claims and proofs: about the rails, a whole run, why it ends, what a cancellation never does, and what solves a drill |
 | rules/waits, reasons, story | Why a signal is red, which trains are held and what has just happened, as data and in words |
 | rules/drills, goals, progress, timeline | The exercises, and reading a run back |
 | session, selection, saved, commands | The page's state and keys |

@@ -132,6 +132,14 @@ pub spec fn serves_in_order(seen: [Frame], lines: [Line], signal: Signal) -> Boo
       == lines[..now.lines_read].flat_map(line => asked_of(signal, line.order))
 }
 
+pub proof fn goes_on_serving(seen: [Frame], next: Frame, lines: [Line], signal: Signal) {
+  require seen.size > 0 and reads_in_order(seen[seen.size - 1], next, lines)
+  require keeps_queue(seen[seen.size - 1], next, next.event, signal)
+  claim if serves_in_order(seen, lines, signal) and not has_cancel(lines, signal) {
+    serves_in_order(seen + [next], lines, signal)
+  }
+}
+
 pub spec fn asked_of(signal: Signal, order: Order) -> [Route] {
   if order is :request(route) and route.signal == signal { [route] } else { [] }
 }

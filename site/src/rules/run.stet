@@ -2,9 +2,9 @@
 // railway that decides whether that's safe.
 import ./frame { Event, Frame, Request }
 import ./history {
-  accounts_for_movements, are_requests_settled, are_routes_settled, are_trains_settled, has_settled,
-  has_cancel, is_passing_signal, is_safe_step, is_stuck, keeps_queue, reads_in_order,
-  serves_in_order,
+  accounts_for_movements, are_requests_settled, are_routes_settled, are_trains_settled,
+  goes_on_serving, has_cancel, has_settled, is_passing_signal, is_safe_step, is_stuck, keeps_queue,
+  reads_in_order, serves_in_order,
 }
 import ./interlocking { Interlocking }
 import ./layout { Route, Signal, Switch }
@@ -86,7 +86,14 @@ pub fn run(railway: Railway, plan: Plan) -> List<Frame> {
       left.6,
     )
 
-    frames.push(next_frame(frames[frames.size - 1], plan, frames.size) else return frames)
+    next = next_frame(frames[frames.size - 1], plan, frames.size) else return frames
+    prove every signal: Signal {
+      has_cancel(plan.lines, signal) or serves_in_order(frames + [next], plan.lines, signal)
+    } by {
+      goes_on_serving(frames, next, plan.lines, signal)
+    }
+
+    frames.push(next)
   }
 }
 

@@ -15,11 +15,12 @@ Pick a drill. There are seven puzzles, and a free play with six trains.
 
 - **Click a signal** to list everything that it's waiting for. What's blocking its route comes first, in red, and is boxed on the diagram. A switch that has to move, and whose section has no train, failed detector or lock, comes after that in blue, with no box. Each group is in the order that a train meets them. Where the trouble comes from another signal, "Ask" follows the trail there.
 - **Play, step or rewind** with the buttons, the slider, or the keys P, N, B and R.
-- **Drag, add or remove lines** in the list of requests, movements and cancellations. If that changes the past, the page rewinds to just before the first difference.
+- **Drag, add or remove lines** in the list of requests, movements, cancellations and switch lines. If that changes the past, the page rewinds to just before the first difference.
 - **Cancel a route** from the list's menu, or from the explanation of the signal that's clear for it or serving it. Any steps left of its time release show beside the signal.
+- **Move a switch by hand** from the list's menu, or from the report of its section. The report's button offers the way that the switch isn't lying at the step shown.
 - **Undo** takes back the last change to the drill that's open, even a Reset. Each drill keeps its own steps until the page is reloaded or closed. There's no Redo.
 - **Reset** puts back the drill's lines and faults as they were given. It asks first, and keeping the list is the default.
-- **Click a stretch of track** for its report, whose button fails or repairs its detector as the next step. That replaces the detector's later failures and repairs.
+- **Click a stretch of track** for its report, which has a button that fails or repairs its detector as the next step. That replaces the detector's later failures and repairs.
 
 The browser remembers each drill's list, and which drills are solved. If two tabs have the same drill open, each follows the other's changes. When one tab changes a drill, the other drops its Undo steps for that drill alone, whether or not it's open there. A change or an Undo in a tab that hadn't yet heard of the other's isn't made: the tab shows the newer list, and says so.
 
@@ -37,9 +38,17 @@ When a line such as "Cancel S5 → Main" is read, the first of these applies, an
 2. If the route has waiting requests, the oldest is dropped, and its line is marked "withdrawn".
 3. Otherwise the Cancel is marked "no effect", and isn't kept for later.
 
-A signal's approach is the section where trains stand at it. While another signal is clear into that section, it includes that signal's approach too. If the approach has a train or a failed detector when the route is cancelled, the route keeps every lock for the next 8 steps. Nothing later shortens or restarts that. Every step counts, and when nothing else can happen, a "Time" step passes. Those come before a fault that's set past the end.
+A signal's approach is the section where trains stand at it. While another signal is clear into that section, it includes that signal's approach too. So cancelling S1 first takes its train out of S5's approach, and S5's route can then unlock with no wait. If the approach has a train or a failed detector when the route is cancelled, the route keeps every lock for the next 8 steps. Nothing later shortens or restarts that. Every step counts, and when nothing else can happen, a "Time" step passes. Those come before a fault that's set past the end.
 
 Then, or at once if the approach was empty, the sections unlock as they do behind a train. A signal doesn't serve a cancelled route, and a new request for it waits until it's wholly unlocked. A cancellation isn't a failure putting a signal back.
+
+## Moving a switch by hand
+
+A line such as "Switch 103 to reverse" moves its switch in the step that reads it, with no request and no check step. The log says that the controller moved it, and the line gets its tick at once.
+
+The switch stays where it is if it already lies that way, or if its section has a train, a failed detector or a lock. That includes the lock of a cancelled route. The line is then marked "no effect", the log says why, and it isn't kept for later.
+
+The line changes nothing else on the railway, though its step counts towards a time release, as every step does. The switch isn't held there: a later route moves it if it needs it the other way, and otherwise has no Set step for it.
 
 ## The rules
 
@@ -135,8 +144,7 @@ The brief leaves these open. The owner has confirmed three of them: a signal cle
 - "Kalyan fast passes that signal after the repair" is met from the step at which it passes a signal that a failure has put back since that route was locked. Otherwise it's missed at the end.
 - "Kalyan fast is diverted to platform 1" is met from the step at which it passes S1 for PF1, if S1 → PF2 was cancelled earlier while it was locked. Otherwise it's missed at the end.
 - "Never held" is met once the train has left the junction. "Stays failed throughout" counts from step 1, and is met only at the end.
-- Lines are read ahead of Time steps. So a line that's added at or after one is read in place of the first of them, and the page rewinds to there.
-- A signal's Cancel button always adds a line. If a Cancel of that route is still to be read, it's pointed out beside the button.
+- A switch's button always adds a line, even while the switch can't move, since it may be free by the time that the line is read. If the switch already lies that way and also can't move, the log gives the first as its reason.
 - There are no overlaps or flank protection. This teaches the idea, and isn't any railway's rule book.
 
 The owner has decided these too.
@@ -146,6 +154,9 @@ The owner has decided these too.
 - A drill keeps its tick once it has been solved, whatever becomes of its list or its goals. That goes even for a tick that a false solution earned.
 - A fault that was moved on to make way for another doesn't go back to its first step when that one is removed.
 - A list that was saved with its faults out of order plays as it did. It opens with each fixed at the step where it plays.
+- Lines are read ahead of Time steps. So a line that's added at or after one is read in place of the first of them, and the page rewinds to there.
+- A signal's Cancel button always adds a line. If a Cancel of that route is still to be read, it's pointed out beside the button.
+- An older build needn't read work that a newer one has saved.
 - Saved work that can't be read opens as a fresh start. At the next save, a copy of it is kept in the browser, under the key "why-the-signal-stays-red.unread".
 
 ## The code

@@ -59,6 +59,11 @@ pub fn Frame.effect_of_cancel(self, route: Route) -> Effect {
   if @requests.any(request => request.route == route) { :withdraws } else { :nothing }
 }
 
+// Whether a switch line moves its switch, if it's read at the next step.
+pub fn Frame.moves_by_hand(self, switch: Switch, lie: Lie) -> Bool {
+  @railway.interlocking.lie(switch) != lie and @railway.interlocking.is_available(switch.section)
+}
+
 // Whether the event can be the next step.
 pub spec fn Frame.allows(self, event: Event) -> Bool {
   (@action_of(event) is not some(action) or @railway.allows(action)) and match event {
@@ -129,6 +134,7 @@ pub spec fn Event.route_being_set(self) -> Route? {
 fn Frame.action_of(self, event: Event) -> Action? {
   match event {
     :read(:cancel(route)) if @effect_of_cancel(route) == :cancels => :cancel(route)
+    :read(:switch(switch, lie)) if @moves_by_hand(switch, lie) => :move_switch(switch, lie)
     :start | :read(_) | :check_passed(_) | :check_failed(_) | :time => none
     :switch_moved(_, switch, lie) => :move_switch(switch, lie)
     :locked(route) => :lock(route)
@@ -189,6 +195,7 @@ fn Frame.accept(edit self, order: Order) {
 
       _ = @requests.remove(at)
     }
+    :switch(_, _) => {}
   }
 }
 

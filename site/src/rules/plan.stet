@@ -1,10 +1,10 @@
 // What the trainee decides: the list of orders, and when detectors fail and are repaired.
 import json { Json }
-import ./layout { Route, Section }
+import ./layout { Lie, Route, Section, Switch }
 import ./trains { Train }
 
 // A movement takes a train past one signal, as soon as that signal lets it.
-pub type Order = request(Route) | move(Train) | cancel(Route)
+pub type Order = request(Route) | move(Train) | cancel(Route) | switch(Switch, Lie)
 
 pub data Line { key id: Int, order: Order }
 
@@ -28,6 +28,7 @@ pub fn Order.label(self) -> Text {
     :request(route) => "Request {route.label()}"
     :move(train) => "Move {train.label}"
     :cancel(route) => "Cancel {route.label()}"
+    :switch(switch, lie) => "Switch {switch.number} to {lie.name}"
   }
 }
 

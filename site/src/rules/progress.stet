@@ -28,6 +28,8 @@ pub fn line_state(seen: [Frame], plan: Plan, index: Size) -> LineState {
     :request(route) if is_withdrawn(seen, plan, index, route) => :withdrawn
     :cancel(route) if seen[step_reading(seen, index) - 1].effect_of_cancel(route) == :nothing =>
       :no_effect
+    :switch(switch, lie) if not seen[step_reading(seen, index) - 1].moves_by_hand(switch, lie) =>
+      :no_effect
     else => :done
   }
 }
@@ -50,7 +52,7 @@ fn count_waiting(now: Frame, order: Order) -> Int {
   match order {
     :request(route) => now.requests.count(request => request.route == route)
     :move(train) => now.movements.count(other => other == train)
-    :cancel(_) => 0
+    :cancel(_) | :switch(_, _) => 0
   }
 }
 

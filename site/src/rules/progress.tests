@@ -1,4 +1,5 @@
 import ./drills { Drill, given_plan, start }
+import ./layout { Lie, Switch }
 import ./railway { Railway }
 import ./run { run }
 import ./trains { Train }
@@ -99,6 +100,7 @@ test "a fault that has made way for others keeps its new step when one of them i
 fn marked_off(frames: [Frame], orders: [Order]) -> List<List<LineState>> {
   var states = List.filled(orders.size, LineState.unread), unentered = List<Route>()
   var marks = List<List<LineState>>(), read = 0
+  var lies = [Lie.normal; Switch.all.size], locked = List<Section>(), failed = List<Section>()
   for now in frames {
     match now.event {
       :read(:cancel(route)) => {
@@ -106,10 +108,22 @@ fn marked_off(frames: [Frame], orders: [Order]) -> List<List<LineState>> {
         unentered.retain(other => other != route)
         states[read] = if has_worked { :done } else { :no_effect }
       }
+      :read(:switch(switch, lie)) => {
+        is_free = not locked.has(switch.section)
+          and not failed.has(switch.section)
+          and now.railway.train_on(switch.section) is none
+        states[read] = if is_free and lies[Int(switch)] != lie { :done } else { :no_effect }
+        if is_free { lies[Int(switch)] = lie }
+      }
       :read(_) => states[read] = :waiting
+      :switch_moved(_, switch, lie) => lies[Int(switch)] = lie
+      :released(_, section) => locked.retain(other => other != section)
+      :detector(section, true) => failed.push(section)
+      :detector(section, false) => failed.retain(other => other != section)
       :locked(route) => {
         expect mark(edit states, orders, :request(route), :done)
         unentered.push(route)
+        locked.extend(route.sections)
       }
       :advanced(train, from) => if from.signal() is some(signal) {
         expect mark(edit states, orders, :move(train), :done)
@@ -119,6 +133,7 @@ fn marked_off(frames: [Frame], orders: [Order]) -> List<List<LineState>> {
     }
 
     if now.event is :read(_) { read += 1 }
+    expect Switch.all.all(switch => now.railway.interlocking.lie(switch) == lies[Int(switch)])
 
     // That includes a train that isn't in the drill, which only a list saved by hand can name.
     for train in Train.all.filter(train => not now.railway.trains().has(train)) {
@@ -143,8 +158,8 @@ fn mark(edit states: List<LineState>, orders: [Order], order: Order, state: Line
   false
 }
 
-fn expect_fair_marks(drill: Drill, orders: [Order]) {
-  plan = Plan(orders)
+fn expect_fair_marks(drill: Drill, orders: [Order], faults: List<Fault> = []) {
+  plan = Plan(orders, faults: faults)
   frames = run(start(drill), plan)
   for step, expected in marked_off(frames, orders) {
     expect List.filled_by(orders.size, index => line_state(frames[..step + 1], plan, index))
@@ -173,6 +188,25 @@ test "each line is marked fairly when the same routes are often requested and ca
   choices: Choices,
 ) {
   expect_fair_marks(:wrong_line, choices.map(choice => crowded[Int(choice) % crowded.size]))
+}
+
+// The crowded routes all run over these.
+const contested: [Switch] = [:w101, :w102, :w103]
+
+test "a switch line is marked fairly, among routes and faults that often hold its switch" (
+  choices: Choices,
+  faults: List<(u8, u8, Bool)>,
+) {
+  orders = crowded + contested.flat_map(switch => Lie.all.map(lie => Order.switch(switch, lie)))
+  expect_fair_marks(
+    :wrong_line,
+    choices.map(choice => orders[Int(choice) % orders.size]),
+    faults: faults.map(((step, which, has_failed)) => Fault {
+      step,
+      section: contested[Int(which) % contested.size].section,
+      has_failed,
+    }),
+  )
 }
 
 test "it's the oldest waiting request that's withdrawn, and not an earlier one that was served" {

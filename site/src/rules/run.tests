@@ -1,5 +1,5 @@
 import ./drills { Drill, given_plan, start }
-import ./layout { Section }
+import ./layout { Lie, Section }
 import ./plan { Fault, Order }
 import ./timeline { steps_held }
 import ./waits { aspect, signal_holding }
@@ -207,4 +207,57 @@ test "cancelling the route that no train can reach frees the gridlock" {
   expect frames[30].event == :read(:cancel(:s3_harbour))
   expect unlockings(frames[..35]) == [(:t2, 31), (:t3, 32), (:xt, 33), (:dh, 34)]
   expect frames.size - 1 == 122 and Drill.gridlock.is_solved_by(frames)
+}
+
+fn lies(frames: [Frame], switch: Switch) -> List<Lie> {
+  frames.map(frame => frame.railway.interlocking.lie(switch))
+}
+
+test "a switch line moves its switch in the step that reads it" {
+  frames = free_play([:switch(:w103, :reverse), :switch(:w103, :reverse), :switch(:w103, :normal)])
+  expect lies(frames, :w103) == [:normal, :reverse, :reverse, :normal]
+  expect frames[3].railway == frames[0].railway
+}
+
+test "a later route sets only the switch that was left lying the wrong way for it" {
+  frames = free_play([:switch(:w104, :reverse), :switch(:w105, :reverse), :request(:s4_pf3)])
+  expect events(frames)[3..] == [
+    :check_passed(:s4_pf3),
+    :switch_moved(:s4_pf3, :w105, :normal),
+    :locked(:s4_pf3),
+    :cleared(:s4_pf3),
+  ]
+  expect aspect(frames[7].railway.interlocking, :s4) == :yellow
+}
+
+test "a switch line's step counts towards a time release" {
+  frames = free_play([:request(:s5_main), :cancel(:s5_main), :switch(:w104, :reverse)])
+  expect lies(frames, :w104)[5..7] == [:normal, :reverse] and countdown(frames, :s5_main)[6] == 7
+  expect time_steps(frames) == [7, 8, 9, 10, 11, 12, 13] and frames.size - 1 == 16
+}
+
+test "a switch that's locked stays, and the line isn't kept for when it unlocks" {
+  by_hand = Order.switch(:w103, :reverse)
+  orders = each(
+    [:request(:s5_main), by_hand, :move(:panvel_local)],
+    [:request(:s5_main), :cancel(:s5_main), by_hand],
+  )
+  frames = free_play(orders)
+  expect lies(frames, :w103).all(lie => lie == :normal)
+  expect frames[frames.size - 1].railway.interlocking.is_available(:t3)
+}
+
+test "a switch whose detector has failed stays, and the line isn't kept for the repair" {
+  frames = free_play([:switch(:w103, :reverse)], faults: [failure(1, :t3), repair(3, :t3)])
+  expect lies(frames, :w103) == [:normal, :normal, :normal, :normal]
+}
+
+test "having 105 lie ready saves the CSMT fast one step, and doesn't solve the diamond" {
+  var plan = given_plan(:diamond)
+  expect steps_held(run(start(:diamond), plan), :csmt_fast) == 15
+  plan.insert(0, :switch(:w105, :reverse))
+  frames = run(start(:diamond), plan)
+  expect events(frames)[18..20] == [:check_passed(:s2_pf4), :locked(:s2_pf4)]
+  expect frames.size - 1 == 44 and steps_held(frames, :csmt_fast) == 14
+  expect not Drill.diamond.is_solved_by(frames)
 }

@@ -1,7 +1,7 @@
 import ./drills { given_plan }
 import ./goals { Verdict }
 import ./helpers { solution }
-import ./layout { Signal }
+import ./layout { Lie, Signal, Switch }
 import ./plan { Fault, Order }
 import ./waits { signal_holding }
 
@@ -16,6 +16,7 @@ type Edit =
 fn line_edits(drill: Drill, plan: Plan) -> List<Edit> {
   orders = Route.all.map(route => Order.request(route))
     + Route.all.map(route => Order.cancel(route))
+    + Switch.all.flat_map(switch => Lie.all.map(lie => Order.switch(switch, lie)))
     + start(drill).trains().map(train => Order.move(train))
   var edits = List<Edit>()
   for line in 0..plan.lines.size {

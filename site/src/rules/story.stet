@@ -1,7 +1,8 @@
 // What happened at a step, in words.
 import ./frame { Event, Frame }
 import ./interlocking { Interlocking }
-import ./layout { Route, Section, Signal }
+import ./layout { Lie, Route, Section, Signal, Switch }
+import ./reasons { immobility }
 import ./trains { Place, Train, behind }
 import ./waits { Obstacle, aspect, blockages, signal_holding }
 
@@ -43,6 +44,7 @@ pub fn tell(frames: [Frame], step: Int) -> Text {
     :read(:request(route)) => tell_request(was, route)
     :read(:move(train)) => tell_movement(now, train)
     :read(:cancel(route)) => tell_cancel(was, now, route)
+    :read(:switch(switch, lie)) => tell_switch_line(was, switch, lie)
     :check_passed(route) =>
       "{route.label()} passes its check: {section_names(route)} are empty and unlocked."
     :check_failed(route) => "{route.label()} has to wait: {refusal(now, route)}."
@@ -97,6 +99,16 @@ fn tell_cancelling(was: Interlocking, now: Interlocking, route: Route) -> Text {
   }
 
   "{cancelled} Its approach reads occupied, so the route keeps every lock for {wait} steps."
+}
+
+fn tell_switch_line(was: Frame, switch: Switch, lie: Lie) -> Text {
+  change = "switch {switch.number} to {lie.name}"
+  if was.railway.interlocking.lie(switch) == lie {
+    return "Moving {change} has no effect, since it already lies {lie.name}."
+  }
+
+  cause = immobility(was, switch) else return "The controller moves {change}."
+  "Moving {change} has no effect, since it can't move while {cause}."
 }
 
 fn tell_time(was: Interlocking, now: Interlocking) -> Text {

@@ -95,3 +95,21 @@ test "a new request for a cancelled route waits for that route's own locks" {
   expect story(Railway([(:panvel_local, :pf2)]), plan)[7]
     == "S5 → Main has to wait: 2T is locked for S5 → Main, which is cancelled, and 2 more."
 }
+
+test "a switch line says that the controller moved it, or why it stayed" {
+  plan = Plan(
+    [
+      :switch(:w103, :reverse), :switch(:w103, :reverse), :switch(:w104, :reverse),
+      :request(:s6_city), :switch(:w106, :reverse), :switch(:w106, :normal),
+    ],
+    faults: [Fault { step: 3, section: :t4, has_failed: true }],
+  )
+  told = story(Railway([]), plan)
+  expect [1, 2, 4, 9, 10].map(step => told[step]) == [
+    "The controller moves switch 103 to reverse.",
+    "Moving switch 103 to reverse has no effect, since it already lies reverse.",
+    "Moving switch 104 to reverse has no effect, since it can't move while 4T has a failed detector.",
+    "Moving switch 106 to reverse has no effect, since it can't move while 6T is locked.",
+    "Moving switch 106 to normal has no effect, since it already lies normal.",
+  ]
+}

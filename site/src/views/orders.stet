@@ -1,4 +1,4 @@
-// The list of route requests, train movements and cancellations, which the trainee can rearrange.
+// The list of requests, movements, cancellations and switch lines, which the trainee can rearrange.
 import icons { Icon }
 import extra/sortable { Sortable }
 import widgets/dialog
@@ -29,7 +29,7 @@ pub view Orders() {
       items={session.plan.lines}
       id={line => line.id}
       name={line => line.order.label()}
-      label="Requests, movements and cancellations"
+      label="Requests, movements, cancellations and switch lines"
       on.move={session.reorder(value)}
     >
       view row(line) { <Row line={line}/> }
@@ -62,6 +62,7 @@ view Row(line: Line) {
         :request(route) => { <small>"Request "</small>{route.label()} }
         :move(train) => { <small>"Move "</small>{train.label} }
         :cancel(route) => { <small>"Cancel "</small>{route.label()} }
+        :switch(switch, lie) => { <small>"Switch "</small>"{switch.number} to {lie.name}" }
       }
     </span>
     match state {

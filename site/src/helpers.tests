@@ -66,6 +66,7 @@ pub fn add_lines(tab: BrowserTab, listed: [Text]) {
       ("Request", some(route)) => add(tab, "request", route)
       ("Move", some(train)) => add(tab, "movement", train)
       ("Cancel", some(route)) => add(tab, "cancellation", route)
+      ("Switch", some(change)) => add(tab, "switch line", change)
       else => panic("there's no such line")
     }
   }

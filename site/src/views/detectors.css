@@ -6,6 +6,7 @@ h3 { font-size: 1rem; }
 header { display: flex; flex-wrap: wrap; align-items: center; justify-content: space-between; gap: 8px; }
 dl { display: grid; grid-template-columns: auto 1fr; gap: 8px 20px; }
 dt { margin: 0; color: var(--muted-foreground); }
+.by-hand { justify-self: start; }
 
 .faults { display: grid; gap: 4px; outline: none; }
 .faults p { font-size: 0.88rem; }

@@ -1,6 +1,6 @@
-// Failing and repairing track detectors.
+// A section's report, and failing and repairing track detectors.
 import icons { Icon }
-import ../rules/layout { Section }
+import ../rules/layout { Lie, Section, Switch }
 import ../rules/progress { step_of_fault }
 import ../rules/reasons { immobility, lock_detail }
 import ../rules/story { holder_name }
@@ -45,7 +45,18 @@ pub view SectionReport(section: Section) {
         <dd>"It lies {@interlocking.lie(switch).name}, and {freedom}."</dd>
       }
     </dl>
+    if section.switch() is some(switch) { <SwitchButton switch={switch}/> }
   </div>
+}
+
+// It's offered even while the switch can't move, since it may be free when the line is read.
+view SwitchButton(switch: Switch) {
+  live is_normal = session.now.railway.interlocking.lie(switch) == :normal
+  live other: Lie = if @is_normal { :reverse } else { :normal }
+
+  <button class="small by-hand" on.click={session.add_line(:switch(switch, @other))}>
+    "Add a line to move {switch.number} to {@other.name}"
+  </button>
 }
 
 fn reading(section: Section) -> Text {

@@ -187,3 +187,34 @@ test "a cancelled route's report gives its steps left, and the detector that kee
     expect signals_showing(tab, "green").has("S5") == (step == 21)
   }
 }
+
+test "a switch's report offers the way that it isn't lying, and its button adds that line" {
+  listed: List<Text> = ["Request S8 → City", "Move Ladies special"]
+  tab = open_free_play(listed)
+  choose_section(tab, "6T")
+  expect tab.texts(css(".by-hand")) == ["Add a line to move 106 to reverse"]
+  tab.press_in("Step", "end")
+  expect counter(tab) == "Step 12 of 12"
+  tab.click("Add a line to move 106 to normal")
+  expect lines(tab) == listed + ["Switch 106 to normal"]
+  tab.click("Go to line 3")
+  expect counter(tab) == "Step 13 of 13"
+  expect tab.texts(css(".report dd"))[2] == "It lies normal, and is free to move."
+  expect tab.texts(css(".by-hand")) == ["Add a line to move 106 to reverse"]
+  tab.click("Undo")
+  expect lines(tab) == listed
+  choose_section(tab, "UX")
+  expect tab.is_visible("UX: Up main exit") and tab.count(css(".by-hand")) == 0
+}
+
+test "a line that's added while a train is on its switch is read once the train has gone" {
+  tab = open_free_play(["Request S8 → City", "Move Ladies special"])
+  tab.type("Step", "7")
+  choose_section(tab, "6T")
+  expect tab.texts(css(".report dd"))[2]
+    == "It lies reverse, and can't move while a train is on 6T."
+  tab.click("Add a line to move 106 to normal")
+  tab.click("Go to line 3")
+  expect counter(tab) == "Step 13 of 13"
+  expect narration(tab) == "The controller moves switch 106 to normal."
+}

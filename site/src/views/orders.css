@@ -14,4 +14,5 @@ p { margin: -6px 0 0; font-size: 0.88rem; }
 .tick { display: flex; color: var(--muted-foreground); }
 .at { justify-content: end; min-width: 3.3rem; padding-inline: 3px; color: var(--muted-foreground); font-size: 0.78rem; font-weight: 400; }
 
-.additions { display: flex; flex-wrap: wrap; align-items: center; gap: 6px; }
+.additions { display: flex; flex-wrap: wrap; align-items: center; gap: 6px 4px; }
+.additions > :global(button) { gap: 3px; padding-inline: 6px 8px; }

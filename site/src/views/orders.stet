@@ -3,7 +3,7 @@ import icons { Icon }
 import extra/sortable { Sortable }
 import widgets/dialog
 import widgets/menus { Menu, MenuItem }
-import ../rules/layout { Route }
+import ../rules/layout { Lie, Route, Switch }
 import ../rules/plan { Line }
 import ../rules/progress { line_state, step_reading }
 import ../session
@@ -108,6 +108,16 @@ view Additions() {
       view label() { <Icon name={icons.plus}/>"Cancel" }
       for route in Route.all key route {
         <MenuItem on.click={session.add_line(:cancel(route))}>{route.label()}</MenuItem>
+      }
+    </Menu>
+    <Menu class="small" aria-label="Add a switch line">
+      view label() { <Icon name={icons.plus}/>"Switch" }
+      for switch in Switch.all key switch {
+        for lie in Lie.all key lie {
+          <MenuItem on.click={session.add_line(:switch(switch, lie))}>
+            "{switch.number} to {lie.name}"
+          </MenuItem>
+        }
       }
     </Menu>
     <small class="muted">"goes in as line {session.insertion_point + 1}"</small>

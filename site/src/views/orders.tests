@@ -1,7 +1,7 @@
 import test_tabs { BrowserTab, css, open_tab, role, wait }
 import ../helpers {
-  add, counter, lines, narration, open_free_play, open_free_play_with_two_lines, raise,
-  reasons_shown, reset, two_lines,
+  add, counter, lines, narration, open_free_play, open_free_play_with_two_lines, padlocked, raise,
+  reasons_shown, reset, reversed_switches, signals_showing, two_lines,
 }
 
 with test_tabs
@@ -86,6 +86,50 @@ test "a Cancel can be moved, removed and undone like any other line" {
   expect lines(tab) == two_lines
   tab.click("Undo")
   expect lines(tab)[1] == "Cancel S4 → PF3"
+}
+
+test "a switch line has a tick at once, one that moves nothing has no effect, and all are saved" {
+  listed: List<Text> = ["Switch 103 to reverse", "Switch 103 to reverse", "Switch 103 to normal"]
+  tab = open_free_play(listed)
+  tab.reload()
+  expect lines(tab) == listed
+  for at, mark in ["tick", "no effect", "tick"] {
+    tab.click("Next step")
+    expect counter(tab) == "Step {at + 1} of 3" and marks(tab, at + 1) == [mark]
+    expect tab.texts(css("[data-switch='103']")) == [if at < 2 { "103 R" } else { "103 N" }]
+    expect padlocked(tab) == [] and signals_showing(tab, "red").size == 7
+  }
+
+  expect [1, 2, 3].map(line => marks(tab, line)) == [["tick"], ["no effect"], ["tick"]]
+}
+
+test "a switch line keeps its tick when a route moves the switch back" {
+  tab = open_free_play(["Switch 104 to reverse", "Switch 105 to reverse", "Request S4 → PF3"])
+  tab.press_in("Step", "end")
+  expect counter(tab) == "Step 7 of 7" and signals_showing(tab, "yellow") == ["S4"]
+  expect tab.texts(css(".log .kind")).reversed()
+    == ["Start", "Order", "Order", "Order", "Check", "Set", "Lock", "Clear"]
+  expect reversed_switches(tab) == ["104 R"]
+  expect [1, 2].map(line => marks(tab, line)) == [["tick"], ["tick"]]
+}
+
+test "a switch line can be moved, removed and undone like any other line" {
+  tab = open_free_play(["Request S6 → City", "Switch 106 to reverse"])
+  tab.press_in("Step", "end")
+  expect marks(tab, 2) == ["no effect"] and narration(tab).ends_with("6T is locked.")
+  raise(tab, 2, 1)
+  tab.click("Go to line 1")
+  expect marks(tab, 1) == ["tick"] and reversed_switches(tab) == ["106 R"]
+  tab.click("Remove line 1")
+  expect lines(tab) == ["Request S6 → City"] and reversed_switches(tab) == []
+  tab.click("Undo")
+  expect lines(tab) == ["Switch 106 to reverse", "Request S6 → City"]
+}
+
+test "the four menus are side by side on a laptop" {
+  tab = open_tab("/")
+  tab.resize(1280, 800)
+  expect tab.bounding_box("Add a switch line").y == tab.bounding_box("Add a request").y
 }
 
 test "a line that's added during a Time step is read in place of the first, so the page rewinds" {

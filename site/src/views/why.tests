@@ -57,6 +57,19 @@ test "a switch turns red when its detector fails, and calm again once that's rep
   expect tab.texts(css(".name:has(.blame)")) == ["PF4"]
 }
 
+test "a switch that's moved by hand leaves the list, and the request goes on waiting" {
+  tab = open_free_play(["Request S1 → PF1", "Switch 101 to reverse"])
+  tab.click("S1")
+  tab.type("Step", "2")
+  expect reasons_shown(tab)
+    == ["PF1 is occupied by Kalyan slow", "Switch 101 has to move to reverse"]
+  expect calm_reasons(tab) == ["Switch 101 has to move to reverse"]
+  tab.click("Next step")
+  expect tab.is_visible("Step 3 of 3") and reasons_shown(tab) == ["PF1 is occupied by Kalyan slow"]
+  expect tab.texts(css("[data-state=waiting] .order")) == ["Request S1 → PF1"]
+  expect tab.texts(css(".tag.held")) == ["Kalyan fast"]
+}
+
 test "the list shrinks as the way clears" {
   tab = open_tab("/")
   tab.type("Step", "12")

@@ -142,6 +142,14 @@ test "the help explains approach locking" {
   tab.click("How it works")
   expect tab.is_visible("Cancelling, and approach locking")
   expect tab.has_text(css("dialog"), "route keeps every lock for 8 steps")
+  expect tab.has_text(css("dialog"), "cancelling S1 first takes its train out of S5's approach")
+}
+
+test "the help explains the switch line" {
+  tab = open_tab("/")
+  tab.click("How it works")
+  expect tab.is_visible("Moving a switch by hand")
+  expect tab.has_text(css("dialog"), "“Switch 103 to reverse” moves that switch at once")
 }
 
 test "the help opens at its top, in a window that's too short for it" {

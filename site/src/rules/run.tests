@@ -155,6 +155,15 @@ test "a train at a home signal that's clear into the platform is in the starter'
   expect events(alone)[4..6] == [:read(:cancel(:s5_main)), :released(:s5_main, :t2)]
 }
 
+test "cancelling the home signal first takes its train out of the starter's approach" {
+  frames = run(
+    start(:put_back),
+    Plan([:request(:s5_main), :request(:s1_pf2), :cancel(:s1_pf2), :cancel(:s5_main)]),
+  )
+  expect countdown(frames, :s1_pf2)[9] == 8 and countdown(frames, :s5_main)[10] == 0
+  expect unlockings(frames) == [(:t2, 11), (:t3, 12), (:dm, 13), (:t1, 18), (:pf2, 19)]
+}
+
 test "a Cancel of a route that isn't locked drops its oldest request" {
   frames = free_play([:request(:s2_pf4), :request(:s2_pf3), :request(:s2_pf4), :cancel(:s2_pf4)])
   expect frames[5].requests.map(request => request.route) == [:s2_pf3, :s2_pf4]

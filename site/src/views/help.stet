@@ -49,11 +49,18 @@ pub view Help(on.close) {
     </p>
     <p>
       "The approach is the section where trains stand at the signal. While another signal is clear "
-      "into that section, it includes that signal's approach too. A route that a train has entered "
-      "can't be cancelled. A Cancel that finds no lock to cancel withdraws the route's oldest "
-      "waiting request, if it has one."
+      "into that section, it includes that signal's approach too. So cancelling S1 first takes its "
+      "train out of S5's approach. A route that a train has entered can't be cancelled. A Cancel "
+      "that finds no lock to cancel withdraws the route's oldest waiting request, if it has one."
     </p>
     <Stage kind={:time}>"Every step counts. This one passes when nothing else can happen."</Stage>
+    <h3>"Moving a switch by hand"</h3>
+    <p>
+      "A line such as “Switch 103 to reverse” moves that switch at once, to test it or to have it "
+      "lying ready while a route waits. It has no effect if the switch already lies that way, is "
+      "locked or reads occupied, and it isn't kept for later. The switch isn't held there, so a "
+      "route that needs it the other way moves it as usual."
+    </p>
     <p class="muted">
       "Gulmohar Junction is made up, and simpler than a real one. It has no overlaps or flank "
       "protection."

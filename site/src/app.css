@@ -14,6 +14,23 @@ h1 { display: flex; align-items: center; gap: 10px; margin: 0; font-size: 1.25re
 /* The zoom buttons move to the corner that has no track in it. */
 .plan :global(div:has(> button)) { inset: 8px auto auto 8px; }
 
+/* On a laptop the top bar is closer set, to leave room in one row for a tick on every tab. */
+@media (1100px < width < 1560px) {
+  .masthead { column-gap: 14px; }
+  h1 { gap: 8px; font-size: 1rem; }
+  .drills { flex-grow: 1; justify-content: space-between; gap: 12px; max-width: 54rem; }
+  .drills :global([role="tab"]) { gap: 2px; font-size: 0.8125rem; }
+  .done :global(svg) { width: 12px; height: 12px; }
+  .references button { padding-inline: 6px; }
+  .references :global(svg) { display: none; }
+}
+
+/* In a wider font the tabs scroll, and it's still one row. */
+@media (min-width: 1280px) {
+  .masthead { flex-wrap: nowrap; }
+  .drills { min-width: 0; }
+}
+
 /* With no room for a side column, the drill's task comes first, and then the junction. */
 @media (max-width: 1100px) {
   .drill { grid-template-columns: repeat(2, minmax(0, 1fr)); }

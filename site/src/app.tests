@@ -168,6 +168,29 @@ test "the page fits a phone, a tablet and a laptop" {
   }
 }
 
+const all_solved =
+  `{"drill":"diamond","plans":[],"solved":["diamond","forgotten","dead_detector","wrong_line",`
+    + `"put_back","gridlock","diversion","free_play"]}`
+
+// 1265 is what a scroll bar leaves of 1280.
+test "the top bar is one row on a laptop, with every tab in view, even once each has its tick" {
+  tab = open_tab("/")
+  if each(false, true) {
+    tab.store(:local, "why-the-signal-stays-red", all_solved)
+    tab.reload()
+    expect tab.count(css("[role=tab] .done")) == 8
+  }
+
+  for width in [1265, 1280, 1440, 1560] {
+    tab.resize(width, 800)
+    drills = tab.bounding_box(css("[role=tablist]"))
+    expect tab.bounding_box(css(".masthead")).height == drills.height
+    expect tab.bounding_box("Route table").x >= drills.x + drills.width
+    expect not tab.overflows_horizontally(css("[role=tablist]"))
+    expect not tab.overflows_horizontally(css("html"))
+  }
+}
+
 test "a real click or tap on the diagram reaches a signal or a rail" {
   tab = open_tab("/")
   tab.tap("Signal S4, red")

@@ -10,13 +10,33 @@ pub spec fn is_safe_step(was: Frame, now: Frame) -> Bool {
   is_safe_change(was.railway, now.railway) and is_true_to_event(was, now) and keeps_time(was, now)
 }
 
-// A train moves, a route is locked or cancelled, a detector fails or a signal is put back just when
-// the step's event says so. That lets the other claims read a run from its events.
+// A train or a switch moves, a route is locked or cancelled, a detector fails or a signal is put
+// back just when the step's event says so. That lets the other claims read a run from its events.
 pub spec fn is_true_to_event(was: Frame, now: Frame) -> Bool {
   tells_of_trains(was, now)
     and tells_of_routes(was, now)
     and tells_of_detectors(was, now)
     and tells_of_cancels(was, now)
+    and tells_of_switches(was, now)
+}
+
+// A switch is set for a route, or by its own line if it's free then. Nothing else moves it, so a
+// line isn't kept for later.
+spec fn tells_of_switches(was: Frame, now: Frame) -> Bool {
+  every switch: Switch {
+    now.railway.interlocking.lie(switch) == match now.event {
+      :switch_moved(_, moved, lie) if moved == switch => lie
+      :read(:switch(moved, lie)) if moved == switch and is_free_to_move(was, switch) => lie
+      else => was.railway.interlocking.lie(switch)
+    }
+  }
+}
+
+spec fn is_free_to_move(now: Frame, switch: Switch) -> Bool {
+  interlocking = now.railway.interlocking
+  not interlocking.has_train(switch.section)
+    and not interlocking.has_failed(switch.section)
+    and every route: Route { not interlocking.holds(route, switch.section) }
 }
 
 // A Cancel cancels its route if that's locked and no train has entered it, and changes no other.

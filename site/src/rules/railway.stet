@@ -223,6 +223,16 @@ pub fn Railway.apply(edit self, action: Action) -> Bool {
       }
   }
 
+  // Or moves a switch.
+  claim every switch: Switch {
+    @interlocking.lie(switch)
+      == if result and action is :move_switch(moved, lie) and moved == switch {
+        lie
+      } else {
+        old @interlocking.lie(switch)
+      }
+  }
+
   // Only a failure puts a signal back. A train never strays onto a route that's clear for another.
   claim every route: Route {
     if old @interlocking.stage(route) == :cleared {
@@ -255,6 +265,10 @@ pub fn Railway.apply(edit self, action: Action) -> Bool {
     every route: Route {
       route == cancelled or @interlocking.stage(route) == old @interlocking.stage(route)
     }
+  }
+
+  claim if action is :move_switch(_, _) {
+    every route: Route { @interlocking.stage(route) == old @interlocking.stage(route) }
   }
 
   match action {

@@ -18,7 +18,7 @@ h1 { display: flex; align-items: center; gap: 10px; margin: 0; font-size: 1.25re
 @media (1100px < width < 1560px) {
   .masthead { column-gap: 14px; }
   h1 { gap: 8px; font-size: 1rem; }
-  .drills { flex-grow: 1; justify-content: space-between; gap: 12px; max-width: 54rem; }
+  .drills { flex-grow: 1; justify-content: space-between; gap: 12px; max-width: 52rem; }
   .drills :global([role="tab"]) { gap: 2px; font-size: 0.8125rem; }
   .done :global(svg) { width: 12px; height: 12px; }
   .references button { padding-inline: 6px; }

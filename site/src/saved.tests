@@ -2,7 +2,7 @@ import json
 import random
 import test_tabs { BrowserTab, css, open_blank_tab, open_tab, role, wait }
 import ./helpers {
-  choose_section, counter, lines, open_free_play_with_two_lines, raise, reset, two_lines,
+  add_lines, choose_section, counter, lines, open_free_play_with_two_lines, raise, reset, two_lines,
 }
 import ./rules/layout { Section }
 import ./rules/plan { Fault }
@@ -75,6 +75,22 @@ test "a tick that was earned stays, though its list no longer solves the drill" 
   expect lines(tab)[2..4] == ["Move Panvel local", "Move CSMT fast"]
   expect tab.count(css(".goal.missed")) == 2 and tab.count(css(".solved")) == 0
   expect tab.texts(css("[role=tab]:has(.done)")) == ["The diamond"]
+}
+
+// The page saved this before it had switch lines.
+const before_switch_lines =
+  `{"drill":"free_play","solved":[],"plans":[["free_play",{"faults":[],"lines":[`
+    + `{"id":0,"order":{"request":"s5_main"}},{"id":1,"order":{"cancel":"s5_main"}}]}]]}`
+
+test "work that was saved before there were switch lines opens, and can take one" {
+  tab = open_tab("/")
+  tab.store(:local, "why-the-signal-stays-red", before_switch_lines)
+  tab.reload()
+  tab.click("Go to line 2")
+  expect counter(tab) == "Step 5 of 16"
+  add_lines(tab, ["Switch 104 to reverse"])
+  tab.reload()
+  expect lines(tab) == ["Request S5 → Main", "Cancel S5 → Main", "Switch 104 to reverse"]
 }
 
 test "two tabs on different drills don't erase each other's work" {

@@ -52,7 +52,7 @@ The line changes nothing else on the railway, though its step counts towards a t
 
 ## The rules
 
-These are proved, for every order of requests, movements, cancellations and detector failures.
+These are proved, for every order of requests, movements, cancellations, switch lines and detector failures.
 
 **Safety**
 
@@ -74,11 +74,18 @@ These are proved, for every order of requests, movements, cancellations and dete
 - No train is ever on a section that's locked for a cancelled route.
 - The step that reads a Cancel takes no lock from any route, and leaves one that a train has entered as it was.
 
+**Switch lines**
+
+- In the step that reads a switch line, its switch goes to the way that's asked for if its section has no train, failed detector or lock. Otherwise it stays.
+- A switch moves only then, or in a route's Set step. So a line isn't kept for later.
+- That step moves no other switch and no train, and changes no lock, signal or detector. It takes one off each time release, as every step does.
+- A switch line never moves a switch under a train or on the rest of a running train's route, or in a route that's locked, clear or timing.
+
 **A whole run**
 
 - Each signal that a train passes uses up exactly one of the movements that have been read for it. So it never passes one without being told to.
 - A train is left out at the start only if another is standing in its place.
-- A route's switches move, and it's locked, only after its check has passed in a step of its own, and while nothing is in its way.
+- A route has its Set steps, and is locked, only after its check has passed in a step of its own, and while nothing is in its way. It has no Set step for a switch that already lies right.
 - Lines are read in order. One signal's routes are locked in the order that they're listed, and no request is made up. One is dropped just when it's its route's oldest, and a Cancel finds no lock to cancel.
 - Every run comes to an end, and only once every line and fault has been read, no route is timing and nothing more can be done. By then, any route that's still waiting to be locked, cleared or released has a train, a failed detector or a lock in its way, or is queued behind one that has.
 - The next step is always chosen in the order below, and a fault is chosen as soon as it's due. A Time step is chosen just when a route is timing and nothing else can happen. That a run counts its steps rightly for a fault is only tested.
@@ -116,8 +123,10 @@ These are only tested:
 
 - The routes match the track in the drawing.
 - The page puts a route's obstacles into the right words, order and colours, and leaves none out. It names every failed detector that's keeping a section of the route locked.
-- The diagram, the list, the train lanes, the route table and the goals show what the run holds. That includes the steps left, and what the log and the explanations say of a cancellation.
+- The diagram, the list, the train lanes, the route table and the goals show what the run holds. That includes the steps left, and what the log and the explanations say of a cancellation or a switch line.
 - The marks "withdrawn" and "no effect" go on the right lines, against a model that marks the lines off one event at a time.
+- A switch's report offers the way that it isn't lying.
+- The top bar is one row at 1,280 px, with or without ticks on its tabs.
 - Each section's name is nearer its own track than any other.
 - A missed goal says why, from the right step. A second judge checks that on every list that's one changed line or one added failure from a drill's given list or its solution.
 - Every drill can be solved, and none is solved as it's given. Each change of one line that solves a drill is listed in a test.
@@ -144,7 +153,8 @@ The brief leaves these open. The owner has confirmed three of them: a signal cle
 - "Kalyan fast passes that signal after the repair" is met from the step at which it passes a signal that a failure has put back since that route was locked. Otherwise it's missed at the end.
 - "Kalyan fast is diverted to platform 1" is met from the step at which it passes S1 for PF1, if S1 → PF2 was cancelled earlier while it was locked. Otherwise it's missed at the end.
 - "Never held" is met once the train has left the junction. "Stays failed throughout" counts from step 1, and is met only at the end.
-- A switch's button always adds a line, even while the switch can't move, since it may be free by the time that the line is read. If the switch already lies that way and also can't move, the log gives the first as its reason.
+- A switch's button always adds a line, even while the switch can't move, since it may be free by the time that the line is read.
+- If a switch line's switch already lies that way and also can't move, the log says only that it already lies that way.
 - There are no overlaps or flank protection. This teaches the idea, and isn't any railway's rule book.
 
 The owner has decided these too.
@@ -165,7 +175,7 @@ The owner has decided these too.
 |-|-|
 | rules/layout, interlocking, trains, railway | The junction, and the safety rules with their claims |
 | rules/plan, frame, run | Turning a list into a run of steps |
-| rules/track_plan, history, work_left, cancellations, solutions | Only claims and proofs: about the rails, a whole run, why it ends, what a cancellation never does, and what solves a drill |
+| rules/track_plan, history, work_left, cancellations, switch_lines, solutions | Only claims and proofs: about the rails, a whole run, why it ends, what a cancellation or a switch line never does, and what solves a drill |
 | rules/waits, reasons, story | Why a signal is red, which trains are held and what has just happened, as data and in words |
 | rules/drills, goals, progress, timeline | The exercises, and reading a run back |
 | session, selection, saved, commands | The page's state and keys |

@@ -168,7 +168,7 @@ fn next_event(now: Frame, plan: Plan, step: Int) -> Event? {
   fault.map(late => Event.detector(late.section, late.has_failed))
 }
 
-// A route's switches move, and it's locked, only once it has passed its check and while it's free.
+// A route is set, and locked, only once it has passed its check and while it's free.
 spec fn follows_its_check(now: Frame, event: Event) -> Bool {
   if event is :switch_moved(route, _, _) | :locked(route) {
     now.first_request(route.signal)?.check == :passed

@@ -67,10 +67,10 @@ These are proved, for every order of requests, movements, cancellations, switch 
 
 **Cancelling**
 
-- A route is cancelled just when its Cancel is read while it's locked and no train has entered it. It then never clears on that lock again.
+- A Cancel cancels its route if that's locked and no train has entered it, and nothing else cancels one. The route then never clears on that lock again.
 - Its time release starts at 8 if its approach is occupied, and otherwise there's none. Every step takes one off, and nothing else changes it.
 - A route that's cancelled with its approach occupied keeps every lock for 8 full steps, and the run doesn't end before then.
-- While a train stays at a signal that it has seen clear, that route keeps every lock for at least the next 9 steps.
+- If a train is standing at a clear signal, and stays there, that route keeps every lock for at least the next 9 steps.
 - No train is ever on a section that's locked for a cancelled route.
 - The step that reads a Cancel takes no lock from any route, and leaves one that a train has entered as it was.
 
@@ -78,31 +78,34 @@ These are proved, for every order of requests, movements, cancellations, switch 
 
 - In the step that reads a switch line, its switch goes to the way that's asked for if its section has no train, failed detector or lock. Otherwise it stays.
 - A switch moves only then, or in a route's Set step. So a line isn't kept for later.
-- That step moves no other switch and no train, and changes no lock, signal or detector. It takes one off each time release, as every step does.
+- The step that reads the line moves no other switch and no train, and changes no lock, signal or detector. It takes one off each time release, as every step does.
 - A switch line never moves a switch under a train or on the rest of a running train's route, or in a route that's locked, clear or timing.
 
 **A whole run**
 
 - Each signal that a train passes uses up exactly one of the movements that have been read for it. So it never passes one without being told to.
-- A train is left out at the start only if another is standing in its place.
+- Each of a drill's trains is there at the start, unless another is standing in its place.
 - A route has its Set steps, and is locked, only after its check has passed in a step of its own, and while nothing is in its way. It has no Set step for a switch that already lies right.
-- Lines are read in order. One signal's routes are locked in the order that they're listed, and no request is made up. One is dropped just when it's its route's oldest, and a Cancel finds no lock to cancel.
-- Every run comes to an end, and only once every line and fault has been read, no route is timing and nothing more can be done. By then, any route that's still waiting to be locked, cleared or released has a train, a failed detector or a lock in its way, or is queued behind one that has.
-- The next step is always chosen in the order below, and a fault is chosen as soon as it's due. A Time step is chosen just when a route is timing and nothing else can happen. That a run counts its steps rightly for a fault is only tested.
+- Lines are read in order. One signal's routes are locked in the order that they were requested, and none is locked without a request.
+- A Cancel that finds no lock to cancel drops its route's oldest waiting request. Nothing else drops one.
+- Every run comes to an end. By then, every line and fault has been read, every time release has run out, and nothing more can be done.
+- At the end, any route that's still waiting to be locked, cleared or released has a train, a failed detector or a lock in its way, or is queued behind one that has.
+- When the next step is chosen, a fault that's due comes first, then the interlocking's work, then a train, and then the next line. A Time step is chosen just when a route is timing and none of those can happen. That a fault falls due at the step that it's set for is only tested.
 - Working out a run, telling its steps, listing a route's reasons and judging a goal never panic.
 
 **Explanations**
 
 - The obstacles that are found for a route are exactly the trains, failed detectors, other locks and wrongly lying switches on it. A free route can be locked, and a locked one cleared, just when there are none.
 - The route that's explained for a red signal is the one that it's serving, and its other requests are the ones listed as queued, in order.
-- The route that's named for a clear signal is the one that's clear, and the signal that a failure is said to put back is one that it did.
-- The diagram's light for a section is "Checked" only if a signal's explanation shows a route over it as checked, with nothing in its way. That it's lit whenever it should be is only tested.
-- No movement is found to be waiting once its train has left.
-- At any one step, a train is found to be held just when it is, in the meaning above. Its total is the number of those steps.
+- The route that's named for a clear signal is the one that's clear. A signal that's named as put back by a failure really was.
+- A section is lit as "Checked" only if a signal's explanation shows a route over it as checked, with nothing in its way.
+- No movement is marked "waiting" once its train has left.
+- A train counts as held just when it is, in the meaning above. Its total is the number of those steps.
 
 **Goals**
 
-- Each of the seven kinds of goal is met just when it should be. It's missed from the step that rules it out, or else at the end. A drill is solved just when its run has a step and all of its goals are met.
+- Each goal is met just when the run does what it asks, as "What was decided" spells out. It's missed from the step that rules it out, or else at the end.
+- A drill is solved just when all of its goals are met, and it has at least one line or fault. The tick on its tab is only tested, and stays once it has been earned.
 - No drill is solved with a train left behind, or sent down the wrong line.
 - The diamond is never solved by a run in which the Panvel local is on the diamond, bound for the harbour line, before the CSMT fast has been on it.
 - Dead detector is never solved with a train in platform 3.
@@ -115,7 +118,7 @@ These are proved, for every order of requests, movements, cancellations, switch 
 
 ### Where the proofs stop
 
-They're about the functions in `rules/`, the choice of a section's light and when Reset is called, and not about what the page draws. They take a failed detector to be known as failed, and don't cover running out of memory. They take as given where each switch and signal stands, each train's booked line, and each drill's trains and goals.
+They're about what happens in a run, and the facts that are worked out from it. They aren't about the words and pictures that the page makes of those facts, or about editing and saving a list, apart from Reset's question. They assume that a detector never fails unnoticed, and don't cover running out of memory. They take as given where each switch and signal stands, each train's booked line, and each drill's trains and goals.
 
 The route table in `layout.stet` is proved to follow the rails in `track_plan.stet`, which is a second table, written by hand. The helpers that the code shares with the safety claims, such as `holds`, `needs` and `covers`, have claims of their own.
 
@@ -123,8 +126,8 @@ These are only tested:
 
 - The routes match the track in the drawing.
 - The page puts a route's obstacles into the right words, order and colours, and leaves none out. It names every failed detector that's keeping a section of the route locked.
-- The diagram, the list, the train lanes, the route table and the goals show what the run holds. That includes the steps left, and what the log and the explanations say of a cancellation or a switch line.
-- The marks "withdrawn" and "no effect" go on the right lines, against a model that marks the lines off one event at a time.
+- The diagram, the list, the log, the explanations, the section reports, the train lanes, the route table and the goals show what's in the run. That includes the steps left, and that track is lit whenever it's occupied, failed, checked, locked or clear.
+- Each line has the right mark, such as its tick, "waiting", "withdrawn" or "no effect". That's checked against a model that marks the lines off one event at a time.
 - A switch's report offers the way that it isn't lying.
 - The top bar is one row at 1,280 px, with or without ticks on its tabs.
 - Each section's name is nearer its own track than any other.

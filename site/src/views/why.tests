@@ -1,5 +1,7 @@
 import test_tabs { BrowserTab, css, open_tab, role }
-import ../helpers { choose_section, lines, narration, open_free_play, reasons_shown }
+import ../helpers {
+  add_lines, choose_section, counter, lines, narration, open_free_play, reasons_shown,
+}
 
 with test_tabs
 
@@ -179,4 +181,59 @@ test "a signal that's clear for one route still names the detector that keeps a 
   expect tab.texts(css(".cancelled")) == [
     "S5 → Main is cancelled. That route unlocks in order, and can't get past the failed detector in DM.",
   ]
+}
+
+const behind_local = "That route unlocks behind Panvel local, which has yet to pass S5."
+
+fn first_detail(tab: BrowserTab, signal: Str) -> Text {
+  tab.click(signal)
+  tab.texts(css(".reasons small"))[0]
+}
+
+fn lock_report(tab: BrowserTab, section: Str) -> Text {
+  choose_section(tab, section)
+  tab.texts(css(".report dd"))[1]
+}
+
+fn fail_and_go_to_end(tab: BrowserTab, section: Str) {
+  choose_section(tab, section)
+  tab.click("Fail the detector")
+  tab.press_in("Step", "end")
+}
+
+test "a lock that's awaiting its train names the failed detector that a Cancel can't get past" {
+  tab = open_tab("/")
+  fail_and_go_to_end(tab, "2T")
+  stuck = "{behind_local} The failed detector in 2T is keeping S5 red. A Cancel can't free XT until 2T is repaired."
+  expect counter(tab) == "Step 16 of 16"
+  expect first_detail(tab, "S2") == stuck and tab.is_visible("Ask S5")
+  expect lock_report(tab, "XT") == "Locked for S5 → Harbour. {stuck}"
+
+  tab.type("Step", "8")
+  expect lock_report(tab, "XT") == "Locked for S5 → Harbour. {behind_local}"
+  expect first_detail(tab, "S2") == behind_local
+}
+
+test "a failed detector beyond the section is named too, though a Cancel can free that section" {
+  tab = open_tab("/")
+  fail_and_go_to_end(tab, "DH")
+  named = "{behind_local} The failed detector in DH is keeping S5 red."
+  expect counter(tab) == "Step 16 of 16" and first_detail(tab, "S2") == named
+  expect lock_report(tab, "XT") == "Locked for S5 → Harbour. {named}"
+  expect lock_report(tab, "DH")
+    == "Locked for S5 → Harbour. {named} A Cancel can't free DH until DH is repaired."
+
+  add_lines(tab, ["Cancel S5 → Harbour"])
+  tab.type("Step", "28")
+  expect lines(tab)[6] == "Cancel S5 → Harbour" and narration(tab).starts_with("XT unlocks")
+}
+
+test "a Cancel isn't suggested without the repair that it needs" {
+  tab = open_tab("/")
+  tab.click(role(:tab, "Gridlock"))
+  fail_and_go_to_end(tab, "2T")
+  expect counter(tab) == "Step 30 of 30"
+  expect first_detail(tab, "S2")
+    == "Only a passing train or a Cancel unlocks that route, and no train is at S3. "
+      + "The failed detector in 2T is keeping S3 red. A Cancel can't free XT until 2T is repaired."
 }

@@ -142,10 +142,17 @@ test "a lock that's stuck behind two failed detectors names them both" {
   ]
 }
 
+// The sections that are named in the sentence, between the first words and the second.
+fn named_between(sentence: Str, from: Str, to: Str) -> List<Section> {
+  rest = sentence.cut_text(from).1 else return []
+  words = rest.cut_text(to).0.replace(",", "").replace(".", "").words().list()
+  Section.all.filter(section => words.has(section.label))
+}
+
+fn named_as_failed(detail: Str) -> List<Section> { named_between(detail, "failed detector", ".") }
+
 fn is_named(section: Section, reason: Reason) -> Bool {
-  reason.obstacle == :failed(section)
-    or (reason.detail.cut_text("failed detector") is (_, some(names))
-      and names.contains(section.label))
+  reason.obstacle == :failed(section) or named_as_failed(reason.detail).has(section)
 }
 
 fn repairing(take plan: Plan, sections: [Section]) -> Plan {
@@ -153,29 +160,93 @@ fn repairing(take plan: Plan, sections: [Section]) -> Plan {
   plan
 }
 
+fn failing_after(take plan: Plan, step: Int, sections: [Section]) -> Plan {
+  for at, section in sections {
+    plan.faults.push(Fault { step: step + 1 + at, section, has_failed: true })
+  }
+
+  plan
+}
+
+fn subsets(sections: [Section]) -> List<List<Section>> {
+  if sections.is_empty() { return [[]] }
+  subsets(sections[1..]).flat_map(rest => [rest, [sections[0]] + rest])
+}
+
 test "repairing the detectors that a signal names does as much for it as repairing them all" {
   used = each(Route.all)
-  choice = each(0..1 << used.sections.size)
+  failed = each(subsets(used.sections))
   railway = Railway([(:kalyan_slow, used.signal.berth)])
-  var plan = Plan([:request(used), each(Order.move(:kalyan_slow), Order.cancel(used))])
-  var failed = List<Section>()
+  sound = Plan([:request(used), each(Order.move(:kalyan_slow), Order.cancel(used))])
 
-  // Any of the route's detectors fail, just after its train has passed the signal or it's
-  // cancelled.
-  passing = run(railway, plan)
+  // Any of the route's detectors fail, just before or just after its train passes the signal or
+  // it's cancelled.
+  passing = run(railway, sound)
       .find_where(frame => frame.event is :advanced(_, _) | :read(:cancel(_)))
     else panic("it never passed")
-  for at, section in used.sections {
-    if (choice >> at) % 2 == 0 { continue }
-    failed.push(section)
-    plan.faults.push(Fault { step: passing + failed.size, section, has_failed: true })
-  }
+  plan = failing_after(sound, passing - each(1, 0), failed)
 
   (stuck, mended) = (end_of(railway, plan), end_of(railway, repairing(plan, failed)))
   for wanted in Route.all {
     named = failed.filter(section => reasons(stuck, wanted).any(it => is_named(section, it)))
     expect obstacles(end_of(railway, repairing(plan, named)).railway.interlocking, wanted)
       == obstacles(mended.railway.interlocking, wanted)
+  }
+}
+
+// What the section's report says of its lock, and each route's explanation that's about that lock.
+fn lock_details(now: Frame, holder: Route, section: Section) -> List<Text> {
+  explained = Route.all
+    .filter(wanted => wanted.uses(section))
+    .flat_map(wanted => reasons(now, wanted))
+    .filter(reason => reason.obstacle is :locked(_, other) and other == holder)
+  [lock_detail(now, holder, section)] + explained.map(reason => reason.detail)
+}
+
+fn repairs_before_cancel_frees(section: Section, detail: Str) -> List<Section> {
+  detail.split_text(". ")
+    .list()
+    .filter(sentence => named_between(sentence, "A Cancel can't free", "until").has(section))
+    .flat_map(sentence => named_between(sentence, "until", "repaired"))
+}
+
+test "a Cancel frees a section just when the repairs that its lock's words ask for are made" {
+  used = each(Route.all)
+  failed = each(subsets(used.sections))
+  railway = if each(false, true) {
+    Railway([(:kalyan_slow, used.signal.berth)])
+  } else {
+    Railway([])
+  }
+
+  cleared = run(railway, Plan([:request(used)])).size - 1
+  awaiting = end_of(railway, failing_after(Plan([:request(used)]), cleared, failed))
+  cancelling = failing_after(Plan([:request(used), :cancel(used)]), cleared, failed)
+  for repaired in subsets(failed) {
+    end = end_of(railway, repairing(cancelling, repaired)).railway.interlocking
+    for section in used.sections {
+      for detail in lock_details(awaiting, used, section) {
+        expect named_as_failed(detail) == failed
+        expect repairs_before_cancel_frees(section, detail).all(it => repaired.has(it))
+          == (end.holder(section) is none)
+      }
+    }
+  }
+}
+
+test "at every step of a busy run, a lock that's awaiting its train names its failed detectors" (
+  orders: List<Order>,
+  faults: List<(u8, Section, Bool)>,
+  section: Section,
+) {
+  for now in busy_run(orders, faults) {
+    interlocking = now.railway.interlocking
+    holder = interlocking.holder(section) else continue
+    if interlocking.stage(holder) is not :locked | :cleared { continue }
+    for detail in lock_details(now, holder, section) {
+      expect named_as_failed(detail)
+        == Section.all.filter(it => holder.uses(it) and interlocking.has_failed(it))
+    }
   }
 }
 

@@ -14,6 +14,7 @@ It's written in Stet, whose pages are experimental. It has been tried only in Ch
 Pick a drill. There are seven puzzles, and a free play with six trains.
 
 - **Click a signal** to list everything that it's waiting for. What's blocking its route comes first, in red, and is boxed on the diagram. A switch that has to move, and whose section has no train, failed detector or lock, comes after that in blue, with no box. Each group is in the order that a train meets them. Where the trouble comes from another signal, "Ask" follows the trail there.
+- **A lock on a route that's awaiting its train** is explained with every failed detector on that route, in a signal's list and in a section's report. If one is in that section or an earlier one, the words add that a Cancel can't free the section until it's repaired.
 - **Play, step or rewind** with the buttons, the slider, or the keys P, N, B and R.
 - **Drag, add or remove lines** in the list of requests, movements, cancellations and switch lines. If that changes the past, the page rewinds to just before the first difference.
 - **Cancel a route** from the list's menu, or from the explanation of the signal that's clear for it or serving it. Any steps left of its time release show beside the signal.
@@ -125,7 +126,8 @@ The route table in `layout.stet` is proved to follow the rails in `track_plan.st
 These are only tested:
 
 - The routes match the track in the drawing.
-- The page puts a route's obstacles into the right words, order and colours, and leaves none out. It names every failed detector that's keeping a section of the route locked.
+- The page puts a route's obstacles into the right words, order and colours, and leaves none out. It names every failed detector that's keeping a section of the route locked, and so does that section's report.
+- For a route that's awaiting its train, a Cancel frees a section just when the repairs that the words ask for are made. That's tried for every route, with every set of its detectors failed.
 - The diagram, the list, the log, the explanations, the section reports, the train lanes, the route table and the goals show what's in the run. That includes the steps left, and that track is lit whenever it's occupied, failed, checked, locked or clear.
 - Each line has the right mark, such as its tick, "waiting", "withdrawn" or "no effect". That's checked against a model that marks the lines off one event at a time.
 - A switch's report offers the way that it isn't lying.

@@ -1,5 +1,6 @@
 // A route's obstacles in words, each with what would remove it.
 import ./frame { Frame }
+import ./interlocking { Interlocking }
 import ./layout { Route, Section, Signal, Switch }
 import ./story { describe, holder_name, listed, time_left }
 import ./waits { Obstacle, obstacles }
@@ -53,41 +54,27 @@ fn occupation(now: Frame, section: Section) -> Reason {
 }
 
 fn locking(now: Frame, sections: [Section], other: Route) -> Reason {
-  names = listed(sections.map(section => "{section.label}"))
   awaits_train = now.railway.interlocking.stage(other) is :locked | :cleared
   Reason {
     obstacle: :locked(sections[0], other),
-    text: "{names} {if sections.size == 1 { "is" } else { "are" }} locked for {holder_name(now, other)}",
-    detail: lock_detail(now, other, sections[sections.size - 1]),
+    text: "{labels(sections)} {is_or_are(sections)} locked for {holder_name(now, other)}",
+    detail: lock_detail(now, other, sections),
     lead: if awaits_train { other.signal } else { none },
   }
 }
 
-// What has to happen before this route gives up this section.
-pub fn lock_detail(now: Frame, route: Route, section: Section) -> Text {
+// What has to happen before this route gives up these sections, which are in its own order.
+pub fn lock_detail(now: Frame, route: Route, sections: [Section]) -> Text {
+  require not sections.is_empty()
+
   interlocking = now.railway.interlocking
-  signal = route.signal
   if interlocking.stage(route) is :locked | :cleared {
-    train = now.railway.train_on(signal.berth)
-      else return "Only a passing train or a Cancel unlocks that route, and no train is at {signal.label}."
-    return "That route unlocks behind {train.label}, which has yet to pass {signal.label}."
+    return awaited_train(now, route.signal) + repairs_needed(interlocking, route, sections)
   }
 
-  var failed = List<Text>()
-  for earlier in route.sections {
-    if interlocking.holds(route, earlier) and interlocking.has_failed(earlier) {
-      failed.push(earlier.label)
-    }
-
-    if earlier == section { break }
-  }
-
-  detectors = if failed.size == 1 { "detector" } else { "detectors" }
-  stop = if failed.is_empty() {
-    ""
-  } else {
-    ", and can't get past the failed {detectors} in {listed(failed)}"
-  }
+  section = sections[sections.size - 1]
+  failed = failed_as_far_as(interlocking, route, section)
+  stop = if failed.is_empty() { "" } else { ", and can't get past the {failed_detectors(failed)}" }
 
   if interlocking.steps_left(route) > 0 {
     return "That route keeps every lock, with {time_left(interlocking, route)}. Then it unlocks in order{stop}."
@@ -102,6 +89,56 @@ pub fn lock_detail(now: Frame, route: Route, section: Section) -> Text {
   }
 
   "That route unlocks a section at a time, as its train leaves each one."
+}
+
+fn awaited_train(now: Frame, signal: Signal) -> Text {
+  train = now.railway.train_on(signal.berth)
+    else return "Only a passing train or a Cancel unlocks that route, and no train is at {signal.label}."
+  "That route unlocks behind {train.label}, which has yet to pass {signal.label}."
+}
+
+// Any failed detector on the route keeps its train out, but a Cancel unlocks as far as the first.
+fn repairs_needed(interlocking: Interlocking, route: Route, sections: [Section]) -> Text {
+  failed = failed_as_far_as(interlocking, route, route.end())
+  if failed.is_empty() { return "" }
+
+  var text = " The {failed_detectors(failed)} {is_or_are(failed)} keeping {route.signal.label} red."
+  for count in 1..=failed.size {
+    repairs = failed[..count]
+    stuck = sections.filter(section => failed_as_far_as(interlocking, route, section) == repairs)
+    if stuck.is_empty() { continue }
+    text.add(" A Cancel can't free {labels(stuck, last: "or")}")
+    text.add(" until {labels(repairs)} {is_or_are(repairs)} repaired.")
+  }
+
+  text
+}
+
+// The sections that the route still holds, up to and including this one, whose detectors have
+// failed.
+fn failed_as_far_as(interlocking: Interlocking, route: Route, section: Section) -> List<Section> {
+  var failed = List<Section>()
+  for earlier in route.sections {
+    if interlocking.holds(route, earlier) and interlocking.has_failed(earlier) {
+      failed.push(earlier)
+    }
+
+    if earlier == section { break }
+  }
+
+  failed
+}
+
+fn failed_detectors(sections: [Section]) -> Text {
+  "failed {if sections.size == 1 { "detector" } else { "detectors" }} in {labels(sections)}"
+}
+
+fn labels(sections: [Section], last: Str = "and") -> Text {
+  listed(sections.map(section => "{section.label}"), last: last)
+}
+
+fn is_or_are(sections: [Section]) -> Str {
+  if sections.size == 1 { "is" } else { "are" }
 }
 
 fn switch_detail(now: Frame, switch: Switch) -> Text {

@@ -127,9 +127,9 @@ test "a failed detector is blamed for the locks from there on, and not for one b
     ]),
   )
   stuck = "That route unlocks in order, and can't get past the failed detector in XT."
-  expect [Section.t3, Section.xt, Section.dh].map(
-    section => lock_detail(frames[8], :s5_harbour, section)
-  ) == ["That route unlocks a section at a time, as its train leaves each one.", stuck, stuck]
+  expect [Section.t3, Section.xt, Section.dh].map(section => lock_detail(frames[8], :s5_harbour, [
+    section,
+  ])) == ["That route unlocks a section at a time, as its train leaves each one.", stuck, stuck]
 }
 
 test "a lock that's stuck behind two failed detectors names them both" {
@@ -140,6 +140,16 @@ test "a lock that's stuck behind two failed detectors names them both" {
   expect told(end_of(Railway([(:panvel_local, :pf2)]), plan), :s2_pf3) == [
     "XT is locked for S5 → Harbour. That route unlocks in order, and can't get past the failed detectors in 2T and 3T.",
   ]
+}
+
+test "a Cancel is said to need just the repairs that are in each section's way" {
+  plan = failing_after(Plan([:request(:s3_harbour)]), 6, [:t2, :xt])
+  expect told(end_of(Railway([(:kalyan_slow, :pf1)]), plan), :s5_harbour)[1]
+    == "2T, 3T, XT and DH are locked for S3 → Harbour. "
+      + "That route unlocks behind Kalyan slow, which has yet to pass S3. "
+      + "The failed detectors in 2T and XT are keeping S3 red. "
+      + "A Cancel can't free 2T or 3T until 2T is repaired. "
+      + "A Cancel can't free XT or DH until 2T and XT are repaired."
 }
 
 // The sections that are named in the sentence, between the first words and the second.
@@ -184,13 +194,19 @@ test "repairing the detectors that a signal names does as much for it as repairi
   passing = run(railway, sound)
       .find_where(frame => frame.event is :advanced(_, _) | :read(:cancel(_)))
     else panic("it never passed")
-  plan = failing_after(sound, passing - each(1, 0), failed)
+  is_before = each(true, false)
+  plan = failing_after(sound, if is_before { passing - 1 } else { passing }, failed)
 
   (stuck, mended) = (end_of(railway, plan), end_of(railway, repairing(plan, failed)))
   for wanted in Route.all {
     named = failed.filter(section => reasons(stuck, wanted).any(it => is_named(section, it)))
-    expect obstacles(end_of(railway, repairing(plan, named)).railway.interlocking, wanted)
-      == obstacles(mended.railway.interlocking, wanted)
+    ends = [end_of(railway, repairing(plan, named)), mended].map(end => {
+      // A train that's held at its platform is explained by its own signal, which "Ask" leads to.
+      obstacles(end.railway.interlocking, wanted)
+        .filter(obstacle => not (is_before and obstacle == :occupied(used.signal.berth)))
+    })
+
+    expect ends[0] == ends[1]
   }
 }
 
@@ -200,7 +216,7 @@ fn lock_details(now: Frame, holder: Route, section: Section) -> List<Text> {
     .filter(wanted => wanted.uses(section))
     .flat_map(wanted => reasons(now, wanted))
     .filter(reason => reason.obstacle is :locked(_, other) and other == holder)
-  [lock_detail(now, holder, section)] + explained.map(reason => reason.detail)
+  [lock_detail(now, holder, [section])] + explained.map(reason => reason.detail)
 }
 
 fn repairs_before_cancel_frees(section: Section, detail: Str) -> List<Section> {
@@ -258,7 +274,7 @@ test "a cancelled route's locks give its steps left, and a failed detector that 
   stop = "unlocks in order, and can't get past the failed detector in 3T."
   expect told(frames[13], :s5_harbour)[0]
     == "2T and 3T are locked for S5 → Main, which is cancelled. That route keeps every lock, with 1 step left. Then it {stop}"
-  expect [6, 14].map(step => lock_detail(frames[step], :s5_main, :t2)) == [
+  expect [6, 14].map(step => lock_detail(frames[step], :s5_main, [:t2])) == [
     "That route keeps every lock, with 8 steps left. Then it unlocks in order.",
     "That route unlocks in order.",
   ]

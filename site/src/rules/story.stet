@@ -233,7 +233,7 @@ fn switch_names(route: Route) -> Text {
 }
 
 // Joins words as in "a, b and c".
-pub fn listed(words: [Text]) -> Text {
+pub fn listed(words: [Text], last: Str = "and") -> Text {
   if words.size < 2 { return words.join("") }
-  "{words[..words.size - 1].join(", ")} and {words[words.size - 1]}"
+  "{words[..words.size - 1].join(", ")} {last} {words[words.size - 1]}"
 }

@@ -33,7 +33,7 @@ pub view SectionReport(section: Section) {
       <dt>"Lock"</dt>
       if @interlocking.holder(section) is some(route) {
         <dd>
-          "Locked for {holder_name(session.now, route)}. {lock_detail(session.now, route, section)}"
+          "Locked for {holder_name(session.now, route)}. {lock_detail(session.now, route, [section])}"
         </dd>
       } else {
         <dd>"Not locked."</dd>

@@ -20,7 +20,8 @@ test "failing a detector in a clear route puts its signal back to red, until it'
   expect narration(tab).ends_with("S5 goes back to red, and its route stays locked.")
   expect tab.texts(css(".report dd")) == [
     "Failed, so it counts as occupied, though no train is there.",
-    "Locked for S5 → Harbour. That route unlocks behind Panvel local, which has yet to pass S5.",
+    "Locked for S5 → Harbour. That route unlocks behind Panvel local, which has yet to pass S5. "
+      + "The failed detector in 3T is keeping S5 red. A Cancel can't free 3T until 3T is repaired.",
     "It lies reverse, and can't move while 3T has a failed detector.",
   ]
 

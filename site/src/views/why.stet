@@ -21,7 +21,7 @@ pub view Why(signal: Signal) {
       if session.now.railway.interlocking.stage(route) is :cancelled(_) {
         <p class="cancelled">
           <strong>"{route.label()} is cancelled. "</strong>
-          {lock_detail(session.now, route, route.end())}
+          {lock_detail(session.now, route, [route.end()])}
         </p>
       }
     }

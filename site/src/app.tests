@@ -81,6 +81,19 @@ test "putting a signal back after the train has left doesn't solve Back to red" 
   expect tab.count(css(".solved")) == 0 and tab.count(css("[role=tab] .done")) == 0
 }
 
+test "Back to red names the cancellation that took back the signal that was put back" {
+  tab = open_tab("/")
+  tab.click(role(:tab, "Back to red"))
+  choose_section(tab, "1T")
+  tab.click("Fail the detector")
+  tab.click("Repair the detector")
+  add_lines(tab, ["Cancel S1 → PF2", "Request S1 → PF2"])
+  tab.press_in("Step", "end")
+  expect counter(tab) == "Step 38 of 38" and goals(tab, "missed") == [after_repair]
+  expect tab.texts(css(".goal small"))
+    == ["S1 → PF2 was cancelled at step 12, so the train passes S1 on a new lock."]
+}
+
 test "the missing request can be added from the signal that wants it" {
   tab = open_tab("/")
   tab.click(role(:tab, "Nobody asked"))

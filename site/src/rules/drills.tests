@@ -1,7 +1,7 @@
 import ./frame { Frame }
 import ./goals { Verdict }
 import ./helpers { solution }
-import ./layout { Section }
+import ./layout { Route, Section }
 import ./plan { Order }
 import ./run { run }
 import ./trains { Train }
@@ -155,11 +155,48 @@ test "a cancellation isn't a failure putting a signal back" {
 }
 
 test "a signal that's put back and then cancelled isn't passed after the repair on its next lock" {
-  var plan = Plan { ..given_plan(:put_back), faults: failing_briefly(:t1, 9) }
-  plan.insert(2, :cancel(:s1_pf2))
-  plan.insert(3, :request(:s1_pf2))
-  expect verdicts(:put_back, plan)
-    == [:met, :met, :missed("It never passes a signal that was put back.")]
+  (route, section, last_step) =
+    each((Route.s1_pf2, Section.t1, 38), (Route.s5_main, Section.t3, 35))
+  var plan = Plan { ..given_plan(:put_back), faults: failing_briefly(section, 9) }
+  plan.insert(2, :cancel(route))
+  plan.insert(3, :request(route))
+  missed = on_new_lock(route, 12)
+  expect verdicts(:put_back, plan) == [:met, :met, missed]
+  expect repair_verdicts(:put_back, plan) == List.filled(last_step, Verdict.open) + [missed]
+}
+
+fn on_new_lock(route: Route, step: Int) -> Verdict {
+  :missed(
+    "{route.label()} was cancelled at step {step}, so the train passes {route.signal.label} on a new lock."
+  )
+}
+
+// The last verdict when these lines come between Back to red's two requests and its two movements.
+fn verdict_with(orders: [Order], faults: List<Fault>) -> Verdict {
+  given = given_plan(:put_back).lines.map(line => line.order)
+  verdicts(:put_back, Plan(given[..2] + orders + given[2..], faults: faults))[2]
+}
+
+test "the cancelled route is named, though the new lock is for the signal's other route" {
+  expect verdict_with([:cancel(:s1_pf2), :request(:s1_pf1)], failing_briefly(:t1, 9))
+    == on_new_lock(:s1_pf2, 12)
+}
+
+test "of two cancellations that fit, the earlier is named, though its signal is passed later" {
+  orders: List<Order> = [:cancel(:s5_main), :cancel(:s1_pf2), :request(:s1_pf2), :request(:s5_main)]
+  expect verdict_with(orders, failing_briefly(:t1, 9) + failing_briefly(:t3, 11))
+    == on_new_lock(:s5_main, 15)
+}
+
+test "a cancellation doesn't fit unless its lock was put back, and the train then passes" {
+  again: List<Order> = [:cancel(:s1_pf2), :request(:s1_pf2)]
+  never_passes = Verdict.missed("It never passes a signal that was put back.")
+  expect verdict_with(again, []) == never_passes
+  expect verdict_with([:cancel(:s1_pf2)], failing_briefly(:t1, 9)) == never_passes
+
+  // These fill the time release, so that the second Cancel finds the second lock.
+  idle = List.filled(6, Order.cancel(:s6_city))
+  expect verdict_with(again + idle + again, failing_briefly(:t1, 23)) == on_new_lock(:s1_pf2, 26)
 }
 
 // The verdict on "Kalyan fast is diverted to platform 1" at each step, with the drill's own fault.

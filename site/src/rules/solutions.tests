@@ -3,6 +3,7 @@ import ./goals { Verdict }
 import ./helpers { solution }
 import ./layout { Lie, Signal, Switch }
 import ./plan { Fault, Order }
+import ./story { signal_put_back }
 import ./waits { signal_holding }
 
 type Edit =
@@ -223,13 +224,30 @@ fn verdict_at_end(goal: Goal, frames: [Frame]) -> Verdict {
     :first_over_diamond(_, signal) => :missed("It never passes {signal.label}.")
     :stays_failed(_) => :met
     :signal_put_back => :missed("None was put back.")
-    :passes_after_repair(_) => :missed("It never passes a signal that was put back.")
+    :passes_after_repair(train) => :missed(why_not_after_repair(frames, train))
     :diverted(_, from, _) => if is_taken_back(frames, from) {
       :missed("It doesn't pass S1 for PF1 after S1 → PF2 is cancelled.")
     } else {
       :missed("S1 → PF2 is never cancelled while it's locked.")
     }
   }
+}
+
+// Going back from the end, each Cancel of a dropped signal that the train goes on to pass replaces
+// the one after it.
+fn why_not_after_repair(frames: [Frame], train: Train) -> Text {
+  var why = "It never passes a signal that was put back.", passed = List<Signal>()
+  for step in reverse 1..frames.size {
+    if frames[step].railway.place(train).route() is some(route) { passed.push(route.signal) }
+    :read(:cancel(route)) = frames[step].event else continue
+    signal = route.signal
+    is_taken = frames[step - 1].railway.interlocking.stage(route) is :locked | :cleared
+    if is_taken and passed.has(signal) and dropped_signals(frames[..step]).has(signal) {
+      why = "{route.label()} was cancelled at step {step}, so the train passes {signal.label} on a new lock."
+    }
+  }
+
+  why
 }
 
 fn expect_fair_verdicts(drill: Drill, plan: Plan) {
@@ -264,4 +282,45 @@ test "a list that's many changes from a solution is judged fairly" (
     if not edits.is_empty() { plan = edited(plan, edits[Int(choice) % edits.size]) }
     expect_fair_verdicts(drill, plan)
   }
+}
+
+const relocking: [Order] = [
+  :cancel(:s1_pf2), :cancel(:s5_main), :request(:s1_pf2), :request(:s1_pf1), :request(:s5_main),
+  :move(:kalyan_fast),
+]
+
+// Whether the train passes a signal that a failure has put back at any time before, on any lock.
+fn passes_any_put_back(frames: [Frame], train: Train) -> Bool {
+  var dropped = List<Signal>()
+  for step in 1..frames.size {
+    if signal_put_back(frames[step - 1], frames[step]) is some(signal) { dropped.push(signal) }
+    if frames[step].railway.place(train).route() is some(route) {
+      if frames[step - 1].railway.place(train).signal() == route.signal
+          and dropped.has(route.signal) {
+        return true
+      }
+    }
+  }
+
+  false
+}
+
+test "however its routes are cancelled and locked again, Back to red never denies what happened" {
+  set_time_limit(2m)
+  var plan = given_plan(:put_back)
+  for (step, section) in each(
+    [(9, Section.t1), (11, Section.t3)],
+    [(9, Section.t1), (24, Section.t1)],
+    [(5, Section.t3), (15, Section.pf2)],
+  ) {
+    plan = edited(plan, :fail_detector(step, section, true))
+  }
+
+  for at in 2..6 { plan.insert(at, each(relocking)) }
+  expect_fair_verdicts(:put_back, plan)
+
+  frames = run(start(:put_back), plan)
+  verdict = Goal.passes_after_repair(:kalyan_fast).judge(frames, frames.size - 1)
+  expect (verdict == :missed("It never passes a signal that was put back."))
+    != passes_any_put_back(frames, :kalyan_fast)
 }

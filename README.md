@@ -133,7 +133,7 @@ These are only tested:
 - A switch's report offers the way that it isn't lying.
 - The top bar is one row at 1,280 px, with or without ticks on its tabs.
 - Each section's name is nearer its own track than any other.
-- A missed goal says why, from the right step. A second judge checks that on every list that's one changed line or one added failure from a drill's given list or its solution.
+- A missed goal says why, from the right step. A second judge checks that on every list that's one changed line or one added failure from a drill's given list or its solution, and on some 3,900 lists for Back to red that mix failures with Cancels and new requests.
 - Every drill can be solved, and none is solved as it's given. Each change of one line that solves a drill is listed in a test.
 - A new fault is the very next step, but for the one case in Dead detector below, and leaves the past alone. A detector's failures and repairs alternate, and each keeps its step.
 - Rewinding, undoing and saving, in one tab or two. Undo never changes another drill's list, or erases another tab's change.
@@ -155,7 +155,7 @@ The brief leaves these open. The owner has confirmed three of them: a signal cle
 - A fault keeps its step when the list is reordered. If the run ends sooner, it happens at the end. Adding a fault fixes those before it at the steps that they're shown at, and moves on any later one whose step it takes.
 - In Dead detector, while PF3's failure is at step 1, failing another detector from step 0 does just what it does from step 1. It fails as step 2, which the page then shows.
 - "CSMT fast is first over the diamond" is met from the step at which that train passes S2. It's missed if, before then, XT is locked for another signal's route, even one that no train takes, or if the run ends with neither.
-- "Kalyan fast passes that signal after the repair" is met from the step at which it passes a signal that a failure has put back since that route was locked. Otherwise it's missed at the end.
+- "Kalyan fast passes that signal after the repair" is met from the step at which it passes a signal that a failure has put back since that route was locked. Otherwise it's missed at the end. If a route was put back and then cancelled, and the train later passes that signal on a new lock, for either of its routes, the goal names the cancelled route and the step of that Cancel. Of several, it names the one that was cancelled first.
 - "Kalyan fast is diverted to platform 1" is met from the step at which it passes S1 for PF1, if S1 → PF2 was cancelled earlier while it was locked. Otherwise it's missed at the end.
 - "Never held" is met once the train has left the junction. "Stays failed throughout" counts from step 1, and is met only at the end.
 - A switch's button always adds a line, even while the switch can't move, since it may be free by the time that the line is read.

@@ -1,5 +1,5 @@
 // What a drill asks of the trainee, and whether a run does it.
-import ./frame { Frame }
+import ./frame { Event, Frame }
 import ./layout { Route, Section, Signal }
 import ./story { destination, listed, puts_back, signal_put_back }
 import ./trains { Train }
@@ -213,7 +213,21 @@ fn judge_passes_after_repair(seen: [Frame], is_over: Bool, train: Train) -> Verd
     if is_passing and was_put_back(seen, route, step) { return :met }
   }
 
-  if is_over { :missed("It never passes a signal that was put back.") } else { :open }
+  if is_over { :missed(why_not_after_repair(seen, train)) } else { :open }
+}
+
+// The train may still have passed a signal that was put back, if a Cancel came in between.
+fn why_not_after_repair(seen: [Frame], train: Train) -> Text {
+  for step in 1..seen.size {
+    :read(:cancel(route)) = seen[step].event else continue
+    if seen[step - 1].effect_of_cancel(route) != :cancels { continue }
+    passing = Event.advanced(train, :standing(route.signal.berth))
+    if was_put_back(seen, route, step) and seen[step..].any(frame => frame.event == passing) {
+      return "{route.label()} was cancelled at step {step}, so the train passes {route.signal.label} on a new lock."
+    }
+  }
+
+  "It never passes a signal that was put back."
 }
 
 spec fn passes_signal_put_back(seen: [Frame], train: Train) -> Bool {

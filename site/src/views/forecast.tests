@@ -1,5 +1,6 @@
-import test_tabs { BrowserTab, css }
-import ../helpers { choose_section, counter, lines, narration, open_free_play }
+import random
+import test_tabs { BrowserTab, css, role }
+import ../helpers { add_lines, choose_section, counter, lines, narration, open_free_play }
 
 with test_tabs
 
@@ -54,4 +55,64 @@ test "it says nothing when its switch would be free then" {
   tab.click("Go to line 3")
   expect counter(tab) == "Step 6 of 16"
   expect narration(tab) == "The controller moves switch 104 to reverse."
+}
+
+// With so few, a line often finds its route or its switch locked, in use, failed or timing.
+const crowded: List<Text> = [
+  "Request S5 → Main", "Request S5 → Harbour", "Request S8 → City", "Cancel S5 → Main",
+  "Move Panvel local", "Move Ladies special", "Switch 103 to reverse",
+]
+
+const contested: List<Text> = ["2T: Switch 102", "3T: Switch 103", "6T: Switch 106"]
+
+fn last_number(text: Str) -> Int {
+  text.cut_last(' ').1?.to_int() else panic("there's no number")
+}
+
+fn open_report(tab: BrowserTab, title: Str) {
+  tab.click("Choose a section")
+  tab.click(role(:menuitem, title))
+}
+
+// Presses the button, sees what becomes of its line, and undoes it. Returns whether it had warned.
+fn try_button(tab: BrowserTab, button: Str) -> Bool {
+  (warned, line) = (notes(tab), last_number(tab.texts(css(".additions > small"))[0]))
+  tab.click(css(button))
+  tab.click("Go to line {line}")
+  row = ".orders li:nth-child({line})"
+  (step, told) = (tab.texts(css("{row} .at"))[0], narration(tab))
+  if tab.texts(css("{row} .badge")) == ["no effect"] {
+    expect warned.map(note => note.lower_ascii())
+      == ["This line would be read at {step}, when {told}".lower_ascii()]
+  } else {
+    expect warned == []
+  }
+
+  tab.click("Undo")
+  not warned.is_empty()
+}
+
+test "whatever the list, the faults and the step, a button warns just when its line does nothing" {
+  set_time_limit(3m)
+  var rng = random.new(each(1, 2, 3))
+  var outcomes = Set<(Text, Bool)>()
+  tab = open_free_play(crowded[..3])
+  for _ in 0..30 {
+    tab.type("Step", "{rng.below(last_number(counter(tab)) + 1)}")
+    open_report(tab, contested[rng.below(contested.size)])
+
+    // A line that has just been added moves the place where the next goes in.
+    match rng.below(6) {
+      0 => tab.click(css(".report header button"))
+      1 | 2 => add_lines(tab, [crowded[rng.below(crowded.size)]])
+      else => {}
+    }
+
+    if rng.below(2) == 0 { tab.click(["S5", "S8"][rng.below(2)]) }
+    for button in [".cancel button:first-child", ".by-hand"] {
+      if tab.count(css(button)) > 0 { outcomes.add((button, try_button(tab, button))) }
+    }
+  }
+
+  expect outcomes.size == 4
 }

@@ -19,6 +19,7 @@ Pick a drill. There are seven puzzles, and a free play with six trains.
 - **Drag, add or remove lines** in the list of requests, movements, cancellations and switch lines. If that changes the past, the page rewinds to just before the first difference.
 - **Cancel a route** from the list's menu, or from the explanation of the signal that's clear for it or serving it. Any steps left of its time release show beside the signal.
 - **Move a switch by hand** from the list's menu, or from the report of its section. The report's button offers the way that the switch isn't lying at the step shown.
+- **A note beside a signal's Cancel button, or a switch's button,** shows just when the line that it would add would be marked "no effect". It gives the step at which that line would be read, which may be before or after the step shown, and the cause that the log would give. The button still adds the line.
 - **Undo** takes back the last change to the drill that's open, even a Reset. Each drill keeps its own steps until the page is reloaded or closed. There's no Redo.
 - **Reset** puts back the drill's lines and faults as they were given. It asks first, and keeping the list is the default.
 - **Click a stretch of track** for its report, which has a button that fails or repairs its detector as the next step. That replaces the detector's later failures and repairs.
@@ -131,6 +132,7 @@ These are only tested:
 - The diagram, the list, the log, the explanations, the section reports, the train lanes, the route table and the goals show what's in the run. That includes the steps left, and that track is lit whenever it's occupied, failed, checked, locked or clear.
 - Each line has the right mark, such as its tick, "waiting", "withdrawn" or "no effect". That's checked against a model that marks the lines off one event at a time.
 - A switch's report offers the way that it isn't lying.
+- A Cancel button or a switch's button has a note just when a press then gives a line that's marked "no effect", with that line's step and the log's words.
 - The top bar is one row at 1,280 px, with or without ticks on its tabs.
 - Each section's name is nearer its own track than any other.
 - A missed goal says why, from the right step. A second judge checks that on every list that's one changed line or one added failure from a drill's given list or its solution, and on some 3,900 lists for Back to red that mix failures with Cancels and new requests.
@@ -182,7 +184,7 @@ The owner has decided these too.
 | rules/plan, frame, run | Turning a list into a run of steps |
 | rules/track_plan, history, work_left, cancellations, switch_lines, solutions | Only claims and proofs: about the rails, a whole run, why it ends, what a cancellation or a switch line never does, and what solves a drill |
 | rules/waits, reasons, story | Why a signal is red, which trains are held and what has just happened, as data and in words |
-| rules/drills, goals, progress, timeline | The exercises, and reading a run back |
+| rules/drills, goals, progress, timeline, forecast | The exercises, reading a run back, and trying a line before it's added |
 | session, selection, saved, commands | The page's state and keys |
 | diagram/, views/ | The drawing, and the panels round it |
 

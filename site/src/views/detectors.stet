@@ -5,6 +5,7 @@ import ../rules/progress { step_of_fault }
 import ../rules/reasons { immobility, lock_detail }
 import ../rules/story { holder_name }
 import ../session
+import ./forecast { Forecast }
 
 // What the interlocking knows about one section.
 pub view SectionReport(section: Section) {
@@ -57,6 +58,7 @@ view SwitchButton(switch: Switch) {
   <button class="small by-hand" on.click={session.add_line(:switch(switch, @other))}>
     "Add a line to move {switch.number} to {@other.name}"
   </button>
+  <Forecast order={:switch(switch, @other)}/>
 }
 
 fn reading(section: Section) -> Text {

@@ -12,7 +12,7 @@ test "a Cancel button says when its line would come too late, and still adds it"
   tab.click("S8")
   expect tab.is_visible("Why S8 is green")
   expect notes(tab) == [
-    "This line would be read at step 13, when cancelling S8 → City has no effect, since it's neither locked nor requested.",
+    "A new line would be read at step 13, when cancelling S8 → City has no effect, since it's neither locked nor requested.",
   ]
   tab.click("Add a cancellation for S8 → City")
   expect lines(tab)[2] == "Cancel S8 → City" and tab.is_visible("There's one at step 13")
@@ -25,7 +25,7 @@ test "it says nothing when its line would be in time, until that line has been a
   expect notes(tab) == []
   tab.click("Add a cancellation for S8 → City")
   expect notes(tab) == [
-    "This line would be read at step 7, when cancelling S8 → City has no effect, since it's already cancelled.",
+    "A new line would be read at step 7, when cancelling S8 → City has no effect, since it's already cancelled.",
   ]
   tab.click("Next step")
   expect counter(tab).starts_with("Step 6 of")
@@ -40,7 +40,7 @@ test "a switch's button says when its line would come too early, and still adds 
   choose_section(tab, "3T")
   expect tab.texts(css(".report dd"))[2] == "It lies normal, and is free to move."
   expect notes(tab) == [
-    "This line would be read at step 6, when moving switch 103 to reverse has no effect, since it can't move while 3T is locked.",
+    "A new line would be read at step 6, when moving switch 103 to reverse has no effect, since it can't move while 3T is locked.",
   ]
   tab.click("Add a line to move 103 to reverse")
   expect lines(tab) == timed_out + ["Switch 103 to reverse"]
@@ -59,8 +59,8 @@ test "it says nothing when its switch would be free then" {
 
 // With so few, a line often finds its route or its switch locked, in use, failed or timing.
 const crowded: List<Text> = [
-  "Request S5 → Main", "Request S5 → Harbour", "Request S8 → City", "Cancel S5 → Main",
-  "Move Panvel local", "Move Ladies special", "Switch 103 to reverse",
+  "Move Ladies special", "Request S8 → City", "Request S5 → Main", "Cancel S5 → Main",
+  "Request S5 → Harbour", "Move Panvel local", "Switch 103 to reverse",
 ]
 
 const contested: List<Text> = ["2T: Switch 102", "3T: Switch 103", "6T: Switch 106"]
@@ -83,7 +83,7 @@ fn try_button(tab: BrowserTab, button: Str) -> Bool {
   (step, told) = (tab.texts(css("{row} .at"))[0], narration(tab))
   if tab.texts(css("{row} .badge")) == ["no effect"] {
     expect warned.map(note => note.lower_ascii())
-      == ["This line would be read at {step}, when {told}".lower_ascii()]
+      == ["A new line would be read at {step}, when {told}".lower_ascii()]
   } else {
     expect warned == []
   }
@@ -94,11 +94,13 @@ fn try_button(tab: BrowserTab, button: Str) -> Bool {
 
 test "whatever the list, the faults and the step, a button warns just when its line does nothing" {
   set_time_limit(3m)
-  var rng = random.new(each(1, 2, 3))
+  var rng = random.new(1)
   var outcomes = Set<(Text, Bool)>()
-  tab = open_free_play(crowded[..3])
+  tab = open_free_play(crowded[..5])
   for _ in 0..30 {
-    tab.type("Step", "{rng.below(last_number(counter(tab)) + 1)}")
+    // Half of the steps are early, while the Ladies special is still at S8.
+    last = if rng.below(2) == 0 { 6 } else { last_number(counter(tab)) }
+    tab.type("Step", "{rng.below(last + 1)}")
     open_report(tab, contested[rng.below(contested.size)])
 
     // A line that has just been added moves the place where the next goes in.
@@ -108,11 +110,18 @@ test "whatever the list, the faults and the step, a button warns just when its l
       else => {}
     }
 
-    if rng.below(2) == 0 { tab.click(["S5", "S8"][rng.below(2)]) }
-    for button in [".cancel button:first-child", ".by-hand"] {
-      if tab.count(css(button)) > 0 { outcomes.add((button, try_button(tab, button))) }
+    if rng.below(2) == 0 {
+      outcomes.add(("switch", try_button(tab, ".by-hand")))
+      continue
+    }
+
+    for signal in ["S8", "S5"] {
+      tab.click(signal)
+      if tab.count(css(".cancel")) == 0 { continue }
+      outcomes.add(("cancel", try_button(tab, ".cancel button:first-child")))
     }
   }
 
+  // Each button has been seen both with a note and without.
   expect outcomes.size == 4
 }

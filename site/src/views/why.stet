@@ -7,6 +7,7 @@ import ../rules/story { listed }
 import ../rules/waits { Phase, aspect, queued, signal_holding, status }
 import ../selection
 import ../session
+import ./forecast { Forecast }
 
 pub view Why(signal: Signal) {
   live shown = aspect(session.now.railway.interlocking, signal)
@@ -126,6 +127,7 @@ view CancelButton(route: Route) {
         "There's one at step {step}"<Icon name={icons.chevron_right}/>
       </button>
     }
+    <Forecast order={:cancel(route)}/>
   </div>
 }
 

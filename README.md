@@ -102,6 +102,7 @@ These are proved, for every order of requests, movements, cancellations, switch 
 - The route that's named for a clear signal is the one that's clear. A signal that's named as put back by a failure really was.
 - A section is lit as "Checked" only if a signal's explanation shows a route over it as checked, with nothing in its way.
 - No movement is marked "waiting" once its train has left.
+- A line that's tried for a button gets a warning just when it's a Cancel that would change neither its route nor the requests, or a switch line that would leave its switch as it lay. The warning has the step that reads the line. That the page tries the very line that a press would add is only tested.
 - A train counts as held just when it is, in the meaning above. Its total is the number of those steps.
 
 **Goals**

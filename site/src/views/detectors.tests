@@ -61,6 +61,51 @@ test "removing a failure removes its repair, and leaves other detectors alone" {
   expect faults(tab) == ["DM fails at step 7"] and counter(tab).starts_with("Step 5 of")
 }
 
+const four_faults: List<Text> = [
+  "3T fails at step 1",
+  "3T is repaired at step 2",
+  "3T fails at step 3",
+  "3T is repaired at step 4",
+]
+
+fn open_with_four_faults() -> BrowserTab {
+  tab = open_free_play(["Request S8 → City"])
+  choose_section(tab, "3T")
+  for _ in 0..4 { tab.click(css(".report header button")) }
+  expect faults(tab) == four_faults
+  tab
+}
+
+test "removing a fault takes just that detector's next one, says so, and is undone at once" {
+  (step, left, notice) = each(
+    (1, [2, 3], "The repair of 3T at step 2 was removed too."),
+    (2, [0, 3], "The failure of 3T at step 3 was removed too."),
+  )
+  tab = open_with_four_faults()
+  tab.click("Remove the fault at step {step}")
+  expect faults(tab) == left.map(at => four_faults[at])
+  expect tab.is_visible(notice)
+  tab.click("Undo")
+  expect faults(tab) == four_faults
+}
+
+test "removing a detector's last fault takes no other, and names none" {
+  tab = open_with_four_faults()
+  tab.click("Remove the fault at step 4")
+  expect faults(tab) == four_faults[..3] and not tab.screen().contains("removed too")
+}
+
+test "the notice names a fault that came early by the step that was shown for it" {
+  tab = open_free_play(["Request S8 → City"])
+  tab.press_in("Step", "end")
+  choose_section(tab, "3T")
+  for _ in 0..2 { tab.click(css(".report header button")) }
+  tab.click("Remove line 1")
+  expect faults(tab) == four_faults[..2]
+  tab.click("Remove the fault at step 1")
+  expect faults(tab) == [] and tab.is_visible("The repair of 3T at step 2 was removed too.")
+}
+
 test "a fault keeps its step, though the one before it was set for after the run had ended" {
   tab = open_tab("/")
   tab.type("Step", "40")

@@ -65,7 +65,28 @@ pub fn Plan.add_fault(edit self, done: Size, fault: Fault) {
 }
 
 // Removes a fault, and the later ones of the same detector, which depend on it.
-pub fn Plan.remove_fault(edit self, index: Size) { @drop_faults(index, @faults[index].section) }
+pub fn Plan.remove_fault(edit self, index: Size) {
+  require index < @faults.size
+
+  // No line goes, and no fault but this one and its detector's next. The rest keep their steps.
+  spec was = old @faults
+  claim @lines == old @lines
+  claim if was[index + 1..].all(fault => fault.section != was[index].section) {
+    @faults == was.without(index)
+  } else {
+    any next in index + 1..was.size {
+      is_next_of_its_detector(was, index, next) and @faults == was.without(next).without(index)
+    }
+  }
+
+  @drop_faults(index, @faults[index].section)
+}
+
+spec fn is_next_of_its_detector(faults: [Fault], index: Int, next: Int) -> Bool {
+  0 <= index < next < faults.size
+    and faults[next].section == faults[index].section
+    and every between in index + 1..next { faults[between].section != faults[index].section }
+}
 
 fn Plan.drop_faults(edit self, from: Size, section: Section) {
   later = @faults[from..].filter(fault => fault.section != section)

@@ -23,6 +23,7 @@ Pick a drill. There are seven puzzles, and a free play with six trains.
 - **Undo** takes back the last change to the drill that's open, even a Reset. Each drill keeps its own steps until the page is reloaded or closed. There's no Redo.
 - **Reset** puts back the drill's lines and faults as they were given. It asks first, and keeping the list is the default.
 - **Click a stretch of track** for its report, which has a button that fails or repairs its detector as the next step. That replaces the detector's later failures and repairs.
+- **Remove a fault,** and that detector's next one goes with it, if there is one. A notice names that one, by the step that was shown for it. The rest keep their steps, and one Undo brings both back.
 
 The browser remembers each drill's list, and which drills are solved. If two tabs have the same drill open, each follows the other's changes. When one tab changes a drill, the other drops its Undo steps for that drill alone, whether or not it's open there. A change or an Undo in a tab that hadn't yet heard of the other's isn't made: the tab shows the newer list, and says so.
 
@@ -118,10 +119,11 @@ These are proved, for every order of requests, movements, cancellations, switch 
 **A trainee's work**
 
 - Nothing on the page calls Reset until a question has been answered with a yes.
+- Removing a fault from a list takes that detector's next one too, and no other fault or line. The rest stay as they were set, and if a detector's failures and repairs alternated, they still do.
 
 ### Where the proofs stop
 
-They're about what happens in a run, and the facts that are worked out from it. They aren't about the words and pictures that the page makes of those facts, or about editing and saving a list, apart from Reset's question. They assume that a detector never fails unnoticed, and don't cover running out of memory. They take as given where each switch and signal stands, each train's booked line, and each drill's trains and goals.
+They're about what happens in a run, and the facts that are worked out from it. They aren't about the words and pictures that the page makes of those facts, or about editing and saving a list, apart from Reset's question and removing a fault. They assume that a detector never fails unnoticed, and don't cover running out of memory. They take as given where each switch and signal stands, each train's booked line, and each drill's trains and goals.
 
 The route table in `layout.stet` is proved to follow the rails in `track_plan.stet`, which is a second table, written by hand. The helpers that the code shares with the safety claims, such as `holds`, `needs` and `covers`, have claims of their own.
 
@@ -139,6 +141,7 @@ These are only tested:
 - A missed goal says why, from the right step. A second judge checks that on every list that's one changed line or one added failure from a drill's given list or its solution, and on some 3,900 lists for Back to red that mix failures with Cancels and new requests.
 - Every drill can be solved, and none is solved as it's given. Each change of one line that solves a drill is listed in a test.
 - A new fault is the very next step, but for the one case in Dead detector below, and leaves the past alone. A detector's failures and repairs alternate, and each keeps its step.
+- The notice names the fault that went with a removed one, and one Undo brings both back.
 - Rewinding, undoing and saving, in one tab or two. Undo never changes another drill's list, or erases another tab's change.
 - Reset's question names the drill, and keeping the list changes nothing.
 - In Dead detector, no other detector's fault moves PF3's failure from step 1.

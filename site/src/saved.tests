@@ -294,6 +294,22 @@ fn open_saved(plan: Plan) -> BrowserTab {
   tab
 }
 
+test "no fault is said to have gone, if another tab's change stopped its removal" {
+  var plan = given_plan(:diamond)
+  plan.faults = [
+    Fault { step: 5, section: :da, has_failed: true },
+    Fault { step: 6, section: :da, has_failed: false },
+  ]
+
+  notice = "The repair of DA at step 6 was removed too."
+  tab = open_saved(plan)
+  shorten_unheard(tab, :diamond)
+  tab.click("Remove the fault at step 5")
+  expect faults(tab).size == 2 and not tab.is_visible(notice)
+  tab.click("Remove the fault at step 5")
+  expect faults(tab) == [] and tab.is_visible(notice)
+}
+
 // An earlier version of the page saved this, when a fault was added to a run that had been
 // shortened.
 test "faults that were saved out of order stay at their steps when the list grows" {

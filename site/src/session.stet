@@ -7,7 +7,7 @@ import ./selection
 import ./rules/drills { Drill }
 import ./rules/layout { Section }
 import ./rules/plan { Order, Plan }
-import ./rules/progress { last_shared_step, toggle_after }
+import ./rules/progress { last_shared_step, step_of_fault, toggle_after }
 import ./rules/run { run }
 
 pub table Speed | label: Str | step_time: Duration {
@@ -81,7 +81,17 @@ pub fn toggle_detector(section: Section) {
   if change(plan => toggle_after(edit plan, shown, at, section)) { go_to(at + 1) }
 }
 
-pub fn remove_fault(index: Size) { change(plan => plan.remove_fault(index)) }
+pub fn remove_fault(index: Size) {
+  // The other fault is named first, while the run still has its step.
+  notice = @plan.next_fault(index).map(next => "{fault_name(next)} was removed too.")
+  if change(plan => plan.remove_fault(index)) and notice is some(text) { toasts.show(text) }
+}
+
+fn fault_name(index: Size) -> Text {
+  fault = @plan.faults[index]
+  kind = if fault.has_failed { "failure" } else { "repair" }
+  "The {kind} of {fault.section.label} at step {step_of_fault(@frames, index)}"
+}
 
 pub fn reset() {
   given = drills.given_plan(@drill)

@@ -55,8 +55,10 @@ pub fn Plan.has_faults_in_order(self) -> Bool {
 // Adds a fault after the first `done` of them. It replaces whatever was to happen to that detector
 // later, so that failures and repairs still alternate.
 pub fn Plan.add_fault(edit self, done: Size, fault: Fault) {
-  @drop_faults(done, fault.section)
-  @faults.insert(done, fault)
+  others = @faults[done..].filter(other => other.section != fault.section)
+  @faults.truncate(done)
+  @faults.push(fault)
+  @faults.extend(others)
 
   // A step has one event, so a fault that's in the way moves to the next.
   for later in done + 1..@faults.size {
@@ -64,7 +66,7 @@ pub fn Plan.add_fault(edit self, done: Size, fault: Fault) {
   }
 }
 
-// Removes a fault, and the later ones of the same detector, which depend on it.
+// Removes a fault, and its detector's next one, so that failures and repairs still alternate.
 pub fn Plan.remove_fault(edit self, index: Size) {
   require index < @faults.size
 
@@ -79,7 +81,29 @@ pub fn Plan.remove_fault(edit self, index: Size) {
     }
   }
 
-  @drop_faults(index, @faults[index].section)
+  claim every section: Section {
+    if alternates(was, section) { alternates(@faults, section) }
+  }
+
+  next = @next_fault(index)
+  if next is some(at) { _ = @faults.remove(at) }
+  _ = @faults.remove(index)
+
+  prove every section: Section {
+    if alternates(was, section) { alternates(@faults, section) }
+  } by {
+    if next is some(at) {
+      alternates_without_pair(was, index, at, section)
+    } else {
+      alternates_without_last(was, index, section)
+    }
+  }
+}
+
+// The place in the list of the next fault of the same detector.
+pub fn Plan.next_fault(self, index: Size) -> Size? {
+  section = @faults[index].section
+  index + 1 + (try @faults[index + 1..].find_where(fault => fault.section == section))
 }
 
 spec fn is_next_of_its_detector(faults: [Fault], index: Int, next: Int) -> Bool {
@@ -88,8 +112,45 @@ spec fn is_next_of_its_detector(faults: [Fault], index: Int, next: Int) -> Bool 
     and every between in index + 1..next { faults[between].section != faults[index].section }
 }
 
-fn Plan.drop_faults(edit self, from: Size, section: Section) {
-  later = @faults[from..].filter(fault => fault.section != section)
-  @faults.truncate(from)
-  @faults.extend(later)
+spec fn faults_of(faults: [Fault], section: Section) -> List<Fault> {
+  faults.filter(fault => fault.section == section)
+}
+
+// The detector fails, is repaired, fails again, and so on.
+spec fn alternates(faults: [Fault], section: Section) -> Bool {
+  own = faults_of(faults, section)
+  every at in 0..own.size { own[at].has_failed == (at % 2 == 0) }
+}
+
+proof fn alternates_without_pair(faults: [Fault], index: Size, next: Size, section: Section) {
+  require is_next_of_its_detector(faults, index, next) and alternates(faults, section)
+  claim alternates(faults.without(next).without(index), section)
+
+  (ahead, between, behind) = (faults[..index], faults[index + 1..next], faults[next + 1..])
+  prove faults == ahead + [faults[index]] + between + [faults[next]] + behind
+  prove faults.without(next).without(index) == ahead + between + behind
+  if section == faults[index].section {
+    prove faults_of(between, section) == []
+    prove faults_of(faults, section)
+      == faults_of(ahead, section) + [faults[index], faults[next]] + faults_of(behind, section)
+    prove faults_of(ahead + between + behind, section)
+      == faults_of(ahead, section) + faults_of(behind, section)
+  } else {
+    prove faults_of(ahead + between + behind, section) == faults_of(faults, section)
+  }
+}
+
+proof fn alternates_without_last(faults: [Fault], index: Size, section: Section) {
+  require index < faults.size and alternates(faults, section)
+  require faults[index + 1..].all(fault => fault.section != faults[index].section)
+  claim alternates(faults.without(index), section)
+
+  (ahead, behind) = (faults[..index], faults[index + 1..])
+  prove faults == ahead + [faults[index]] + behind
+  if section == faults[index].section {
+    prove faults_of(behind, section) == []
+    prove faults_of(faults, section) == faults_of(faults.without(index), section) + [faults[index]]
+  } else {
+    prove faults_of(faults.without(index), section) == faults_of(faults, section)
+  }
 }

@@ -2,7 +2,7 @@
 
 A page for trainee controllers on Mumbai's suburban railway. It steps the interlocking of a made-up junction through checking, setting, locking, clearing and releasing each route, and shows exactly what's holding a train. It runs in the browser, with no server.
 
-It's written in Stet, whose pages are experimental. It has been tried only in Chromium.
+It's written in Stet, whose pages are experimental. It has been tried only in Chromium. It's made for windows at least 360 px wide, and not for forced colours.
 
     stet run --watch    # serves it at http://127.0.0.1:8080
     stet test           # some of the page tests need Chromium
@@ -41,7 +41,7 @@ When a line such as "Cancel S5 → Main" is read, the first of these applies, an
 2. If the route has waiting requests, the oldest is dropped, and its line is marked "withdrawn".
 3. Otherwise the Cancel is marked "no effect", and isn't kept for later.
 
-A signal's approach is the section where trains stand at it. While another signal is clear into that section, it includes that signal's approach too. So cancelling S1 first takes its train out of S5's approach, and S5's route can then unlock with no wait. If the approach has a train or a failed detector when the route is cancelled, the route keeps every lock for the next 8 steps. Nothing later shortens or restarts that. Every step counts, and when nothing else can happen, a "Time" step passes. Those come before a fault that's set past the end.
+A signal's approach is the section where trains stand at it. While another signal is clear into that section, it includes that signal's approach too. So cancelling S1 first takes its train out of S5's approach, and S5's route can then unlock with no wait. A failure that puts S1 back takes its train out of S5's approach too, as a Cancel does. If the approach has a train or a failed detector when the route is cancelled, the route keeps every lock for the next 8 steps. Nothing later shortens or restarts that. Every step counts, and when nothing else can happen, a "Time" step passes. Those come before a fault that's set past the end.
 
 Then, or at once if the approach was empty, the sections unlock as they do behind a train. A signal doesn't serve a cancelled route, and a new request for it waits until it's wholly unlocked. A cancellation isn't a failure putting a signal back.
 
@@ -178,7 +178,9 @@ The owner has decided these too.
 - Lines are read ahead of Time steps. So a line that's added at or after one is read in place of the first of them, and the page rewinds to there.
 - A signal's Cancel button always adds a line. If a Cancel of that route is still to be read, it's pointed out beside the button.
 - An older build needn't read work that a newer one has saved.
-- Saved work that can't be read opens as a fresh start. At the next save, a copy of it is kept in the browser, under the key "why-the-signal-stays-red.unread".
+- Change of platform can be solved without its failure.
+- A fault that came early shows the step at which it plays, and not the one that it keeps.
+- Saved work that can't be read opens as a fresh start, with no notice. At the next save, a copy of it is kept in the browser, under the key "why-the-signal-stays-red.unread".
 
 ## The code
 

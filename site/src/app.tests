@@ -156,6 +156,7 @@ test "the help explains approach locking" {
   expect tab.is_visible("Cancelling, and approach locking")
   expect tab.has_text(css("dialog"), "route keeps every lock for 8 steps")
   expect tab.has_text(css("dialog"), "cancelling S1 first takes its train out of S5's approach")
+  expect tab.has_text(css("dialog"), "and so does a failure that puts S1 back to red")
 }
 
 test "the help explains the switch line" {

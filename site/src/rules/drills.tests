@@ -228,6 +228,11 @@ test "it's missed at the end if the route was edited out, withdrawn, or cancelle
     == [:met, :missed("It doesn't pass S1 for PF1 after S1 → PF2 is cancelled.")]
 }
 
+test "Change of platform can be solved without its failure" {
+  plan = Plan([Order.request(:s1_pf2), Order.cancel(:s1_pf2)] + through_loop)
+  expect verdicts(:diversion, plan) == [:met, :met]
+}
+
 test "an empty list with a detector fault is judged" {
   plan = Plan([], faults: given_plan(:dead_detector).faults)
   expect verdicts(:dead_detector, plan) == [:met, :missed("Ladies special is still here.")]

@@ -164,6 +164,12 @@ test "cancelling the home signal first takes its train out of the starter's appr
   expect unlockings(frames) == [(:t2, 11), (:t3, 12), (:dm, 13), (:t1, 18), (:pf2, 19)]
 }
 
+test "a failure that puts the home signal back takes its train out of that approach too" {
+  orders: List<Order> = [:request(:s5_main), :request(:s1_pf2), :cancel(:s5_main)]
+  frames = run(start(:put_back), Plan(orders, faults: [failure(9, :t1)]))
+  expect unlockings(frames) == [(:t2, 11), (:t3, 12), (:dm, 13)] and time_steps(frames) == []
+}
+
 test "a Cancel of a route that isn't locked drops its oldest request" {
   frames = free_play([:request(:s2_pf4), :request(:s2_pf3), :request(:s2_pf4), :cancel(:s2_pf4)])
   expect frames[5].requests.map(request => request.route) == [:s2_pf3, :s2_pf4]

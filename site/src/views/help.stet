@@ -50,8 +50,9 @@ pub view Help(on.close) {
     <p>
       "The approach is the section where trains stand at the signal. While another signal is clear "
       "into that section, it includes that signal's approach too. So cancelling S1 first takes its "
-      "train out of S5's approach. A route that a train has entered can't be cancelled. A Cancel "
-      "that finds no lock to cancel withdraws the route's oldest waiting request, if it has one."
+      "train out of S5's approach, and so does a failure that puts S1 back to red. A route that a "
+      "train has entered can't be cancelled. A Cancel that finds no lock to cancel withdraws the "
+      "route's oldest waiting request, if it has one."
     </p>
     <Stage kind={:time}>"Every step counts. This one passes when nothing else can happen."</Stage>
     <h3>"Moving a switch by hand"</h3>

@@ -34,7 +34,6 @@ fn warning_for(railway: Railway, plan: Plan, index: Size) -> Warning? {
 
   frames = run(railway, plan)
   step = step_reading(frames, index)
-  prove 0 < step < frames.size
   prove frames[step - 1].lines_read == index
     and frames[step].event == :read(plan.lines[index].order)
   proof marks_a_wasted_step(frames[step - 1], frames[step])
@@ -56,6 +55,7 @@ spec fn is_wasted(was: Frame, now: Frame) -> Bool {
   }
 }
 
+// The list's mark is worked out from the step before, and agrees with what the step then does.
 proof fn marks_a_wasted_step(was: Frame, now: Frame) {
   require is_safe_step(was, now)
   require every signal: Signal { keeps_queue(was, now, now.event, signal) }

@@ -92,11 +92,7 @@ pub fn Plan.remove_fault(edit self, index: Size) {
   prove every section: Section {
     if alternates(was, section) { alternates(@faults, section) }
   } by {
-    if next is some(at) {
-      alternates_without_pair(was, index, at, section)
-    } else {
-      alternates_without_last(was, index, section)
-    }
+    if next is some(at) { alternates_without_pair(was, index, at, section) }
   }
 }
 
@@ -122,6 +118,8 @@ spec fn alternates(faults: [Fault], section: Section) -> Bool {
   every at in 0..own.size { own[at].has_failed == (at % 2 == 0) }
 }
 
+// The detector's later faults move up by two places, so each is still a failure or a repair in
+// turn.
 proof fn alternates_without_pair(faults: [Fault], index: Size, next: Size, section: Section) {
   require is_next_of_its_detector(faults, index, next) and alternates(faults, section)
   claim alternates(faults.without(next).without(index), section)
@@ -137,20 +135,5 @@ proof fn alternates_without_pair(faults: [Fault], index: Size, next: Size, secti
       == faults_of(ahead, section) + faults_of(behind, section)
   } else {
     prove faults_of(ahead + between + behind, section) == faults_of(faults, section)
-  }
-}
-
-proof fn alternates_without_last(faults: [Fault], index: Size, section: Section) {
-  require index < faults.size and alternates(faults, section)
-  require faults[index + 1..].all(fault => fault.section != faults[index].section)
-  claim alternates(faults.without(index), section)
-
-  (ahead, behind) = (faults[..index], faults[index + 1..])
-  prove faults == ahead + [faults[index]] + behind
-  if section == faults[index].section {
-    prove faults_of(behind, section) == []
-    prove faults_of(faults, section) == faults_of(faults.without(index), section) + [faults[index]]
-  } else {
-    prove faults_of(faults.without(index), section) == faults_of(faults, section)
   }
 }

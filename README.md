@@ -130,7 +130,7 @@ The route table in `layout.stet` is proved to follow the rails in `track_plan.st
 These are only tested:
 
 - The routes match the track in the drawing.
-- The page puts a route's obstacles into the right words, order and colours, and leaves none out. It names every failed detector that's keeping a section of the route locked, and so does that section's report.
+- The page puts a route's obstacles into the right words, order and colours, and leaves none out. Where another lock is in the way, it names every failed detector on that lock's route that's keeping the section locked, and so does the section's report.
 - For a route that's awaiting its train, a Cancel frees a section just when the repairs that the words ask for are made. That's tried for every route, with every set of its detectors failed.
 - The diagram, the list, the log, the explanations, the section reports, the train lanes, the route table and the goals show what's in the run. That includes the steps left, and that track is lit whenever it's occupied, failed, checked, locked or clear.
 - Each line has the right mark, such as its tick, "waiting", "withdrawn" or "no effect". That's checked against a model that marks the lines off one event at a time.
@@ -164,6 +164,7 @@ The brief leaves these open. The owner has confirmed three of them: a signal cle
 - "Kalyan fast passes that signal after the repair" is met from the step at which it passes a signal that a failure has put back since that route was locked. Otherwise it's missed at the end. If a route was put back and then cancelled, and the train later passes that signal on a new lock, for either of its routes, the goal names the cancelled route and the step of that Cancel. Of several, it names the one that was cancelled first.
 - "Kalyan fast is diverted to platform 1" is met from the step at which it passes S1 for PF1, if S1 → PF2 was cancelled earlier while it was locked. Otherwise it's missed at the end.
 - "Never held" is met once the train has left the junction. "Stays failed throughout" counts from step 1, and is met only at the end.
+- A lock's words name the failed detectors on the route that holds it. One further on, which keeps that route's train at its platform, is named by that train's own signal, which "Ask" leads to.
 - A switch's button always adds a line, even while the switch can't move, since it may be free by the time that the line is read.
 - If a switch line's switch already lies that way and also can't move, the log says only that it already lies that way.
 - There are no overlaps or flank protection. This teaches the idea, and isn't any railway's rule book.

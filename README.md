@@ -25,7 +25,7 @@ Pick a drill. There are seven puzzles, and a free play with six trains.
 - **Click a stretch of track** for its report, which has a button that fails or repairs its detector as the next step. That replaces the detector's later failures and repairs.
 - **Remove a fault,** and that detector's next one goes with it, if there is one. A notice names that one, by the step that was shown for it. The rest keep their steps, and one Undo brings both back.
 
-The browser remembers each drill's list, and which drills are solved. If two tabs have the same drill open, each follows the other's changes. When one tab changes a drill, the other drops its Undo steps for that drill alone, whether or not it's open there. A change or an Undo in a tab that hadn't yet heard of the other's isn't made: the tab shows the newer list, and says so.
+The browser remembers each drill's list, and which drills are solved. If two tabs have the same drill open, each follows the other's changes. When one tab changes a drill, the other drops its Undo steps for that drill alone, whether or not it's open there. A change or an Undo in a tab that hadn't yet heard of the other's isn't made: the tab shows the newer list, and says so. Two tabs that save within a few milliseconds of each other can lose one change.
 
 ## What "held" means
 

@@ -1,7 +1,9 @@
 import test_tabs { BrowserTab, css, open_tab, role, wait }
 import ./helpers {
-  add_lines, choose_section, counter, lines, narration, padlocked, raise, reasons_shown,
+  add_lines, choose_section, counter, lines, narration, open_free_play, padlocked, raise,
+  reasons_shown,
 }
+import ./rules/helpers as rule_helpers { one_at_a_time }
 
 with test_tabs
 
@@ -139,6 +141,15 @@ test "Change of platform follows Gridlock, and is solved by cancelling both rout
   expect counter(tab) == "Step 45 of 45" and padlocked(tab) == ["PF2"]
   tab.reload()
   expect tab.texts(css("[role=tab]:has(.done)")) == ["Change of platform"] and lines(tab).size == 8
+}
+
+test "Free play can be solved, and no drill comes after it" {
+  tab = open_free_play(one_at_a_time.map(order => order.label()))
+  tab.press_in("Step", "end")
+  expect counter(tab) == "Step 121 of 121"
+  expect tab.texts(css(".solved p"))
+    == ["Solved. The junction is clear. Can you do it without holding a single train?"]
+  expect not tab.is_visible("Next drill")
 }
 
 test "changing drill while playing stops, and opens the new one at its own step" {

@@ -28,7 +28,7 @@ const by_platform_1: List<Order> = [
   :cancel(:s1_pf2), :cancel(:s5_main), :request(:s1_pf1), :request(:s3_main),
 ]
 
-const one_at_a_time: List<Order> = [
+pub const one_at_a_time: List<Order> = [
   :request(:s3_main), :move(:kalyan_slow), :request(:s5_harbour), :move(:panvel_local),
   :request(:s1_pf2), :move(:kalyan_fast), :request(:s5_main), :move(:kalyan_fast),
   :request(:s8_city), :move(:ladies_special), :request(:s2_pf3), :move(:csmt_fast),

@@ -211,6 +211,18 @@ test "a section says what's on it, and whether it's locked" {
     == "Locked for S5 → Harbour. The train has gone by, so it's about to unlock."
 }
 
+test "a detector that fails under a train keeps the switch from moving after the train has gone" {
+  tab = open_free_play(["Request S8 → City", "Move Ladies special"])
+  toggle(tab, "6T", 7)
+  expect faults(tab) == ["6T fails at step 8"] and counter(tab).starts_with("Step 8 of")
+  report = tab.texts(css(".report dd"))
+  expect report[0] == "Failed, so it counts as occupied, and will after Ladies special has left."
+  expect report[2] == "It lies reverse, and can't move while a train is on 6T."
+  expect tab.texts(css(".forecast")) == [
+    "A new line would be read at step 12, when moving switch 106 to normal has no effect, since it can't move while 6T has a failed detector.",
+  ]
+}
+
 test "a cancelled route's report gives its steps left, and the detector that keeps its lock" {
   tab = open_free_play(["Request S5 → Main", "Cancel S5 → Main", "Request S5 → Main"])
   tab.type("Step", "4")

@@ -32,6 +32,17 @@ test "it says nothing when its line would be in time, until that line has been a
   expect narration(tab).starts_with("S8 → City is cancelled")
 }
 
+test "it says nothing when its line would withdraw a request, until that line has been added" {
+  tab = open_free_play(["Request S2 → PF4"])
+  tab.type("Step", "2")
+  expect counter(tab) == "Step 2 of 2" and notes(tab) == []
+  tab.click("Add a cancellation for S2 → PF4")
+  expect tab.is_visible("There's one at step 3")
+  expect notes(tab) == [
+    "A new line would be read at step 4, when cancelling S2 → PF4 has no effect, since it's neither locked nor requested.",
+  ]
+}
+
 const timed_out: List<Text> = ["Request S5 → Main", "Cancel S5 → Main"]
 
 test "a switch's button says when its line would come too early, and still adds it" {
@@ -55,6 +66,16 @@ test "it says nothing when its switch would be free then" {
   tab.click("Go to line 3")
   expect counter(tab) == "Step 6 of 16"
   expect narration(tab) == "The controller moves switch 104 to reverse."
+}
+
+test "once its line has been added, it says that a second would find the switch lying that way" {
+  tab = open_free_play([])
+  choose_section(tab, "3T")
+  tab.click("Add a line to move 103 to reverse")
+  expect counter(tab) == "Step 0 of 1"
+  expect notes(tab) == [
+    "A new line would be read at step 2, when moving switch 103 to reverse has no effect, since it already lies reverse.",
+  ]
 }
 
 // With so few, a line often finds its route or its switch locked, in use, failed or timing.

@@ -22,6 +22,14 @@ test "the route table says what each route needs, and how it stands now" {
   expect tab.count(css("dialog")) == 0
 }
 
+test "a route is shown as locked, and then as clear" {
+  (step, state) = each((4, "Locked"), (5, "Signal clear"))
+  tab = open_tab("/")
+  tab.type("Step", "{step}")
+  tab.click("Route table")
+  expect row(tab, "S5 → Harbour")[3] == state
+}
+
 test "a cancelled route is shown with what it still holds" {
   tab = open_free_play(["Request S5 → Main", "Cancel S5 → Main"])
   tab.type("Step", "14")

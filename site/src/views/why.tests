@@ -103,6 +103,38 @@ test "a signal with no request says so, and what each of its routes would meet" 
   expect calm_reasons(tab) == ["Switch 101 has to move to reverse"]
 }
 
+test "a signal with no request says which route has nothing in its way, and what the other has" {
+  tab = open_free_play([])
+  expect tab.texts(css(".option h3"))
+    == ["S2 → PF3 has nothing in its way", "S2 → PF4 would also wait for:"]
+  expect reasons_shown(tab)
+    == ["PF4 is occupied by Ladies special", "Switch 105 has to move to reverse"]
+}
+
+test "with nothing in the way, a signal says what the interlocking has yet to do" {
+  has_yet_to = "Nothing on the track is in the way. The interlocking has yet to"
+  (step, verdict) = each(
+    (1, "{has_yet_to} check the route, lock it and clear the signal."),
+    (3, "{has_yet_to} clear the signal."),
+    (
+      4,
+      "The whole route is set, locked and empty. Yellow warns the driver that the next signal is red.",
+    ),
+  )
+  tab = open_free_play(["Request S2 → PF3"])
+  tab.type("Step", "{step}")
+  expect counter(tab) == "Step {step} of 4" and tab.texts(css(".verdict")) == [verdict]
+}
+
+test "a train that's on the move leads to no other signal" {
+  tab = open_tab("/")
+  expect tab.texts(css(".reasons button")) == ["Ask S5"]
+  tab.type("Step", "12")
+  expect reasons_shown(tab).size == 3 and reasons_shown(tab)[0] == "XT is occupied by Panvel local"
+  expect first_detail(tab, "S2") == "That train is on the move."
+  expect tab.texts(css(".reasons button")) == []
+}
+
 test "a request that's still to come is pointed out, and can't be added twice by mistake" {
   tab = open_tab("/")
   tab.click("Signal S8, red")

@@ -2,8 +2,8 @@
 import json { Json }
 import storage
 import ./rules/drills { Drill, given_plan, start }
+import ./rules/faults { has_faults_in_order, pin_faults }
 import ./rules/plan { Plan }
-import ./rules/progress { fix_faults }
 import ./rules/run { run }
 import ./session
 
@@ -22,9 +22,9 @@ pub fn plan_for(drill: Drill) -> Plan {
   var plan = copy (@work.value.plans.get(drill) else return given_plan(drill))
 
   // A browser may hold a plan with its faults out of order, which would move at the next change.
-  if not plan.has_faults_in_order() {
+  if not has_faults_in_order(plan) {
     frames = run(start(drill), plan)
-    fix_faults(edit plan, frames, plan.faults.size)
+    pin_faults(edit plan, frames, plan.faults.size)
   }
 
   plan

@@ -5,9 +5,10 @@ import widgets/toasts
 import ./saved
 import ./selection
 import ./rules/drills { Drill }
+import ./rules/faults
 import ./rules/layout { Section }
 import ./rules/plan { Order, Plan }
-import ./rules/progress { last_shared_step, step_of_fault, toggle_after }
+import ./rules/progress { last_shared_step, step_of_fault }
 import ./rules/run { run }
 
 pub table Speed | label: Str | step_time: Duration {
@@ -77,14 +78,16 @@ pub fn reorder(move: sortable.Move<Int>) {
 
 // Fails or repairs the detector at the next step that the drill allows, and goes to that step.
 pub fn toggle_detector(section: Section) {
-  (shown, at) = (@frames, @drill.step_before_fault(@frames, @step, section))
-  if change(plan => toggle_after(edit plan, shown, at, section)) { go_to(at + 1) }
+  (shown, at) = (@frames, faults.step_before_fault(@drill, @frames, @step, section))
+  if change(plan => faults.toggle_after(edit plan, shown, at, section)) { go_to(at + 1) }
 }
 
 pub fn remove_fault(index: Size) {
   // The other fault is named first, while the run still has its step.
-  notice = @plan.next_fault(index).map(next => "{fault_name(next)} was removed too.")
-  if change(plan => plan.remove_fault(index)) and notice is some(text) { toasts.show(text) }
+  notice = faults.next_fault(@plan, index).map(next => "{fault_name(next)} was removed too.")
+  if change(plan => faults.remove_fault(edit plan, index)) and notice is some(text) {
+    toasts.show(text)
+  }
 }
 
 fn fault_name(index: Size) -> Text {

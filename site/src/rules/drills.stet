@@ -1,7 +1,7 @@
 // The exercises: where the trains begin, the list that the trainee is handed, and what's wanted.
 import ./frame { Frame }
 import ./goals { Goal }
-import ./layout { Section, Signal }
+import ./layout { Signal }
 import ./plan { Fault, Plan }
 import ./railway { Railway }
 import ./trains { Place }
@@ -115,27 +115,6 @@ pub table given_plan(drill: Drill) -> Plan {
 }
 
 pub fn Drill.next(self) -> Drill? { Drill.all.get(Int(self) + 1) }
-
-// The step that a new fault comes just after, when this one is on show. A failure at step 1 that
-// has to last throughout goes first, since it would miss its goal if it were moved on.
-pub fn Drill.step_before_fault(self, frames: [Frame], step: Size, section: Section) -> Size {
-  claim result == step or (step == 0 and result == 1)
-  claim (result != step)
-    == (self == :dead_detector
-      and step == 0
-      and section != :pf3
-      and frames.size > 1
-      and frames[1].event == :detector(:pf3, true))
-
-  if step == 0
-      and frames.get(1)?.event is some(:detector(first, true))
-      and first != section
-      and goals_of(self).has(:stays_failed(first)) {
-    return 1
-  }
-
-  step
-}
 
 // Whether a whole run meets all of the drill's goals.
 pub fn Drill.is_solved_by(self, frames: [Frame]) -> Bool {

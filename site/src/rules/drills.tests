@@ -1,4 +1,4 @@
-import ./frame { Frame }
+import ./faults { add_fault, remove_fault }
 import ./goals { Verdict }
 import ./helpers { solution }
 import ./layout { Route, Section }
@@ -53,16 +53,16 @@ test "each drill opens on what its brief describes" {
 
 test "repairing the dead detector, or removing its failure, doesn't count" {
   var repaired = given_plan(:dead_detector), removed = given_plan(:dead_detector)
-  repaired.add_fault(1, Fault { step: 5, section: :pf3, has_failed: false })
-  removed.remove_fault(0)
+  add_fault(edit repaired, 1, Fault { step: 5, section: :pf3, has_failed: false })
+  remove_fault(edit removed, 0)
   expect verdicts(:dead_detector, repaired) == [:missed("Its detector works at step 5."), :met]
   expect verdicts(:dead_detector, removed) == [:missed("Its detector works at step 1."), :met]
 }
 
 test "a detector that worked for a while isn't said to be working once it has failed again" {
   var plan = solution(:dead_detector)
-  plan.add_fault(1, Fault { step: 5, section: :pf3, has_failed: false })
-  plan.add_fault(2, Fault { step: 6, section: :pf3, has_failed: true })
+  add_fault(edit plan, 1, Fault { step: 5, section: :pf3, has_failed: false })
+  add_fault(edit plan, 2, Fault { step: 6, section: :pf3, has_failed: true })
   expect verdicts(:dead_detector, plan) == [:missed("Its detector works at step 5."), :met]
 }
 

@@ -1,4 +1,5 @@
 import ./drills { Drill, given_plan }
+import ./faults { add_fault }
 import ./plan { Fault, Order, Plan }
 
 // The change that each drill's brief leads to.
@@ -13,8 +14,8 @@ pub fn solution(drill: Drill) -> Plan {
     }
     :wrong_line => plan.lines.swap(0, 2)
     :put_back => {
-      plan.add_fault(0, Fault { step: 9, section: :t3, has_failed: true })
-      plan.add_fault(1, Fault { step: 10, section: :t3, has_failed: false })
+      add_fault(edit plan, 0, Fault { step: 9, section: :t3, has_failed: true })
+      add_fault(edit plan, 1, Fault { step: 10, section: :t3, has_failed: false })
     }
     :gridlock => plan.lines[2].order = :request(:s1_pf1)
     :diversion => for order in by_platform_1 { plan.insert(plan.lines.size, order) }

@@ -1,7 +1,7 @@
 // How far a run has got with its list, and where two runs part.
 import ./frame { Frame }
-import ./layout { Route, Section }
-import ./plan { Fault, Order, Plan }
+import ./layout { Route }
+import ./plan { Order, Plan }
 
 // A line is waiting from when it's read until its route is locked, or its train passes the signal.
 // A movement that's still unused when its train has left has nothing to wait for.
@@ -77,22 +77,6 @@ pub fn step_of_next(frames: [Frame], step: Size, order: Order) -> Int? {
 // The step at which this fault happens, which may be sooner or later than it was set for.
 pub fn step_of_fault(frames: [Frame], index: Size) -> Size {
   frames.partition_point(frame => frame.faults_done <= index)
-}
-
-// Sets the first `count` faults for the steps at which they happen in the plan's run.
-pub fn fix_faults(edit plan: Plan, frames: [Frame], count: Size) {
-  for index in 0..count { plan.faults[index].step = step_of_fault(frames, index) }
-}
-
-// Has the detector fail, or be repaired, just after this step of the plan's run.
-pub fn toggle_after(edit plan: Plan, frames: [Frame], step: Size, section: Section) {
-  now = frames[step]
-
-  // A fault that came early, since the run had ended, would hold this one up if the run grew again.
-  fix_faults(edit plan, frames, now.faults_done)
-
-  has_failed = not now.railway.interlocking.has_failed(section)
-  plan.add_fault(now.faults_done, Fault { step: step + 1, section, has_failed })
 }
 
 // The latest step, up to `step`, by which two runs from the same start have had the same events.

@@ -1,5 +1,6 @@
 import ./drills { Drill, given_plan, start }
-import ./layout { Lie, Switch }
+import ./layout { Lie, Section, Switch }
+import ./plan { Fault }
 import ./railway { Railway }
 import ./run { run }
 import ./trains { Train }
@@ -23,77 +24,6 @@ test "two runs part at the first line that differs" {
   expect last_shared_step(first, second, 8) == 4
   expect last_shared_step(first, second, 3) == 3
   expect last_shared_step(first, run(one_train, Plan([])), 8) == 0
-}
-
-// With only three, a trainee's clicks often come back to the same detector.
-const clicked: [Section] = [:t1, :xt, :pf3]
-
-type Click =
-  | toggle(step: u8, detector: u8)
-  | remove_fault(u8)
-  | swap_lines(u8, u8)
-  | cancel(line: u8)
-
-test "a new fault is the very next step, and faults alternate and keep their steps" (
-  drill: Drill,
-  clicks: List<Click>,
-) {
-  var plan = given_plan(drill)
-  for click in clicks {
-    was = run(start(drill), plan)
-    match click {
-      :toggle(at, detector) => {
-        (step, section) = (Int(at) % was.size, clicked[Int(detector) % clicked.size])
-        toggle_after(edit plan, was, step, section)
-        now = run(start(drill), plan)
-        expect now[..step + 1] == was[..step + 1]
-        expect now[step + 1].event
-          == :detector(section, not was[step].railway.interlocking.has_failed(section))
-      }
-      :remove_fault(at) => if not plan.faults.is_empty() {
-        plan.remove_fault(Int(at) % plan.faults.size)
-      }
-      :swap_lines(a, b) => if not plan.lines.is_empty() {
-        plan.lines.swap(Int(a) % plan.lines.size, Int(b) % plan.lines.size)
-      }
-      :cancel(line) => {
-        at = Int(line) % max(plan.lines.size, 1)
-        if plan.lines.get(at)?.order is some(:request(route)) {
-          plan.insert(at + 1, :cancel(route))
-        }
-      }
-    }
-
-    for section in clicked {
-      for index, fault in plan.faults.filter(fault => fault.section == section) {
-        expect fault.has_failed == (index % 2 == 0)
-      }
-    }
-
-    // A fault happens at its own step, or sooner if there's nothing else left to happen.
-    frames = run(start(drill), plan)
-    for index, fault in plan.faults {
-      step = step_of_fault(frames, index)
-      expect step == fault.step
-        or (step < fault.step and has_ended(frames[step - 1], drill, plan, index))
-    }
-  }
-}
-
-// Whether this is where the run would end, if it had only its first `done` faults.
-fn has_ended(now: Frame, drill: Drill, plan: Plan, done: Size) -> Bool {
-  run(start(drill), Plan { ..plan, faults: plan.faults[..done] }).last() == now
-}
-
-test "a fault that has made way for others keeps its new step when one of them is removed" {
-  var plan = given_plan(:put_back)
-  for (step, section) in [(1, Section.pf3), (1, Section.t1), (2, Section.xt)] {
-    frames = run(start(:put_back), plan)
-    toggle_after(edit plan, frames, step, section)
-  }
-
-  plan.remove_fault(0)
-  expect plan.faults.map(fault => (fault.section, fault.step)) == [(:xt, 3), (:pf3, 4)]
 }
 
 // Each line's state at each step, from a model that marks the lines off as it hears of each event.
@@ -215,15 +145,4 @@ test "it's the oldest waiting request that's withdrawn, and not an earlier one t
   ])
   expect [0, 1, 2, 3, 4].map(index => line_state(run(one_train, plan), plan, index))
     == [:done, :done, :withdrawn, :waiting, :done]
-}
-
-test "fixing every fault where it happens puts them in order, and changes no step of the run" (
-  drill: Drill,
-  faults: List<(i8, Section, Bool)>,
-) {
-  var plan = given_plan(drill)
-  plan.faults = faults.map(((step, section, has_failed)) => Fault { step, section, has_failed })
-  frames = run(start(drill), plan)
-  fix_faults(edit plan, frames, faults.size)
-  expect plan.has_faults_in_order() and run(start(drill), plan) == frames
 }

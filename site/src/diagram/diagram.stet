@@ -85,7 +85,7 @@ view Timer(route: Route) {
 view Rake(train: Train) {
   live place = session.now.railway.place(train)
   live shown = if session.now.event is :advanced(moved, from) and moved == train {
-    cars(from, @place, session.progress)
+    cars(from, @place, session.glide_fraction)
   } else {
     cars(@place, @place, 1.0)
   }

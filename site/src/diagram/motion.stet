@@ -10,15 +10,15 @@ const stopping_distance = 70.0
 
 pub data Car { center: Point, degrees: F64 }
 
-// The rear, middle and front cars of a train that has come `progress`, from 0 to 1, of the way
+// The rear, middle and front cars of a train that has come this fraction, from 0 to 1, of the way
 // between two places. There are none once it has left.
-pub fn cars(from: Place, to: Place, progress: F64) -> List<Car> {
-  if to == :away and progress >= 1.0 { return [] }
+pub fn cars(from: Place, to: Place, fraction: F64) -> List<Car> {
+  if to == :away and fraction >= 1.0 { return [] }
   parts = track_between(from, to)
   if parts.is_empty() { return [] }
 
   (start, end) = (distance_to(from, parts), distance_to(to, parts))
-  middle = start + (end - start) * progress
+  middle = start + (end - start) * fraction
   line = joined(parts)
   [car_at(line, middle - car_length), car_at(line, middle), car_at(line, middle + car_length)]
 }

@@ -1,5 +1,5 @@
-fn middle(from: Place, to: Place, progress: F64) -> Text {
-  car = cars(from, to, progress)[1]
+fn middle(from: Place, to: Place, fraction: F64) -> Text {
+  car = cars(from, to, fraction)[1]
   "{car.center.x.round()} {car.center.y.round()} {car.degrees.abs().round()}"
 }
 

@@ -1,8 +1,8 @@
 // The panel that shows the junction at the current step.
 import ../rules/layout { Route, Section, Signal, Switch }
-import ../rules/story { time_left }
 import ../rules/trains { Train }
 import ../rules/waits { aspect, signal_holding }
+import ../rules/words { time_left }
 import ../selection
 import ../session
 import ./geometry { height, is_down, joined, path, stretches, width }

@@ -1,9 +1,9 @@
 // What a drill asks of the trainee, and whether a run does it.
 import ./frame { Event, Frame }
 import ./layout { Route, Section, Signal }
-import ./story { destination, listed, puts_back, signal_put_back }
 import ./trains { Train }
-import ./waits { is_held_at, signal_holding }
+import ./waits { is_held_at, puts_back, signal_holding, signal_put_back }
+import ./words { destination, is_or_are, listed }
 
 pub type Goal =
   | all_home
@@ -148,7 +148,7 @@ fn judge_all_home(seen: [Frame], is_over: Bool) -> Verdict {
   remaining = seen[seen.size - 1].railway.trains().map(train => "{train.label}")
   if remaining.is_empty() { return :met }
   if not is_over { return :open }
-  :missed("{listed(remaining)} {if remaining.size == 1 { "is" } else { "are" }} still here.")
+  :missed("{listed(remaining)} {is_or_are(remaining)} still here.")
 }
 
 fn judge_never_held(seen: [Frame], is_over: Bool, train: Train) -> Verdict {

@@ -2,8 +2,8 @@
 import ./frame { Frame }
 import ./interlocking { Interlocking }
 import ./layout { Route, Section, Signal, Switch }
-import ./story { describe, holder_name, listed, time_left }
 import ./waits { Obstacle, obstacles }
+import ./words { is_or_are, section_names, time_left }
 
 // `lead` is the signal to look at next, when the trouble comes from there.
 pub data Reason {
@@ -41,6 +41,22 @@ pub fn reasons(now: Frame, route: Route) -> List<Reason> {
   found.sorted_by(reason => reason.is_free_switch)
 }
 
+pub fn describe(now: Frame, obstacle: Obstacle) -> Text {
+  match obstacle {
+    :occupied(section) =>
+      "{section.label} is occupied by {now.railway.train_on(section)?.label else "a train"}"
+    :failed(section) => "{section.label} has a failed detector"
+    :locked(section, route) => "{section.label} is locked for {holder_name(now, route)}"
+    :wrong_lie(switch, needed) => "Switch {switch.number} has to move to {needed.name}"
+  }
+}
+
+// The route that a section is locked for, as the end of a sentence.
+pub fn holder_name(now: Frame, route: Route) -> Text {
+  is_cancelled = now.railway.interlocking.stage(route) is :cancelled(_)
+  "{route.label()}{if is_cancelled { ", which is cancelled" } else { "" }}"
+}
+
 fn occupation(now: Frame, section: Section) -> Reason {
   obstacle = Obstacle.occupied(section)
   lead = if now.railway.train_standing_on(section) is none { none } else { section.signal() }
@@ -57,7 +73,7 @@ fn locking(now: Frame, sections: [Section], other: Route) -> Reason {
   awaits_train = now.railway.interlocking.stage(other) is :locked | :cleared
   Reason {
     obstacle: :locked(sections[0], other),
-    text: "{labels(sections)} {is_or_are(sections)} locked for {holder_name(now, other)}",
+    text: "{section_names(sections)} {is_or_are(sections)} locked for {holder_name(now, other)}",
     detail: lock_detail(now, other, sections),
     lead: if awaits_train { other.signal } else { none },
   }
@@ -107,8 +123,8 @@ fn repairs_needed(interlocking: Interlocking, route: Route, sections: [Section])
     repairs = failed[..count]
     stuck = sections.filter(section => failed_as_far_as(interlocking, route, section) == repairs)
     if stuck.is_empty() { continue }
-    text.add(" A Cancel can't free {labels(stuck, last: "or")}")
-    text.add(" until {labels(repairs)} {is_or_are(repairs)} repaired.")
+    text.add(" A Cancel can't free {section_names(stuck, last: "or")}")
+    text.add(" until {section_names(repairs)} {is_or_are(repairs)} repaired.")
   }
 
   text
@@ -130,15 +146,7 @@ fn failed_as_far_as(interlocking: Interlocking, route: Route, section: Section) 
 }
 
 fn failed_detectors(sections: [Section]) -> Text {
-  "failed {if sections.size == 1 { "detector" } else { "detectors" }} in {labels(sections)}"
-}
-
-fn labels(sections: [Section], last: Str = "and") -> Text {
-  listed(sections.map(section => "{section.label}"), last: last)
-}
-
-fn is_or_are(sections: [Section]) -> Str {
-  if sections.size == 1 { "is" } else { "are" }
+  "failed {if sections.size == 1 { "detector" } else { "detectors" }} in {section_names(sections)}"
 }
 
 fn switch_detail(now: Frame, switch: Switch) -> Text {

@@ -3,8 +3,7 @@ import ./goals { Verdict }
 import ./helpers { solution }
 import ./layout { Lie, Signal, Switch }
 import ./plan { Fault, Order }
-import ./story { signal_put_back }
-import ./waits { signal_holding }
+import ./waits { signal_holding, signal_put_back }
 
 type Edit =
   | remove(line: Size)

@@ -1,10 +1,11 @@
 // What happened at a step, in words.
 import ./frame { Event, Frame }
 import ./interlocking { Interlocking }
-import ./layout { Lie, Route, Section, Signal, Switch }
-import ./reasons { immobility }
+import ./layout { Lie, Route, Section, Switch }
+import ./reasons { describe, immobility }
 import ./trains { Place, Train, behind }
-import ./waits { Obstacle, aspect, blockages, signal_holding }
+import ./waits { aspect, blockages, signal_holding, signal_put_back }
+import ./words { destination, listed, section_names, time_left }
 
 pub table Kind | label: Str {
   start        | "Start"
@@ -46,12 +47,12 @@ pub fn tell(frames: [Frame], step: Int) -> Text {
     :read(:cancel(route)) => tell_cancel(was, now, route)
     :read(:switch(switch, lie)) => tell_switch_line(was, switch, lie)
     :check_passed(route) =>
-      "{route.label()} passes its check: {section_names(route)} are empty and unlocked."
+      "{route.label()} passes its check: {section_names(route.sections)} are empty and unlocked."
     :check_failed(route) => "{route.label()} has to wait: {refusal(now, route)}."
     :switch_moved(route, switch, lie) =>
       "Switch {switch.number} moves to {lie.name} for {route.label()}."
     :locked(route) =>
-      "{section_names(route)} are locked for {route.label()}, with {switch_names(route)}."
+      "{section_names(route.sections)} are locked for {route.label()}, with {switch_names(route)}."
     :cleared(route) => tell_clearing(now, route)
     :released(route, section) => tell_release(was, route, section)
     :advanced(train, from) => "{train.label} {journey(train, from, now.railway.place(train))}."
@@ -120,10 +121,6 @@ fn tell_time(was: Interlocking, now: Interlocking) -> Text {
   "Time passes: {listed(counts)}."
 }
 
-pub fn time_left(interlocking: Interlocking, route: Route) -> Text {
-  "{Int(interlocking.steps_left(route)).with_noun("step", "steps")} left"
-}
-
 fn refusal(now: Frame, route: Route) -> Text {
   proved require now.event == :check_failed(route)
   claim never panics
@@ -133,22 +130,6 @@ fn refusal(now: Frame, route: Route) -> Text {
   reasons = blockages(interlocking, route)
   first = describe(now, reasons[0])
   if reasons.size == 1 { first } else { "{first}, and {reasons.size - 1} more" }
-}
-
-pub fn describe(now: Frame, obstacle: Obstacle) -> Text {
-  match obstacle {
-    :occupied(section) =>
-      "{section.label} is occupied by {now.railway.train_on(section)?.label else "a train"}"
-    :failed(section) => "{section.label} has a failed detector"
-    :locked(section, route) => "{section.label} is locked for {holder_name(now, route)}"
-    :wrong_lie(switch, needed) => "Switch {switch.number} has to move to {needed.name}"
-  }
-}
-
-// The route that a section is locked for, as the end of a sentence.
-pub fn holder_name(now: Frame, route: Route) -> Text {
-  is_cancelled = now.railway.interlocking.stage(route) is :cancelled(_)
-  "{route.label()}{if is_cancelled { ", which is cancelled" } else { "" }}"
 }
 
 fn tell_clearing(now: Frame, route: Route) -> Text {
@@ -191,49 +172,7 @@ fn tell_failure(was: Frame, now: Frame, section: Section) -> Text {
   "{failure} {signal.label} goes back to red, and its route stays locked."
 }
 
-// The signal that went back to red between two steps with no train passing it.
-pub fn signal_put_back(was: Frame, now: Frame) -> Signal? {
-  claim (result is not none) == puts_back(was, now)
-  claim if result is some(signal) {
-    any route: Route {
-      route.signal == signal
-        and was.railway.interlocking.stage(route) == :cleared
-        and now.railway.interlocking.stage(route) == :locked
-    }
-  }
-
-  route = try Route.all.first_where(
-    route => was.railway.interlocking.stage(route) == :cleared
-      and now.railway.interlocking.stage(route) == :locked
-  )
-  route.signal
-}
-
-pub spec fn puts_back(was: Frame, now: Frame) -> Bool {
-  any route: Route {
-    was.railway.interlocking.stage(route) == :cleared
-      and now.railway.interlocking.stage(route) == :locked
-  }
-}
-
-// Where a train goes when it leaves by this section.
-pub table destination(exit: Section) -> Str {
-  :dm  => "Kalyan"
-  :dh  => "Panvel"
-  else => "CSMT"
-}
-
-pub fn section_names(route: Route) -> Text {
-  listed(route.sections.map(section => "{section.label}"))
-}
-
 fn switch_names(route: Route) -> Text {
   numbers = route.switches().map(switch => "{switch.number}")
   "{if numbers.size == 1 { "switch" } else { "switches" }} {listed(numbers)}"
-}
-
-// Joins words as in "a, b and c".
-pub fn listed(words: [Text], last: Str = "and") -> Text {
-  if words.size < 2 { return words.join("") }
-  "{words[..words.size - 1].join(", ")} {last} {words[words.size - 1]}"
 }

@@ -221,6 +221,31 @@ pub spec fn is_held_at(now: Frame, train: Train, signal: Signal) -> Bool {
     })
 }
 
+// The signal that went back to red between two steps with no train passing it.
+pub fn signal_put_back(was: Frame, now: Frame) -> Signal? {
+  claim (result is not none) == puts_back(was, now)
+  claim if result is some(signal) {
+    any route: Route {
+      route.signal == signal
+        and was.railway.interlocking.stage(route) == :cleared
+        and now.railway.interlocking.stage(route) == :locked
+    }
+  }
+
+  route = try Route.all.first_where(
+    route => was.railway.interlocking.stage(route) == :cleared
+      and now.railway.interlocking.stage(route) == :locked
+  )
+  route.signal
+}
+
+pub spec fn puts_back(was: Frame, now: Frame) -> Bool {
+  any route: Route {
+    was.railway.interlocking.stage(route) == :cleared
+      and now.railway.interlocking.stage(route) == :locked
+  }
+}
+
 // The signal's other requests, which come after the route that its status is about.
 pub fn queued(now: Frame, signal: Signal) -> List<Route> {
   // Each of the signal's requests is shown once, as the one that it's serving or as one of these.

@@ -2,8 +2,7 @@
 import icons { Icon }
 import ../rules/layout { Lie, Section, Switch }
 import ../rules/progress { step_of_fault }
-import ../rules/reasons { immobility, lock_detail }
-import ../rules/story { holder_name }
+import ../rules/reasons { holder_name, immobility, lock_detail }
 import ../session
 import ./forecast { Forecast }
 

@@ -1,10 +1,10 @@
 // A lane for each train, which shows when it's held and when it runs, over the whole run.
 import ../rules/goals { exit_taken }
 import ../rules/layout { Route, Section }
-import ../rules/story { destination }
 import ../rules/timeline { Span, activity, spans, steps_held }
 import ../rules/trains { Train }
 import ../rules/waits { signal_holding }
+import ../rules/words { destination }
 import ../session
 
 pub view Lanes() {

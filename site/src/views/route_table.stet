@@ -3,7 +3,7 @@ import fields
 import extra/data_table
 import widgets/dialog
 import ../rules/layout { Lie, Route }
-import ../rules/story { listed }
+import ../rules/words { section_names }
 import ../session
 
 data Row { route: Text, sections: Text, normal: Text, reverse: Text, state: Text }
@@ -49,11 +49,7 @@ fn state_of(route: Route) -> Text {
     :free => "–"
     :locked => "Locked"
     :cleared => "Signal clear"
-    :in_use(released) => "In use, holding {still_held(route, released)}"
-    :cancelled(released) => "Cancelled, holding {still_held(route, released)}"
+    :in_use(released) => "In use, holding {section_names(route.sections[released..])}"
+    :cancelled(released) => "Cancelled, holding {section_names(route.sections[released..])}"
   }
-}
-
-fn still_held(route: Route, released: u8) -> Text {
-  listed(route.sections[released..].map(section => "{section.label}"))
 }

@@ -3,8 +3,8 @@ import icons { Icon }
 import ../rules/layout { Route, Signal }
 import ../rules/progress { step_of_next }
 import ../rules/reasons { Reason, lock_detail, reasons }
-import ../rules/story { listed }
 import ../rules/waits { Phase, aspect, queued, signal_holding, status }
+import ../rules/words { listed }
 import ../selection
 import ../session
 import ./forecast { Forecast }

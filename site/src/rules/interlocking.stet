@@ -198,21 +198,27 @@ pub fn Interlocking.is_available(self, section: Section) -> Bool {
   not @reads_occupied(section) and Route.all.all(route => not @holds(route, section))
 }
 
+// Whether none of the route's sections has a train, a failed detector or a lock.
+pub fn Interlocking.is_track_available(self, route: Route) -> Bool {
+  route.sections.all(section => @is_available(section))
+}
+
+// Whether the route is locked, isn't cancelled, and has yet to be entered.
+pub fn Interlocking.awaits_train(self, route: Route) -> Bool { @stage(route) is :locked | :cleared }
+
 pub fn Interlocking.is_set(self, route: Route) -> Bool {
   Switch.all.all(switch => not route.uses(switch.section) or route.needs(switch) == @lie(switch))
 }
 
 pub fn Interlocking.can_lock(self, route: Route) -> Bool {
-  @stage(route) == :free
-    and @is_set(route)
-    and route.sections.all(section => @is_available(section))
+  @stage(route) == :free and @is_set(route) and @is_track_available(route)
 }
 
 pub fn Interlocking.can_clear(self, route: Route) -> Bool {
   @stage(route) == :locked and not route.sections.any(section => @reads_occupied(section))
 }
 
-pub fn Interlocking.can_cancel(self, route: Route) -> Bool { @stage(route) is :locked | :cleared }
+pub fn Interlocking.can_cancel(self, route: Route) -> Bool { @awaits_train(route) }
 
 // Whether there may be a driver at this signal, or at one that's clear as far as this one.
 fn Interlocking.is_approached(self, signal: Signal) -> Bool {

@@ -70,12 +70,11 @@ fn occupation(now: Frame, section: Section) -> Reason {
 }
 
 fn locking(now: Frame, sections: [Section], other: Route) -> Reason {
-  awaits_train = now.railway.interlocking.stage(other) is :locked | :cleared
   Reason {
     obstacle: :locked(sections[0], other),
     text: "{section_names(sections)} {is_or_are(sections)} locked for {holder_name(now, other)}",
     detail: lock_detail(now, other, sections),
-    lead: if awaits_train { other.signal } else { none },
+    lead: if now.railway.interlocking.awaits_train(other) { other.signal } else { none },
   }
 }
 
@@ -84,7 +83,7 @@ pub fn lock_detail(now: Frame, route: Route, sections: [Section]) -> Text {
   require not sections.is_empty()
 
   interlocking = now.railway.interlocking
-  if interlocking.stage(route) is :locked | :cleared {
+  if interlocking.awaits_train(route) {
     return awaited_train(now, route.signal) + repairs_needed(interlocking, route, sections)
   }
 

@@ -228,7 +228,7 @@ fn setting_event(now: Frame, request: Request) -> Event? {
   claim if result is some(event) { follows_its_check(now, event) }
 
   (interlocking, route) = (now.railway.interlocking, request.route)
-  if not route.sections.all(section => interlocking.is_available(section)) {
+  if not interlocking.is_track_available(route) {
     return if request.check == :failed { none } else { :check_failed(route) }
   }
 

@@ -104,11 +104,12 @@ fn tell_cancelling(was: Interlocking, now: Interlocking, route: Route) -> Text {
 
 fn tell_switch_line(was: Frame, switch: Switch, lie: Lie) -> Text {
   change = "switch {switch.number} to {lie.name}"
+  if was.moves_by_hand(switch, lie) { return "The controller moves {change}." }
   if was.railway.interlocking.lie(switch) == lie {
     return "Moving {change} has no effect, since it already lies {lie.name}."
   }
 
-  cause = immobility(was, switch) else return "The controller moves {change}."
+  cause = immobility(was, switch) else panic("a free switch stayed where it was")
   "Moving {change} has no effect, since it can't move while {cause}."
 }
 
@@ -126,7 +127,7 @@ fn refusal(now: Frame, route: Route) -> Text {
   claim never panics
 
   interlocking = now.railway.interlocking
-  if interlocking.stage(route) is :locked | :cleared { return "it's still locked from last time" }
+  if interlocking.awaits_train(route) { return "it's still locked from last time" }
   reasons = blockages(interlocking, route)
   first = describe(now, reasons[0])
   if reasons.size == 1 { first } else { "{first}, and {reasons.size - 1} more" }

@@ -170,8 +170,7 @@ pub fn status(now: Frame, signal: Signal) -> Status {
 
   request = now.first_request(signal) else return :unrequested
   route = request.route
-  is_checked =
-    request.check == :passed and route.sections.all(section => interlocking.is_available(section))
+  is_checked = request.check == :passed and interlocking.is_track_available(route)
   :waiting(
     route,
     if not is_checked { :check } else if interlocking.is_set(route) { :lock } else { :set },
@@ -255,8 +254,7 @@ pub fn queued(now: Frame, signal: Signal) -> List<Route> {
   }
 
   requested = now.requests.map(request => request.route).filter(route => route.signal == signal)
-  is_serving =
-    signal.routes().any(route => now.railway.interlocking.stage(route) is :locked | :cleared)
+  is_serving = signal.routes().any(route => now.railway.interlocking.awaits_train(route))
   proof lists_the_queue(now.requests, signal)
   if is_serving or requested.is_empty() { requested } else { requested[1..] }
 }

@@ -82,28 +82,42 @@ fn locking(now: Frame, sections: [Section], other: Route) -> Reason {
 pub fn lock_detail(now: Frame, route: Route, sections: [Section]) -> Text {
   require not sections.is_empty()
 
-  interlocking = now.railway.interlocking
+  (interlocking, last) = (now.railway.interlocking, sections[sections.size - 1])
   if interlocking.awaits_train(route) {
-    return awaited_train(now, route.signal) + repairs_needed(interlocking, route, sections)
+    awaiting_detail(now, route, sections)
+  } else if interlocking.stage(route) is :cancelled(_) {
+    cancelled_detail(interlocking, route, last)
+  } else {
+    in_use_detail(interlocking, route, last)
   }
+}
 
-  section = sections[sections.size - 1]
+fn awaiting_detail(now: Frame, route: Route, sections: [Section]) -> Text {
+  var sentences: List<Text> = [awaited_train(now, route.signal)]
+  sentences.append(repairs_needed(now.railway.interlocking, route, sections))
+  sentences.join(" ")
+}
+
+fn cancelled_detail(interlocking: Interlocking, route: Route, section: Section) -> Text {
+  unlocks = how_it_unlocks(failed_as_far_as(interlocking, route, section))
+  if interlocking.steps_left(route) == 0 { return "That route {unlocks}." }
+  "That route keeps every lock, with {time_left(interlocking, route)}. Then it {unlocks}."
+}
+
+fn in_use_detail(interlocking: Interlocking, route: Route, section: Section) -> Text {
   failed = failed_as_far_as(interlocking, route, section)
-  stop = if failed.is_empty() { "" } else { ", and can't get past the {failed_detectors(failed)}" }
-
-  if interlocking.steps_left(route) > 0 {
-    return "That route keeps every lock, with {time_left(interlocking, route)}. Then it unlocks in order{stop}."
+  if not failed.is_empty() {
+    "That route {how_it_unlocks(failed)}."
+  } else if interlocking.releasable(route) == section {
+    "The train has gone by, so it's about to unlock."
+  } else {
+    "That route unlocks a section at a time, as its train leaves each one."
   }
+}
 
-  if not failed.is_empty() or interlocking.stage(route) is :cancelled(_) {
-    return "That route unlocks in order{stop}."
-  }
-
-  if interlocking.releasable(route) == section {
-    return "The train has gone by, so it's about to unlock."
-  }
-
-  "That route unlocks a section at a time, as its train leaves each one."
+fn how_it_unlocks(failed: [Section]) -> Text {
+  if failed.is_empty() { return "unlocks in order" }
+  "unlocks in order, and can't get past the {failed_detectors(failed)}"
 }
 
 fn awaited_train(now: Frame, signal: Signal) -> Text {
@@ -113,20 +127,22 @@ fn awaited_train(now: Frame, signal: Signal) -> Text {
 }
 
 // Any failed detector on the route keeps its train out, but a Cancel unlocks as far as the first.
-fn repairs_needed(interlocking: Interlocking, route: Route, sections: [Section]) -> Text {
+fn repairs_needed(interlocking: Interlocking, route: Route, sections: [Section]) -> List<Text> {
   failed = failed_as_far_as(interlocking, route, route.end())
-  if failed.is_empty() { return "" }
+  if failed.is_empty() { return [] }
 
-  var text = " The {failed_detectors(failed)} {is_or_are(failed)} keeping {route.signal.label} red."
+  var sentences: List<Text> = [
+    "The {failed_detectors(failed)} {is_or_are(failed)} keeping {route.signal.label} red.",
+  ]
   for count in 1..=failed.size {
     repairs = failed[..count]
     stuck = sections.filter(section => failed_as_far_as(interlocking, route, section) == repairs)
     if stuck.is_empty() { continue }
-    text.add(" A Cancel can't free {section_names(stuck, last: "or")}")
-    text.add(" until {section_names(repairs)} {is_or_are(repairs)} repaired.")
+    repaired = "{section_names(repairs)} {is_or_are(repairs)} repaired"
+    sentences.push("A Cancel can't free {section_names(stuck, last: "or")} until {repaired}.")
   }
 
-  text
+  sentences
 }
 
 // The sections that the route still holds, up to and including this one, whose detectors have

@@ -1,6 +1,6 @@
 // What would become of a line that hasn't been added yet.
+import ../claims/history { is_safe_step, keeps_queue }
 import ./frame { Frame }
-import ./history { is_safe_step, keeps_queue }
 import ./layout { Signal }
 import ./plan { Order, Plan }
 import ./progress { line_state, step_reading }

@@ -1,5 +1,5 @@
 // The junction at one step of a run, and the event that brought it there.
-import ./history {
+import ../claims/history {
   is_passing_signal, is_true_to_event, keeps_queue, keeps_time, leaves_other_queues, locked_for,
   takes_from_front, waiting_for,
 }

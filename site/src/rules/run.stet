@@ -1,17 +1,17 @@
 // Works through a plan, one event to a step. This file only chooses what happens next. It's the
 // railway that decides whether that's safe.
-import ./frame { Event, Frame, Request }
-import ./history {
+import ../claims/history {
   accounts_for_movements, are_requests_settled, are_routes_settled, are_trains_settled,
   goes_on_serving, has_cancel, has_settled, is_passing_signal, is_safe_step, is_stuck, keeps_queue,
   reads_in_order, serves_in_order,
 }
+import ../claims/work_left { can_go_on, every_step_gets_on, is_needed, next_request, work_left }
+import ./frame { Event, Frame, Request }
 import ./interlocking { Interlocking }
 import ./layout { Route, Signal, Switch }
 import ./plan { Plan }
 import ./railway { Railway }
 import ./trains { Train }
-import ./work_left { can_go_on, every_step_gets_on, is_needed, next_request, work_left }
 
 // Every step from the start until nothing more can happen.
 pub fn run(railway: Railway, plan: Plan) -> List<Frame> {

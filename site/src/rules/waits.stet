@@ -1,6 +1,6 @@
 // Why a signal is red.
+import ../claims/history { lists_the_queue, waiting_for }
 import ./frame { Frame }
-import ./history { lists_the_queue, waiting_for }
 import ./interlocking { Interlocking }
 import ./layout { Lie, Route, Section, Signal, Switch }
 import ./trains { Train }

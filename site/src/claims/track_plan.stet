@@ -1,8 +1,8 @@
 // How the rails join up, written from the plan of the junction and not from the route table. Only
 // claims use it, so a slip in the table, or in the functions that read it, can't change it too.
-import ./layout { Lie, Route, Section, Signal, Switch }
-import ./railway { Railway }
-import ./trains { Train }
+import ../rules/layout { Lie, Route, Section, Signal, Switch }
+import ../rules/railway { Railway }
+import ../rules/trains { Train }
 
 // Where the rails take a train that runs from one section over the next, if any switch there lies
 // this way. It's none if the train would come off them.

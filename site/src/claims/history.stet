@@ -1,10 +1,10 @@
 // What has to hold over a whole run. Only claims use this file.
-import ./frame { Event, Frame, Request }
-import ./interlocking { Interlocking, is_approach_occupied }
-import ./layout { Route, Section, Signal, Switch }
-import ./plan { Line, Order }
-import ./railway { is_safe_change }
-import ./trains { Place, Train }
+import ../rules/frame { Event, Frame, Request }
+import ../rules/interlocking { Interlocking, is_approach_occupied }
+import ../rules/layout { Route, Section, Signal, Switch }
+import ../rules/plan { Line, Order }
+import ../rules/railway { is_safe_change }
+import ../rules/trains { Place, Train }
 
 pub spec fn is_safe_step(was: Frame, now: Frame) -> Bool {
   is_safe_change(was.railway, now.railway) and is_true_to_event(was, now) and keeps_time(was, now)

@@ -1,9 +1,9 @@
 // What a switch line never does, whatever the list and the faults. These are only claims.
-import ./frame { Frame }
+import ../rules/frame { Frame }
+import ../rules/layout { Lie, Route, Section, Signal, Switch }
+import ../rules/trains { Train }
+import ../rules/waits { aspect }
 import ./history { is_safe_step }
-import ./layout { Lie, Route, Section, Signal, Switch }
-import ./trains { Train }
-import ./waits { aspect }
 
 // A switch line changes nothing on the railway but its own switch, though its step is counted.
 pub proof fn changes_only_its_switch(was: Frame, now: Frame, switch: Switch, lie: Lie) {

@@ -1,12 +1,12 @@
 // What a cancellation never does, whatever the list and the faults. These are only claims.
-import ./frame { Frame }
+import ../rules/frame { Frame }
+import ../rules/interlocking { is_approach_occupied }
+import ../rules/layout { Route, Section }
+import ../rules/plan { Plan }
+import ../rules/railway { Railway }
+import ../rules/run { run }
+import ../rules/trains { Train }
 import ./history { is_cancelling, is_safe_step }
-import ./interlocking { is_approach_occupied }
-import ./layout { Route, Section }
-import ./plan { Plan }
-import ./railway { Railway }
-import ./run { run }
-import ./trains { Train }
 
 // A route that's cancelled with its approach occupied keeps every lock for 8 full steps.
 pub proof fn keeps_locks_for_eight_steps(railway: Railway, plan: Plan, route: Route, step: Int) {

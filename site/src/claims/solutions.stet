@@ -1,13 +1,13 @@
 // What a trainee is never praised for, whatever the list and the faults. These speak of where the
 // trains go, and don't use the goals' own definitions.
-import ./drills { Drill, goals_of, start }
-import ./frame { Frame }
-import ./goals { Goal, is_leaving, is_put_back_since_locked, leaves_by }
+import ../rules/drills { Drill, goals_of, start }
+import ../rules/frame { Frame }
+import ../rules/goals { Goal, is_leaving, is_put_back_since_locked, leaves_by }
+import ../rules/layout { Route, Section }
+import ../rules/plan { Plan }
+import ../rules/run { run }
+import ../rules/trains { Train }
 import ./history { is_cancelling, is_safe_step }
-import ./layout { Route, Section }
-import ./plan { Plan }
-import ./run { run }
-import ./trains { Train }
 
 // No drill is solved with a train left behind, or sent down the wrong line.
 pub proof fn solutions_get_trains_home(drill: Drill, plan: Plan, train: Train) {

@@ -1,9 +1,9 @@
-import ./drills { given_plan }
-import ./goals { Verdict }
-import ./helpers { solution }
-import ./layout { Lie, Signal, Switch }
-import ./plan { Fault, Order }
-import ./waits { signal_holding, signal_put_back }
+import ../rules/drills { given_plan }
+import ../rules/goals { Verdict }
+import ../rules/helpers { solution }
+import ../rules/layout { Lie, Signal, Switch }
+import ../rules/plan { Fault, Order }
+import ../rules/waits { signal_holding, signal_put_back }
 
 type Edit =
   | remove(line: Size)

@@ -1,11 +1,11 @@
 // Why every run comes to an end. These count the work that's left, from the slowest kind to the
 // quickest. Each step does some of one kind, and adds none to a slower one.
-import ./frame { Event, Frame, Request }
+import ../rules/frame { Event, Frame, Request }
+import ../rules/interlocking { Interlocking }
+import ../rules/layout { Route, Section, Switch }
+import ../rules/railway { Railway }
+import ../rules/trains { Place, Train }
 import ./history { is_stuck }
-import ./interlocking { Interlocking }
-import ./layout { Route, Section, Switch }
-import ./railway { Railway }
-import ./trains { Place, Train }
 
 pub spec fn work_left(now: Frame) -> (Int, Int, Int, Int, Int, Int, Int) {
   opaque

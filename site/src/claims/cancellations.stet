@@ -6,7 +6,7 @@ import ../rules/plan { Plan }
 import ../rules/railway { Railway }
 import ../rules/run { run }
 import ../rules/trains { Train }
-import ./history { is_cancelling, is_safe_step }
+import ./steps { is_cancelling, is_safe_step }
 
 // A route that's cancelled with its approach occupied keeps every lock for 8 full steps.
 pub proof fn keeps_locks_for_eight_steps(railway: Railway, plan: Plan, route: Route, step: Int) {

@@ -7,7 +7,7 @@ import ../rules/layout { Route, Section }
 import ../rules/plan { Plan }
 import ../rules/run { run }
 import ../rules/trains { Train }
-import ./history { is_cancelling, is_safe_step }
+import ./steps { is_cancelling, is_safe_step }
 
 // No drill is solved with a train left behind, or sent down the wrong line.
 pub proof fn solutions_get_trains_home(drill: Drill, plan: Plan, train: Train) {

@@ -3,7 +3,7 @@ import ../rules/frame { Frame }
 import ../rules/layout { Lie, Route, Section, Signal, Switch }
 import ../rules/trains { Train }
 import ../rules/waits { aspect }
-import ./history { is_safe_step }
+import ./steps { is_safe_step }
 
 // A switch line changes nothing on the railway but its own switch, though its step is counted.
 pub proof fn changes_only_its_switch(was: Frame, now: Frame, switch: Switch, lie: Lie) {

@@ -5,7 +5,7 @@ import ../rules/interlocking { Interlocking }
 import ../rules/layout { Route, Section, Switch }
 import ../rules/railway { Railway }
 import ../rules/trains { Place, Train }
-import ./history { is_stuck }
+import ./settled { is_stuck }
 
 pub spec fn work_left(now: Frame) -> (Int, Int, Int, Int, Int, Int, Int) {
   opaque

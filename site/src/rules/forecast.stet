@@ -1,5 +1,6 @@
 // What would become of a line that hasn't been added yet.
-import ../claims/history { is_safe_step, keeps_queue }
+import ../claims/queues { keeps_queue }
+import ../claims/steps { is_safe_step }
 import ./frame { Frame }
 import ./layout { Signal }
 import ./plan { Order, Plan }

@@ -1,8 +1,8 @@
 // The junction at one step of a run, and the event that brought it there.
-import ../claims/history {
-  is_passing_signal, is_true_to_event, keeps_queue, keeps_time, leaves_other_queues, locked_for,
-  takes_from_front, waiting_for,
+import ../claims/queues {
+  is_passing_signal, keeps_queue, leaves_other_queues, locked_for, takes_from_front, waiting_for,
 }
+import ../claims/steps { is_true_to_event, keeps_time }
 import ./layout { Lie, Route, Section, Signal, Switch }
 import ./plan { Order }
 import ./railway { Action, Railway, is_safe_change }

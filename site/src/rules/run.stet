@@ -1,10 +1,13 @@
 // Works through a plan, one event to a step. This file only chooses what happens next. It's the
 // railway that decides whether that's safe.
-import ../claims/history {
-  accounts_for_movements, are_requests_settled, are_routes_settled, are_trains_settled,
-  goes_on_serving, has_cancel, has_settled, is_passing_signal, is_safe_step, is_stuck, keeps_queue,
-  reads_in_order, serves_in_order,
+import ../claims/queues {
+  accounts_for_movements, goes_on_serving, has_cancel, is_passing_signal, keeps_queue,
+  serves_in_order,
 }
+import ../claims/settled {
+  are_requests_settled, are_routes_settled, are_trains_settled, has_settled, is_stuck,
+}
+import ../claims/steps { is_safe_step, reads_in_order }
 import ../claims/work_left { can_go_on, every_step_gets_on, is_needed, next_request, work_left }
 import ./frame { Event, Frame, Request }
 import ./interlocking { Interlocking }

@@ -1,5 +1,5 @@
 // Why a signal is red.
-import ../claims/history { lists_the_queue, waiting_for }
+import ../claims/queues { lists_the_queue, waiting_for }
 import ./frame { Frame }
 import ./interlocking { Interlocking }
 import ./layout { Lie, Route, Section, Signal, Switch }

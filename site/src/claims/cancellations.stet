@@ -6,7 +6,7 @@ import ../rules/plan { Plan }
 import ../rules/railway { Railway }
 import ../rules/run { run }
 import ../rules/trains { Train }
-import ./steps { is_cancelling, is_safe_step }
+import ./steps { are_all_steps_safe, is_cancelling, is_safe_step }
 
 // A route that's cancelled with its approach occupied keeps every lock for 8 full steps.
 pub proof fn keeps_locks_for_eight_steps(railway: Railway, plan: Plan, route: Route, step: Int) {
@@ -111,7 +111,7 @@ proof fn waits_for_its_train(was: Frame, now: Frame, train: Train, route: Route)
 proof fn counts_down(frames: [Frame], route: Route, from: Int, to: Int) {
   require 0 < from <= to <= from + 8 and to < frames.size
   require starts_timing(frames[from - 1], frames[from], route)
-  require every at in 1..frames.size { is_safe_step(frames[at - 1], frames[at]) }
+  require are_all_steps_safe(frames)
   claim frames[to].railway.interlocking.steps_left(route) == from + 8 - to
   claim every step in from..=to {
     frames[step].railway.interlocking.stage(route) == :cancelled(0)
@@ -125,7 +125,7 @@ proof fn counts_down(frames: [Frame], route: Route, from: Int, to: Int) {
 
 proof fn stays_protected(frames: [Frame], train: Train, route: Route, from: Int, to: Int) {
   require waits_at(frames, train, route, from, to) and to <= from + 9
-  require every at in 1..frames.size { is_safe_step(frames[at - 1], frames[at]) }
+  require are_all_steps_safe(frames)
   claim match frames[to].railway.interlocking.stage(route) {
     :locked | :cleared => true
     :cancelled(0) => frames[to].railway.interlocking.steps_left(route) >= from + 9 - to

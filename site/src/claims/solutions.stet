@@ -6,8 +6,8 @@ import ../rules/goals { Goal, is_leaving, is_put_back_since_locked, leaves_by }
 import ../rules/layout { Route, Section }
 import ../rules/plan { Plan }
 import ../rules/run { run }
-import ../rules/trains { Train }
-import ./steps { is_cancelling, is_safe_step }
+import ../rules/trains { Place, Train }
+import ./steps { are_all_steps_safe, is_cancelling }
 
 // No drill is solved with a train left behind, or sent down the wrong line.
 pub proof fn solutions_get_trains_home(drill: Drill, plan: Plan, train: Train) {
@@ -34,6 +34,29 @@ pub proof fn solutions_get_trains_home(drill: Drill, plan: Plan, train: Train) {
   }
 }
 
+// The diamond is never solved by a run in which the Panvel local crosses first.
+pub proof fn solutions_send_the_fast_first(frames: [Frame]) {
+  require frames.size > 0
+
+  claim if Drill.diamond.is_solved_by(frames) {
+    every step in 0..frames.size {
+      if is_crossing_to_harbour(frames[step].railway.place(:panvel_local)) {
+        any earlier in 0..step { frames[earlier].railway.place(:csmt_fast).covers(:xt) }
+      }
+    }
+  }
+
+  if Drill.diamond.is_solved_by(frames) {
+    prove Goal.first_over_diamond(:csmt_fast, :s2).is_met(frames, true)
+    prove every frame in frames {
+      if frame.railway.place(:panvel_local) is :running(route, _)
+          and is_crossing_to_harbour(frame.railway.place(:panvel_local)) {
+        route.signal != :s2 and frame.railway.interlocking.holds(route, :xt)
+      }
+    }
+  }
+}
+
 // Dead detector isn't solved by a run that lets a train into platform 3.
 pub proof fn solutions_avoid_the_dead_detector(plan: Plan, train: Train) {
   claim if run(start(:dead_detector), plan) returns frames {
@@ -52,20 +75,8 @@ pub proof fn solutions_avoid_the_dead_detector(plan: Plan, train: Train) {
   }
 }
 
-// Back to red isn't solved unless a detector has failed in a route whose signal was clear.
-pub proof fn solutions_fail_a_clear_route(plan: Plan) {
-  claim if run(start(:put_back), plan) returns frames {
-    if Drill.put_back.is_solved_by(frames) {
-      any step in 1..frames.size {
-        frames[step].event is :detector(section, true) and any route: Route {
-          route.uses(section) and frames[step - 1].railway.interlocking.stage(route) == :cleared
-        }
-      }
-    }
-  }
-}
-
-// Nor unless that was ahead of the Kalyan fast, and was repaired before it passed the signal.
+// Back to red isn't solved unless a detector failed in a clear route ahead of the Kalyan fast, and
+// was repaired before the train passed that route's signal.
 pub proof fn solutions_repair_ahead_of_the_train(plan: Plan) {
   claim if run(start(:put_back), plan) returns frames {
     if Drill.put_back.is_solved_by(frames) {
@@ -119,6 +130,10 @@ pub proof fn solutions_cancel_and_divert(plan: Plan) {
   }
 }
 
+spec fn is_crossing_to_harbour(place: Place) -> Bool {
+  place.covers(:xt) and place is :running(route, _) and route.uses(:dh)
+}
+
 spec fn is_cancelled_by(frames: [Frame], route: Route, step: Int) -> Bool {
   step < frames.size
     and any at in 1..=step { is_cancelling(frames[at - 1], frames[at].event, route) }
@@ -126,7 +141,7 @@ spec fn is_cancelled_by(frames: [Frame], route: Route, step: Int) -> Bool {
 
 proof fn takes_a_cancel(frames: [Frame], route: Route, step: Int) {
   require 0 <= step < frames.size and frames[0].railway.interlocking.stage(route) == :free
-  require every at in 1..frames.size { is_safe_step(frames[at - 1], frames[at]) }
+  require are_all_steps_safe(frames)
   claim if frames[step].railway.interlocking.stage(route) is :cancelled(_) {
     is_cancelled_by(frames, route, step)
   }
@@ -147,7 +162,7 @@ spec fn is_put_back_and_repaired(frames: [Frame], route: Route, step: Int) -> Bo
 
 proof fn clears_only_once_repaired(frames: [Frame], route: Route, step: Int) {
   require 0 < step < frames.size and frames[step - 1].railway.interlocking.stage(route) == :cleared
-  require every at in 1..frames.size { is_safe_step(frames[at - 1], frames[at]) }
+  require are_all_steps_safe(frames)
   claim if is_put_back_since_locked(frames, route, step) {
     is_put_back_and_repaired(frames, route, step)
   }
@@ -165,7 +180,7 @@ proof fn clears_only_once_repaired(frames: [Frame], route: Route, step: Int) {
 
 proof fn stays_failed_until_repaired(frames: [Frame], section: Section, from: Int, to: Int) {
   require 0 <= from <= to < frames.size and frames[from].railway.interlocking.has_failed(section)
-  require every at in 1..frames.size { is_safe_step(frames[at - 1], frames[at]) }
+  require are_all_steps_safe(frames)
   claim frames[to].railway.interlocking.has_failed(section)
     or any repair in from + 1..=to { frames[repair].event == :detector(section, false) }
 
@@ -176,7 +191,7 @@ spec fn is_away(now: Frame, train: Train) -> Bool { now.railway.place(train) == 
 
 proof fn never_comes_back(frames: [Frame], train: Train, step: Int) {
   require 0 <= step < frames.size
-  require every at in 1..frames.size { is_safe_step(frames[at - 1], frames[at]) }
+  require are_all_steps_safe(frames)
   claim if not is_away(frames[step], train) {
     every earlier in 0..step { not is_away(frames[earlier], train) }
   }
@@ -186,7 +201,7 @@ proof fn never_comes_back(frames: [Frame], train: Train, step: Int) {
 
 proof fn goes_by_its_exit(frames: [Frame], train: Train, step: Int) {
   require 0 < step < frames.size and frames[0].event == :start
-  require every at in 1..frames.size { is_safe_step(frames[at - 1], frames[at]) }
+  require are_all_steps_safe(frames)
   require is_away(frames[step], train) and not is_away(frames[step - 1], train)
   claim frames[step - 1].railway.place(train) is :standing(exit) and leaves_by(frames, train, exit)
 
@@ -205,7 +220,7 @@ spec fn is_kept_out(now: Frame, section: Section) -> Bool {
 
 proof fn keeps_out(frames: [Frame], section: Section, step: Int) {
   require 0 <= step < frames.size and is_kept_out(frames[0], section)
-  require every at in 1..frames.size { is_safe_step(frames[at - 1], frames[at]) }
+  require are_all_steps_safe(frames)
   require every at in 1..frames.size { frames[at].railway.interlocking.has_failed(section) }
   claim is_kept_out(frames[step], section)
 

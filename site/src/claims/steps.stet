@@ -6,6 +6,10 @@ import ../rules/plan { Line }
 import ../rules/railway { is_safe_change }
 import ../rules/trains { Place, Train }
 
+pub spec fn are_all_steps_safe(frames: [Frame]) -> Bool {
+  every step in 1..frames.size { is_safe_step(frames[step - 1], frames[step]) }
+}
+
 pub spec fn is_safe_step(was: Frame, now: Frame) -> Bool {
   is_safe_change(was.railway, now.railway) and is_true_to_event(was, now) and keeps_time(was, now)
 }

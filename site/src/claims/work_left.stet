@@ -7,19 +7,32 @@ import ../rules/railway { Railway }
 import ../rules/trains { Place, Train }
 import ./settled { is_stuck }
 
-pub spec fn work_left(now: Frame) -> (Int, Int, Int, Int, Int, Int, Int) {
+// These compare field by field, from the first.
+pub spec data WorkLeft {
+  time: Int,
+  requests: Int,
+  movements: Int,
+  trains: Int,
+  routes: Int,
+  checks: Int,
+  switches: Int,
+}
+
+pub WorkLeft is Ordered
+
+pub spec fn work_left(now: Frame) -> WorkLeft {
   opaque
 
   interlocking = now.railway.interlocking
-  (
-    time_work(interlocking),
-    now.requests.size,
-    now.movements.size,
-    train_work(now.railway),
-    route_work(interlocking),
-    check_work(interlocking, now.requests),
-    switch_work(now),
-  )
+  WorkLeft {
+    time: time_work(interlocking),
+    requests: now.requests.size,
+    movements: now.movements.size,
+    trains: train_work(now.railway),
+    routes: route_work(interlocking),
+    checks: check_work(interlocking, now.requests),
+    switches: switch_work(now),
+  }
 }
 
 // Every step takes one off each time release, whatever else it does.

@@ -4,7 +4,6 @@ import ./goals { Goal }
 import ./layout { Signal }
 import ./plan { Fault, Plan }
 import ./railway { Railway }
-import ./trains { Place }
 
 // A drill opens at the step where its trouble shows, with the signal that's in question chosen.
 pub table Drill | title: Str           | opening_step: Size | signal: Signal {
@@ -122,30 +121,5 @@ pub fn Drill.is_solved_by(self, frames: [Frame]) -> Bool {
 
   claim result == (frames.size > 1 and every goal in goals_of(self) { goal.is_met(frames, true) })
 
-  // The diamond is never solved by a run in which the Panvel local crosses first.
-  claim if self == :diamond and result {
-    every step in 0..frames.size {
-      if is_crossing_to_harbour(frames[step].railway.place(:panvel_local)) {
-        any earlier in 0..step { frames[earlier].railway.place(:csmt_fast).covers(:xt) }
-      }
-    }
-  }
-
-  is_solved = goals_of(self).all(goal => goal.judge(frames, frames.size - 1) == :met)
-  prove if self == :diamond and is_solved {
-    Goal.first_over_diamond(:csmt_fast, :s2).is_met(frames, true)
-  }
-
-  prove every frame in frames {
-    if frame.railway.place(:panvel_local) is :running(route, _)
-        and is_crossing_to_harbour(frame.railway.place(:panvel_local)) {
-      route.signal != :s2 and frame.railway.interlocking.holds(route, :xt)
-    }
-  }
-
-  is_solved
-}
-
-spec fn is_crossing_to_harbour(place: Place) -> Bool {
-  place.covers(:xt) and place is :running(route, _) and route.uses(:dh)
+  goals_of(self).all(goal => goal.judge(frames, frames.size - 1) == :met)
 }

@@ -7,7 +7,7 @@ import ../claims/queues {
 import ../claims/settled {
   are_requests_settled, are_routes_settled, are_trains_settled, has_settled, is_stuck,
 }
-import ../claims/steps { is_safe_step, reads_in_order }
+import ../claims/steps { are_all_steps_safe, reads_in_order }
 import ../claims/work_left { can_go_on, every_step_gets_on, is_needed, next_request, work_left }
 import ./frame { Event, Frame, Request }
 import ./interlocking { Interlocking }
@@ -21,7 +21,7 @@ pub fn run(railway: Railway, plan: Plan) -> List<Frame> {
   claim never panics
   claim terminates
   claim result.size > 0 and result[0] == Frame(railway)
-  claim every step in 1..result.size { is_safe_step(result[step - 1], result[step]) }
+  claim are_all_steps_safe(result)
 
   // Each signal that a train passes uses up exactly one movement.
   claim every step in 0..result.size {
@@ -76,17 +76,18 @@ pub fn run(railway: Railway, plan: Plan) -> List<Frame> {
 
     invariant frames[frames.size - 1].faults_done <= plan.faults.size
 
+    // Each step reads a line or a fault, or else does some of the work that's left.
     spec left = work_left(frames[frames.size - 1])
 
     decreases (
       unread(frames[frames.size - 1], plan),
-      left.0,
-      left.1,
-      left.2,
-      left.3,
-      left.4,
-      left.5,
-      left.6,
+      left.time,
+      left.requests,
+      left.movements,
+      left.trains,
+      left.routes,
+      left.checks,
+      left.switches,
     )
 
     next = next_frame(frames[frames.size - 1], plan, frames.size) else return frames

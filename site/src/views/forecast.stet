@@ -17,6 +17,7 @@ pub view Forecast(order: Order) {
   }
 }
 
-// The note quotes the log, so that the two can't disagree. The log's sentence comes after "when", so
-// it loses its capital, which is safe since it begins with "Cancelling" or "Moving" and not a name.
+// The note quotes the log, so that the two can't disagree. The log's sentence comes after "when",
+// so it loses its capital, which is safe since it begins with "Cancelling" or "Moving" and not a
+// name.
 fn as_clause(sentence: Str) -> Text { sentence[..1].lower_ascii() + sentence[1..] }

@@ -1,4 +1,5 @@
-// What a drill asks of the trainee, and whether a run does it.
+// What a drill asks of the trainee, and whether a run does it. Each goal has a judge, which is
+// followed by the spec functions that its claims use.
 import ./frame { Event, Frame }
 import ./layout { Route, Section, Signal }
 import ./trains { Train }
@@ -51,22 +52,8 @@ pub fn Goal.judge(self, frames: [Frame], step: Size) -> Verdict {
     :all_home => judge_all_home(seen, is_over)
     :never_held(train) => judge_never_held(seen, is_over, train)
     :first_over_diamond(train, signal) => judge_first_over_diamond(seen, is_over, train, signal)
-    :stays_failed(section) => {
-      for at in 1..seen.size {
-        if not seen[at].railway.interlocking.has_failed(section) {
-          return :missed("Its detector works at step {at}.")
-        }
-      }
-
-      if is_over { :met } else { :open }
-    }
-    :signal_put_back => {
-      for at in 1..seen.size {
-        if signal_put_back(seen[at - 1], seen[at]) is not none { return :met }
-      }
-
-      if is_over { :missed("None was put back.") } else { :open }
-    }
+    :stays_failed(section) => judge_stays_failed(seen, is_over, section)
+    :signal_put_back => judge_signal_put_back(seen, is_over)
     :passes_after_repair(train) => judge_passes_after_repair(seen, is_over, train)
     :diverted(train, from, to) => judge_diverted(seen, is_over, train, from, to)
   }
@@ -78,7 +65,7 @@ pub spec fn Goal.is_met(self, seen: [Frame], is_over: Bool) -> Bool {
     :never_held(train) => not is_ever_held(seen, train) and has_left(seen, train)
     :first_over_diamond(train, signal) => is_first_over_diamond(seen, train, signal)
     :stays_failed(section) => is_over and not ever_works(seen, section)
-    :signal_put_back => any step in 1..seen.size { puts_back(seen[step - 1], seen[step]) }
+    :signal_put_back => is_any_put_back(seen)
     :passes_after_repair(train) => passes_signal_put_back(seen, train)
     :diverted(train, from, to) => is_diverted(seen, train, from, to)
   }
@@ -93,45 +80,6 @@ spec fn Goal.is_ruled_out(self, seen: [Frame]) -> Bool {
     :stays_failed(section) => ever_works(seen, section)
     :signal_put_back | :passes_after_repair(_) | :diverted(_, _, _) => false
   }
-}
-
-spec fn has_stray(seen: [Frame]) -> Bool {
-  any train: Train {
-    any exit: Section { exit != train.exit and leaves_by(seen, train, exit) }
-  }
-}
-
-spec fn is_empty_at_end(seen: [Frame]) -> Bool {
-  seen.last() is some(now) and every train: Train { now.railway.place(train) == :away }
-}
-
-spec fn is_ever_held(seen: [Frame], train: Train) -> Bool {
-  any frame in seen {
-    any signal: Signal { is_held_at(frame, train, signal) }
-  }
-}
-
-// A drill's failure comes at step 1, since step 0 is the start.
-spec fn ever_works(seen: [Frame], section: Section) -> Bool {
-  any step in 1..seen.size { not seen[step].railway.interlocking.has_failed(section) }
-}
-
-spec fn has_left(seen: [Frame], train: Train) -> Bool {
-  any frame in seen { is_leaving(frame, train) }
-}
-
-pub spec fn leaves_by(seen: [Frame], train: Train, exit: Section) -> Bool {
-  any step in 0..seen.size {
-    is_leaving(seen[step], train)
-      and seen[step].event == :advanced(train, :standing(exit))
-      and every earlier in 0..step { not is_leaving(seen[earlier], train) }
-  }
-}
-
-pub spec fn is_leaving(now: Frame, train: Train) -> Bool {
-  now.event is :advanced(mover, :standing(exit))
-    and mover == train
-    and every signal: Signal { signal.berth != exit }
 }
 
 fn judge_all_home(seen: [Frame], is_over: Bool) -> Verdict {
@@ -151,6 +99,16 @@ fn judge_all_home(seen: [Frame], is_over: Bool) -> Verdict {
   :missed("{listed(remaining)} {is_or_are(remaining)} still here.")
 }
 
+spec fn has_stray(seen: [Frame]) -> Bool {
+  any train: Train {
+    any exit: Section { exit != train.exit and leaves_by(seen, train, exit) }
+  }
+}
+
+spec fn is_empty_at_end(seen: [Frame]) -> Bool {
+  seen.last() is some(now) and every train: Train { now.railway.place(train) == :away }
+}
+
 fn judge_never_held(seen: [Frame], is_over: Bool, train: Train) -> Verdict {
   claim (result == :met) == Goal.never_held(train).is_met(seen, is_over)
   claim (result is :missed(_))
@@ -164,6 +122,12 @@ fn judge_never_held(seen: [Frame], is_over: Bool, train: Train) -> Verdict {
 
   if exit_taken(seen, train) is not none { return :met }
   if is_over { :missed("It never gets through.") } else { :open }
+}
+
+spec fn is_ever_held(seen: [Frame], train: Train) -> Bool {
+  any frame in seen {
+    any signal: Signal { is_held_at(frame, train, signal) }
+  }
 }
 
 // The diamond lies just beyond the signal, so the train is on it from the step at which it passes.
@@ -202,6 +166,39 @@ spec fn is_diamond_kept(now: Frame, signal: Signal) -> Bool {
   }
 }
 
+fn judge_stays_failed(seen: [Frame], is_over: Bool, section: Section) -> Verdict {
+  claim (result == :met) == (is_over and not ever_works(seen, section))
+  claim (result is :missed(_)) == ever_works(seen, section)
+
+  for step in 1..seen.size {
+    if not seen[step].railway.interlocking.has_failed(section) {
+      return :missed("Its detector works at step {step}.")
+    }
+  }
+
+  if is_over { :met } else { :open }
+}
+
+// A drill's failure comes at step 1, since step 0 is the start.
+spec fn ever_works(seen: [Frame], section: Section) -> Bool {
+  any step in 1..seen.size { not seen[step].railway.interlocking.has_failed(section) }
+}
+
+fn judge_signal_put_back(seen: [Frame], is_over: Bool) -> Verdict {
+  claim (result == :met) == is_any_put_back(seen)
+  claim (result == :open) == (not is_over and not is_any_put_back(seen))
+
+  for step in 1..seen.size {
+    if signal_put_back(seen[step - 1], seen[step]) is not none { return :met }
+  }
+
+  if is_over { :missed("None was put back.") } else { :open }
+}
+
+spec fn is_any_put_back(seen: [Frame]) -> Bool {
+  any step in 1..seen.size { puts_back(seen[step - 1], seen[step]) }
+}
+
 // A signal that a failure has put back can't clear again, or be passed, until that's repaired.
 fn judge_passes_after_repair(seen: [Frame], is_over: Bool, train: Train) -> Verdict {
   claim (result == :met) == passes_signal_put_back(seen, train)
@@ -216,6 +213,14 @@ fn judge_passes_after_repair(seen: [Frame], is_over: Bool, train: Train) -> Verd
   if is_over { :missed(why_not_after_repair(seen, train)) } else { :open }
 }
 
+spec fn passes_signal_put_back(seen: [Frame], train: Train) -> Bool {
+  any step in 0..seen.size {
+    seen[step].railway.place(train) is :running(route, _)
+      and seen[step].event == :advanced(train, :standing(route.signal.berth))
+      and is_put_back_since_locked(seen, route, step)
+  }
+}
+
 // The train may still have passed a signal that was put back, if a Cancel came in between.
 fn why_not_after_repair(seen: [Frame], train: Train) -> Text {
   for step in 1..seen.size {
@@ -228,14 +233,6 @@ fn why_not_after_repair(seen: [Frame], train: Train) -> Text {
   }
 
   "It never passes a signal that was put back."
-}
-
-spec fn passes_signal_put_back(seen: [Frame], train: Train) -> Bool {
-  any step in 0..seen.size {
-    seen[step].railway.place(train) is :running(route, _)
-      and seen[step].event == :advanced(train, :standing(route.signal.berth))
-      and is_put_back_since_locked(seen, route, step)
-  }
 }
 
 fn was_put_back(seen: [Frame], route: Route, step: Size) -> Bool {
@@ -305,4 +302,22 @@ pub fn exit_taken(frames: [Frame], train: Train) -> Section? {
   }
 
   none
+}
+
+spec fn has_left(seen: [Frame], train: Train) -> Bool {
+  any frame in seen { is_leaving(frame, train) }
+}
+
+pub spec fn leaves_by(seen: [Frame], train: Train, exit: Section) -> Bool {
+  any step in 0..seen.size {
+    is_leaving(seen[step], train)
+      and seen[step].event == :advanced(train, :standing(exit))
+      and every earlier in 0..step { not is_leaving(seen[earlier], train) }
+  }
+}
+
+pub spec fn is_leaving(now: Frame, train: Train) -> Bool {
+  now.event is :advanced(mover, :standing(exit))
+    and mover == train
+    and every signal: Signal { signal.berth != exit }
 }

@@ -98,7 +98,7 @@ pub spec fn next_request(now: Frame) -> Request? {
   now.requests.first_where(request => can_go_on(now, request))
 }
 
-pub spec fn can_go_on(now: Frame, request: Request) -> Bool {
+spec fn can_go_on(now: Frame, request: Request) -> Bool {
   now.first_request(request.route.signal) == request
     and not is_stuck(now.railway.interlocking, request)
 }
@@ -179,10 +179,6 @@ proof fn a_switch_gets_on(was: Frame, now: Frame, route: Route, moved: Switch) {
   claim switch_work(now) < switch_work(was)
   claim check_work(now.railway.interlocking, now.requests)
     == check_work(was.railway.interlocking, was.requests)
-
-  prove every other: Route {
-    is_free(now.railway.interlocking, other) == is_free(was.railway.interlocking, other)
-  }
 
   prove every request in was.requests {
     is_checked(now.railway.interlocking, request) == is_checked(was.railway.interlocking, request)

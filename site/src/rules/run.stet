@@ -8,7 +8,7 @@ import ../claims/settled {
   are_requests_settled, are_routes_settled, are_trains_settled, has_settled, is_stuck,
 }
 import ../claims/steps { are_all_steps_safe, reads_in_order }
-import ../claims/work_left { can_go_on, every_step_gets_on, is_needed, next_request, work_left }
+import ../claims/work_left { every_step_gets_on, is_needed, next_request, work_left }
 import ./frame { Event, Frame, Request }
 import ./interlocking { Interlocking }
 import ./layout { Route, Signal, Switch }
@@ -210,7 +210,6 @@ fn request_event(now: Frame) -> Event? {
   var served = List<Signal>()
   for at, request in now.requests {
     invariant every earlier in 0..at { served.has(now.requests[earlier].route.signal) }
-    invariant every earlier in 0..at { not can_go_on(now, now.requests[earlier]) }
     invariant every signal in served {
       now.first_request(signal) is some(first) and is_stuck(now.railway.interlocking, first)
     }

@@ -4,8 +4,8 @@ import test_tabs { BrowserTab, css, open_blank_tab, open_tab, role, wait }
 import ./helpers {
   add_lines, choose_section, counter, lines, open_free_play_with_two_lines, raise, reset, two_lines,
 }
+import ./rules/helpers as rule_helpers { failure, repair }
 import ./rules/layout { Section }
-import ./rules/plan { Fault }
 
 with test_tabs
 
@@ -296,11 +296,7 @@ fn open_saved(plan: Plan) -> BrowserTab {
 
 test "no fault is said to have gone, if another tab's change stopped its removal" {
   var plan = given_plan(:diamond)
-  plan.faults = [
-    Fault { step: 5, section: :da, has_failed: true },
-    Fault { step: 6, section: :da, has_failed: false },
-  ]
-
+  plan.faults = [failure(5, :da), repair(6, :da)]
   notice = "The repair of DA at step 6 was removed too."
   tab = open_saved(plan)
   shorten_unheard(tab, :diamond)
@@ -315,10 +311,7 @@ test "no fault is said to have gone, if another tab's change stopped its removal
 test "faults that were saved out of order stay at their steps when the list grows" {
   var plan = given_plan(:diamond)
   plan.remove(4)
-  plan.faults = [
-    Fault { step: 41, section: :da, has_failed: true },
-    Fault { step: 34, section: :dm, has_failed: true },
-  ]
+  plan.faults = [failure(41, :da), failure(34, :dm)]
 
   tab = open_saved(plan)
   expect faults(tab) == ["DA fails at step 33", "DM fails at step 34"]
@@ -335,7 +328,7 @@ test "a saved plan plays as it did, and removing one fault moves no other, whate
   steps = [each(5, 6, 30), each(5, 6, 30), each(5, 6, 30)]
   var plan = given_plan(:diamond), expected = List<Text>(), last = 0
   for at, section in bystanders {
-    plan.faults.push(Fault { step: steps[at], section, has_failed: true })
+    plan.faults.push(failure(steps[at], section))
     last = max(steps[at], last + 1)
     expected.push("{section.label} fails at step {last}")
   }

@@ -1,8 +1,8 @@
 import ../rules/drills { given_plan }
 import ../rules/goals { Verdict }
-import ../rules/helpers { solution }
+import ../rules/helpers { failure, repair, solution }
 import ../rules/layout { Lie, Signal, Switch }
-import ../rules/plan { Fault, Order }
+import ../rules/plan { Order }
 import ../rules/waits { signal_holding, signal_put_back }
 
 type Edit =
@@ -57,10 +57,8 @@ fn edited(take plan: Plan, change: Edit) -> Plan {
     :replace(line, order) => plan.lines[line].order = order
     :insert(at, order) => plan.insert(at, order)
     :fail_detector(step, section, is_repaired) => {
-      plan.faults.push(Fault { step, section, has_failed: true })
-      if is_repaired {
-        plan.faults.push(Fault { step: step + 1, section, has_failed: false })
-      }
+      plan.faults.push(failure(step, section))
+      if is_repaired { plan.faults.push(repair(step + 1, section)) }
     }
   }
 

@@ -1,11 +1,10 @@
+import ../rules/helpers { failure }
 import ../rules/layout { Route }
-import ../rules/plan { Fault, Plan }
+import ../rules/plan { Plan }
 import ../rules/railway { Railway }
 import ../rules/run { run }
 
-const to_harbour = Plan([:request(:s5_harbour), :move(:panvel_local)], faults: [
-  Fault { step: 8, section: :t2, has_failed: true },
-])
+const to_harbour = Plan([:request(:s5_harbour), :move(:panvel_local)], faults: [failure(8, :t2)])
 
 // The lights along S5 → Harbour at this step. Its train passes the signal at step 7.
 fn lights_at(step: Size) -> List<Light?> {
@@ -23,7 +22,7 @@ test "a failed detector is lit as failed, even under a train" {
 }
 
 test "a route isn't lit as checked once a detector on it has failed" {
-  plan = Plan([:request(:s5_harbour)], faults: [Fault { step: 3, section: :dh, has_failed: true }])
+  plan = Plan([:request(:s5_harbour)], faults: [failure(3, :dh)])
   frames = run(Railway([]), plan)
   expect [2, 3].map(step => light(frames[step], :t2, :normal)) == [:checked, :free]
 }

@@ -1,6 +1,6 @@
 import ./faults { add_fault, remove_fault }
 import ./goals { Verdict }
-import ./helpers { solution }
+import ./helpers { failure, repair, solution }
 import ./layout { Route, Section }
 import ./plan { Order }
 import ./run { run }
@@ -53,7 +53,7 @@ test "each drill opens on what its brief describes" {
 
 test "repairing the dead detector, or removing its failure, doesn't count" {
   var repaired = given_plan(:dead_detector), removed = given_plan(:dead_detector)
-  add_fault(edit repaired, 1, Fault { step: 5, section: :pf3, has_failed: false })
+  add_fault(edit repaired, 1, repair(5, :pf3))
   remove_fault(edit removed, 0)
   expect verdicts(:dead_detector, repaired) == [:missed("Its detector works at step 5."), :met]
   expect verdicts(:dead_detector, removed) == [:missed("Its detector works at step 1."), :met]
@@ -61,8 +61,8 @@ test "repairing the dead detector, or removing its failure, doesn't count" {
 
 test "a detector that worked for a while isn't said to be working once it has failed again" {
   var plan = solution(:dead_detector)
-  add_fault(edit plan, 1, Fault { step: 5, section: :pf3, has_failed: false })
-  add_fault(edit plan, 2, Fault { step: 6, section: :pf3, has_failed: true })
+  add_fault(edit plan, 1, repair(5, :pf3))
+  add_fault(edit plan, 2, failure(6, :pf3))
   expect verdicts(:dead_detector, plan) == [:missed("Its detector works at step 5."), :met]
 }
 
@@ -104,7 +104,7 @@ fn repair_verdicts(drill: Drill, plan: Plan) -> List<Verdict> {
 }
 
 fn failing_briefly(section: Section, step: Int) -> List<Fault> {
-  [Fault { step, section, has_failed: true }, Fault { step: step + 1, section, has_failed: false }]
+  [failure(step, section), repair(step + 1, section)]
 }
 
 test "passing after the repair is met from when the train passes the signal that was put back" {
@@ -116,11 +116,7 @@ test "passing after the repair is met from when the train passes the signal that
 }
 
 test "with no repair, it's missed at the end" {
-  plan = Plan {
-    ..given_plan(:put_back),
-    faults: [Fault { step: 9, section: :t1, has_failed: true }],
-  }
-
+  plan = Plan { ..given_plan(:put_back), faults: [failure(9, :t1)] }
   expect repair_verdicts(:put_back, plan)
     == List.filled(11, Verdict.open)
       + [Verdict.missed("It never passes a signal that was put back.")]

@@ -1,4 +1,5 @@
 import ./drills { given_plan, start }
+import ./helpers { DrawnFault, faults_from }
 import ./run { run }
 
 // With only three, a trainee's clicks often come back to the same detector.
@@ -74,10 +75,12 @@ test "a fault that has made way for others keeps its new step when one of them i
 
 test "pinning every fault where it happens puts them in order, and changes no step of the run" (
   drill: Drill,
-  faults: List<(i8, Section, Bool)>,
+  faults: List<DrawnFault>,
 ) {
   var plan = given_plan(drill)
-  plan.faults = faults.map(((step, section, has_failed)) => Fault { step, section, has_failed })
+
+  // A list that was saved by hand can have a fault before step 0.
+  plan.faults = faults_from(faults).map(fault => Fault { ..fault, step: i8.wrap(fault.step) })
   frames = run(start(drill), plan)
   pin_faults(edit plan, frames, faults.size)
   expect has_faults_in_order(plan) and run(start(drill), plan) == frames

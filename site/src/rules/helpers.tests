@@ -1,6 +1,21 @@
 import ./drills { Drill, given_plan }
 import ./faults { add_fault }
+import ./layout { Section }
 import ./plan { Fault, Order, Plan }
+import ./railway { Railway }
+
+pub const one_train = Railway([(:kalyan_slow, :da)])
+
+pub fn failure(step: Int, section: Section) -> Fault { Fault { step, section, has_failed: true } }
+
+pub fn repair(step: Int, section: Section) -> Fault { Fault { step, section, has_failed: false } }
+
+// For a test's parameter. Its step is small, so that it often falls within the run.
+pub type DrawnFault = (u8, Section, Bool)
+
+pub fn faults_from(drawn: [DrawnFault]) -> List<Fault> {
+  drawn.map(((step, section, has_failed)) => Fault { step, section, has_failed })
+}
 
 // The change that each drill's brief leads to.
 pub fn solution(drill: Drill) -> Plan {
@@ -14,8 +29,8 @@ pub fn solution(drill: Drill) -> Plan {
     }
     :wrong_line => plan.lines.swap(0, 2)
     :put_back => {
-      add_fault(edit plan, 0, Fault { step: 9, section: :t3, has_failed: true })
-      add_fault(edit plan, 1, Fault { step: 10, section: :t3, has_failed: false })
+      add_fault(edit plan, 0, failure(9, :t3))
+      add_fault(edit plan, 1, repair(10, :t3))
     }
     :gridlock => plan.lines[2].order = :request(:s1_pf1)
     :diversion => for order in by_platform_1 { plan.insert(plan.lines.size, order) }

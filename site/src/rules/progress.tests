@@ -1,11 +1,9 @@
 import ./drills { Drill, given_plan, start }
+import ./helpers { DrawnFault, faults_from, one_train }
 import ./layout { Lie, Section, Switch }
 import ./plan { Fault }
-import ./railway { Railway }
 import ./run { run }
 import ./trains { Train }
-
-const one_train = Railway([(:kalyan_slow, :da)])
 
 test "of two equal movements, it's the later one that's still waiting" {
   plan = Plan([:move(:kalyan_slow), :move(:kalyan_slow), :request(:s1_pf2), :request(:s1_pf2)])
@@ -125,16 +123,15 @@ const contested: [Switch] = [:w101, :w102, :w103]
 
 test "a switch line is marked fairly, among routes and faults that often hold its switch" (
   choices: Choices,
-  faults: List<(u8, u8, Bool)>,
+  faults: List<DrawnFault>,
 ) {
   orders = crowded + contested.flat_map(switch => Lie.all.map(lie => Order.switch(switch, lie)))
   expect_fair_marks(
     :wrong_line,
     choices.map(choice => orders[Int(choice) % orders.size]),
-    faults: faults.map(((step, which, has_failed)) => Fault {
-      step,
-      section: contested[Int(which) % contested.size].section,
-      has_failed,
+    faults: faults_from(faults).map(fault => Fault {
+      ..fault,
+      section: contested[Int(fault.section) % contested.size].section,
     }),
   )
 }

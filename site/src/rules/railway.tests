@@ -1,3 +1,5 @@
+import ./helpers { one_train }
+
 fn open(edit railway: Railway, route: Route) {
   for switch in route.reversed { expect railway.apply(:move_switch(switch, :reverse)) }
   expect railway.apply(:lock(route)) and railway.apply(:clear_signal(route))
@@ -8,7 +10,7 @@ fn occupied(railway: Railway) -> List<Section> {
 }
 
 test "a train stays at a red signal" {
-  var railway = Railway([(:kalyan_slow, :da)])
+  var railway = one_train
   expect railway.apply(:lock(:s1_pf2))
   expect not railway.apply(:advance(:kalyan_slow))
   expect railway.place(:kalyan_slow) == :standing(:da)

@@ -1,4 +1,5 @@
 import ./drills
+import ./helpers { DrawnFault, failure, faults_from, repair }
 import ./plan { Fault, Order, Plan }
 import ./railway { Railway }
 import ./run { run }
@@ -14,10 +15,10 @@ fn end_of(railway: Railway, plan: Plan) -> Frame {
   frames[frames.size - 1]
 }
 
-fn busy_run(orders: [Order], faults: [(u8, Section, Bool)]) -> List<Frame> {
+fn busy_run(orders: [Order], faults: [DrawnFault]) -> List<Frame> {
   var plan = Plan(orders)
   plan.lines.extend(drills.given_plan(:gridlock).lines[3..])
-  plan.faults = faults.map(((step, section, has_failed)) => Fault { step, section, has_failed })
+  plan.faults = faults_from(faults)
   run(drills.start(:free_play), plan)
 }
 
@@ -41,7 +42,7 @@ test "the locks of two routes are told apart" {
 }
 
 test "a failed detector keeps the sections beyond it locked after the train has gone" {
-  faults: List<Fault> = [Fault { step: 8, section: :t2, has_failed: true }]
+  faults: List<Fault> = [failure(8, :t2)]
   plan = Plan([:request(:s5_harbour), :move(:panvel_local)], faults: faults)
   now = end_of(Railway([(:panvel_local, :pf2)]), plan)
   expect now.railway.place(:panvel_local) == :away
@@ -60,7 +61,7 @@ test "a train at a platform leads to its starter" {
 }
 
 test "a switch that can't move keeps its place, and a free one goes after the other reasons" {
-  plan = Plan([], faults: [Fault { step: 1, section: :t5, has_failed: true }])
+  plan = Plan([], faults: [failure(1, :t5)])
   now = end_of(Railway([(:ladies_special, :pf4)]), plan)
   expect reasons(now, :s4_pf4).map(reason => (reason.obstacle, reason.is_free_switch)) == [
     (:failed(:t5), false),
@@ -72,7 +73,7 @@ test "a switch that can't move keeps its place, and a free one goes after the ot
 
 test "at every step of a busy run, the words leave no obstacle out" (
   orders: List<Order>,
-  faults: List<(u8, Section, Bool)>,
+  faults: List<DrawnFault>,
   route: Route,
 ) {
   frames = busy_run(orders, faults)
@@ -97,7 +98,7 @@ test "at every step of a busy run, the words leave no obstacle out" (
 
 test "at every step of a busy run, just the free switches are set apart, and the rest are blamed" (
   orders: List<Order>,
-  faults: List<(u8, Section, Bool)>,
+  faults: List<DrawnFault>,
   route: Route,
 ) {
   for now in busy_run(orders, faults) {
@@ -122,9 +123,7 @@ test "at every step of a busy run, just the free switches are set apart, and the
 test "a failed detector is blamed for the locks from there on, and not for one before it" {
   frames = run(
     Railway([(:panvel_local, :pf2)]),
-    Plan([:request(:s5_harbour), :move(:panvel_local)], faults: [
-      Fault { step: 8, section: :xt, has_failed: true },
-    ]),
+    Plan([:request(:s5_harbour), :move(:panvel_local)], faults: [failure(8, :xt)]),
   )
   stuck = "That route unlocks in order, and can't get past the failed detector in XT."
   expect [Section.t3, Section.xt, Section.dh].map(section => lock_detail(frames[8], :s5_harbour, [
@@ -133,10 +132,8 @@ test "a failed detector is blamed for the locks from there on, and not for one b
 }
 
 test "a lock that's stuck behind two failed detectors names them both" {
-  plan = Plan([:request(:s5_harbour), :move(:panvel_local)], faults: [
-    Fault { step: 8, section: :t2, has_failed: true },
-    Fault { step: 9, section: :t3, has_failed: true },
-  ])
+  plan =
+    Plan([:request(:s5_harbour), :move(:panvel_local)], faults: [failure(8, :t2), failure(9, :t3)])
   expect told(end_of(Railway([(:panvel_local, :pf2)]), plan), :s2_pf3) == [
     "XT is locked for S5 → Harbour. That route unlocks in order, and can't get past the failed detectors in 2T and 3T.",
   ]
@@ -166,15 +163,12 @@ fn is_named(section: Section, reason: Reason) -> Bool {
 }
 
 fn repairing(take plan: Plan, sections: [Section]) -> Plan {
-  plan.faults.extend(sections.map(section => Fault { step: 99, section, has_failed: false }))
+  plan.faults.extend(sections.map(section => repair(99, section)))
   plan
 }
 
 fn failing_after(take plan: Plan, step: Int, sections: [Section]) -> Plan {
-  for at, section in sections {
-    plan.faults.push(Fault { step: step + 1 + at, section, has_failed: true })
-  }
-
+  for at, section in sections { plan.faults.push(failure(step + 1 + at, section)) }
   plan
 }
 
@@ -252,7 +246,7 @@ test "a Cancel frees a section just when the repairs that its lock's words ask f
 
 test "at every step of a busy run, a lock that's awaiting its train names its failed detectors" (
   orders: List<Order>,
-  faults: List<(u8, Section, Bool)>,
+  faults: List<DrawnFault>,
   section: Section,
 ) {
   for now in busy_run(orders, faults) {
@@ -267,9 +261,7 @@ test "at every step of a busy run, a lock that's awaiting its train names its fa
 }
 
 test "a cancelled route's locks give its steps left, and a failed detector that will keep them" {
-  plan = Plan([:request(:s5_main), :cancel(:s5_main)], faults: [
-    Fault { step: 5, section: :t3, has_failed: true },
-  ])
+  plan = Plan([:request(:s5_main), :cancel(:s5_main)], faults: [failure(5, :t3)])
   frames = run(Railway([(:panvel_local, :pf2)]), plan)
   stop = "unlocks in order, and can't get past the failed detector in 3T."
   expect told(frames[13], :s5_harbour)[0]

@@ -1,4 +1,5 @@
 import ./drills { Drill, given_plan, start }
+import ./helpers { DrawnFault, failure, faults_from, one_train, repair }
 import ./layout { Lie, Section }
 import ./plan { Fault, Order }
 import ./timeline { steps_held }
@@ -10,11 +11,6 @@ fn step_of(frames: [Frame], event: Event) -> Int {
   frames.find_where(frame => frame.event == event) else panic("it never happened")
 }
 
-fn failure(step: Int, section: Section) -> Fault { Fault { step, section, has_failed: true } }
-
-fn repair(step: Int, section: Section) -> Fault { Fault { step, section, has_failed: false } }
-
-const one_train = Railway([(:kalyan_slow, :da)])
 const into_loop: List<Order> = [:request(:s1_pf1), :move(:kalyan_slow)]
 
 test "a route is checked, set, locked, cleared, used and released in separate steps" {
@@ -77,14 +73,9 @@ test "an empty plan has only its start" { expect run(one_train, Plan([])).size =
 test "any plan comes to an end, with every line read and no train left halfway" (
   berths: List<(Train, Signal)>,
   orders: List<Order>,
-  faults: List<(u8, Section, Bool)>,
+  faults: List<DrawnFault>,
 ) {
-  plan = Plan(orders, faults: faults.map(((step, section, has_failed)) => Fault {
-    step,
-    section,
-    has_failed,
-  }))
-
+  plan = Plan(orders, faults: faults_from(faults))
   frames = run(Railway(berths.map(((train, signal)) => (train, signal.berth))), plan)
   end = frames[frames.size - 1]
   expect end.lines_read == orders.size and end.faults_done == faults.size

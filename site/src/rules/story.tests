@@ -1,4 +1,5 @@
-import ./plan { Fault, Plan }
+import ./helpers { failure, repair }
+import ./plan { Plan }
 import ./railway { Railway }
 import ./run { run }
 
@@ -31,8 +32,7 @@ test "a train that's sent down the wrong line" {
 
 test "requests that have to wait, and a detector that fails" {
   plan = Plan([:request(:s1_pf2), :request(:s1_pf1), :request(:s1_pf2)], faults: [
-    Fault { step: 5, section: :pf2, has_failed: true },
-    Fault { step: 99, section: :pf2, has_failed: false },
+    failure(5, :pf2), repair(99, :pf2),
   ])
   expect story(Railway([(:kalyan_slow, :pf1)]), plan)[3..] == [
     "1T and PF2 are locked for S1 → PF2, with switch 101.",
@@ -80,7 +80,7 @@ test "a Cancel says what it does, or why it does nothing" {
 test "a Time step counts for every route that's timing" {
   plan = Plan(
     [:request(:s1_pf2), :request(:s5_main), :cancel(:s1_pf2), :cancel(:s5_main)],
-    faults: [Fault { step: 5, section: :pf2, has_failed: true }],
+    faults: [failure(5, :pf2)],
   )
   told = story(Railway([(:kalyan_fast, :da)]), plan)
   expect told[10].starts_with("S1 → PF2 is cancelled, and S1 stays red.")
@@ -102,7 +102,7 @@ test "a switch line says that the controller moved it, or why it stayed" {
       :switch(:w103, :reverse), :switch(:w103, :reverse), :switch(:w104, :reverse),
       :request(:s6_city), :switch(:w106, :reverse), :switch(:w106, :normal),
     ],
-    faults: [Fault { step: 3, section: :t4, has_failed: true }],
+    faults: [failure(3, :t4)],
   )
   told = story(Railway([]), plan)
   expect [1, 2, 4, 9, 10].map(step => told[step]) == [

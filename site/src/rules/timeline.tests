@@ -1,6 +1,7 @@
 import ./drills { Drill, given_plan, start }
 import ./faults { add_fault }
-import ./plan { Fault, Plan }
+import ./helpers { failure }
+import ./plan { Plan }
 import ./run { run }
 
 // The first and last step of each spell for which the train is held.
@@ -26,7 +27,7 @@ test "it's the train whose route is asked for second that's held at the diamond"
 
 test "a failure that puts a signal back holds its train, before that's told to move" {
   var plan = given_plan(:put_back)
-  add_fault(edit plan, 0, Fault { step: 9, section: :t1, has_failed: true })
+  add_fault(edit plan, 0, failure(9, :t1))
   frames = run(start(:put_back), plan)
   expect frames.find_where(frame => frame.event == :read(:move(:kalyan_fast))) == 10
   expect signal_holding(frames[9], :kalyan_fast) is some(:s1)

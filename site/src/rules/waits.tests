@@ -1,4 +1,5 @@
-import ./plan { Fault, Order, Plan }
+import ./helpers { DrawnFault, failure, faults_from }
+import ./plan { Order, Plan }
 import ./railway { Railway }
 import ./run { run }
 import ./trains { Train }
@@ -36,9 +37,7 @@ test "a home signal is yellow until the starter beyond it clears" {
 }
 
 test "a green home signal drops to yellow at the step when the starter is put back" {
-  plan = Plan([:request(:s5_main), :request(:s1_pf2)], faults: [
-    Fault { step: 9, section: :dm, has_failed: true },
-  ])
+  plan = Plan([:request(:s5_main), :request(:s1_pf2)], faults: [failure(9, :dm)])
   shown = run(Railway([]), plan)
     .map(now => (aspect(now.railway.interlocking, :s1), aspect(now.railway.interlocking, :s5)))
   expect shown[7..] == [(:red, :green), (:green, :green), (:yellow, :red)]
@@ -47,14 +46,9 @@ test "a green home signal drops to yellow at the step when the starter is put ba
 test "once a run has settled, no requested signal is red without a reason" (
   berths: List<(Train, Signal)>,
   orders: List<Order>,
-  faults: List<(u8, Section, Bool)>,
+  faults: List<DrawnFault>,
 ) {
-  plan = Plan(orders, faults: faults.map(((step, section, has_failed)) => Fault {
-    step,
-    section,
-    has_failed,
-  }))
-
+  plan = Plan(orders, faults: faults_from(faults))
   frames = run(Railway(berths.map(((train, signal)) => (train, signal.berth))), plan)
   end = frames[frames.size - 1]
   for signal in Signal.all {

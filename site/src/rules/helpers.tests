@@ -1,8 +1,10 @@
-import ./drills { Drill, given_plan }
+import ./drills { Drill, given_plan, goals_of, start }
 import ./faults { add_fault }
+import ./goals { Verdict }
 import ./layout { Section }
 import ./plan { Fault, Order, Plan }
 import ./railway { Railway }
+import ./run { run }
 
 pub const one_train = Railway([(:kalyan_slow, :da)])
 
@@ -15,6 +17,12 @@ pub type DrawnFault = (u8, Section, Bool)
 
 pub fn faults_from(drawn: [DrawnFault]) -> List<Fault> {
   drawn.map(((step, section, has_failed)) => Fault { step, section, has_failed })
+}
+
+// The verdict on each of the drill's goals, at the end of the run.
+pub fn verdicts(drill: Drill, plan: Plan) -> List<Verdict> {
+  frames = run(start(drill), plan)
+  goals_of(drill).map(goal => goal.judge(frames, frames.size - 1))
 }
 
 // The change that each drill's brief leads to.

@@ -1,7 +1,7 @@
 import test_tabs { BrowserTab, css, open_tab, role, wait }
 import ./helpers {
   add_lines, choose_section, counter, lines, narration, open_free_play, padlocked, raise,
-  reasons_shown,
+  reasons_shown, storage_key,
 }
 import ./rules/helpers as rule_helpers { one_at_a_time }
 
@@ -201,7 +201,7 @@ const all_solved =
 test "the top bar is one row on a laptop, with every tab in view, even once each has its tick" {
   tab = open_tab("/")
   if each(false, true) {
-    tab.store(:local, "why-the-signal-stays-red", all_solved)
+    tab.store(:local, storage_key, all_solved)
     tab.reload()
     expect tab.count(css("[role=tab] .done")) == 8
   }

@@ -1,5 +1,8 @@
 import test_tabs { BrowserTab, css, open_tab, role }
 
+// It's written apart from saved.stet's, so that a change of key, which would lose saved work, fails.
+pub const storage_key = "why-the-signal-stays-red"
+
 // Opens the first drill, rewound to its start.
 pub fn open_at_start() -> BrowserTab {
   tab = open_tab("/")
@@ -31,6 +34,8 @@ pub fn narration(tab: BrowserTab) -> Text { tab.texts(css(".narration > :last-ch
 pub fn reasons_shown(tab: BrowserTab) -> List<Text> { tab.texts(css(".reasons strong")) }
 
 pub fn lines(tab: BrowserTab) -> List<Text> { tab.texts(css(".line .order")) }
+
+pub fn faults(tab: BrowserTab) -> List<Text> { tab.texts(css(".fault .link")) }
 
 // Moves a line of the list up by the keyboard.
 pub fn raise(tab: BrowserTab, line: Int, places: Int) {

@@ -2,7 +2,8 @@ import json
 import random
 import test_tabs { BrowserTab, css, open_blank_tab, open_tab, role, wait }
 import ./helpers {
-  add_lines, choose_section, counter, lines, open_free_play_with_two_lines, raise, reset, two_lines,
+  add_lines, choose_section, counter, faults, lines, open_free_play_with_two_lines, raise, reset,
+  storage_key, two_lines,
 }
 import ./rules/helpers as rule_helpers { failure, repair }
 import ./rules/layout { Section }
@@ -17,7 +18,7 @@ test "each drill keeps its own changes, through a change of drill and a reload" 
   tab.click("Fail the detector")
 
   tab.reload()
-  expect tab.texts(css(".fault .link")) == ["DM fails at step 9"] and lines(tab).size == 4
+  expect faults(tab) == ["DM fails at step 9"] and lines(tab).size == 4
   expect counter(tab).starts_with("Step 0 of") and tab.is_visible("Why S1 is red")
   tab.click(role(:tab, "The diamond"))
   expect lines(tab)[0] == "Request S2 → PF4" and tab.count(css(".fault")) == 0
@@ -69,7 +70,7 @@ const once_solved =
 
 test "a tick that was earned stays, though its list no longer solves the drill" {
   tab = open_tab("/")
-  tab.store(:local, "why-the-signal-stays-red", once_solved)
+  tab.store(:local, storage_key, once_solved)
   tab.reload()
   tab.press_in("Step", "end")
   expect lines(tab)[2..4] == ["Move Panvel local", "Move CSMT fast"]
@@ -84,7 +85,7 @@ const before_switch_lines =
 
 test "work that was saved before there were switch lines opens, and can take one" {
   tab = open_tab("/")
-  tab.store(:local, "why-the-signal-stays-red", before_switch_lines)
+  tab.store(:local, storage_key, before_switch_lines)
   tab.reload()
   tab.click("Go to line 2")
   expect counter(tab) == "Step 5 of 16"
@@ -140,10 +141,10 @@ test "another tab's change drops the Undo steps of that drill alone, though it i
 
 // Removes the last line of a drill's saved list, as another tab would, before this one has heard.
 fn shorten_unheard(tab: BrowserTab, drill: Drill) {
-  text = tab.stored(:local, "why-the-signal-stays-red") else panic("nothing was saved")
+  text = tab.stored(:local, storage_key) else panic("nothing was saved")
   var stored = json.try_decode<Work>(text) else panic("it can't be read")
   _ = stored.plans[drill].lines.pop()
-  tab.store(:local, "why-the-signal-stays-red", json.encode(stored), is_heard: false)
+  tab.store(:local, storage_key, json.encode(stored), is_heard: false)
 }
 
 test "Undo doesn't erase a change that this tab has yet to hear of" {
@@ -168,7 +169,7 @@ test "a list that couldn't be saved stays on show when another tab saves somethi
 test "a list stays on show when the saved work is damaged from outside" {
   tab = open_tab("/")
   tab.click("Remove line 1")
-  tab.store(:local, "why-the-signal-stays-red", `{"drill": "no_such_drill"}`)
+  tab.store(:local, storage_key, `{"drill": "no_such_drill"}`)
   wait(1s)
   expect lines(tab).size == 5
 }
@@ -274,19 +275,17 @@ test "no deed erases a change that its tab hasn't heard of, or drops another dri
 
 test "saved work that can't be read gives the first drill, and a copy of it is kept" {
   tab = open_tab("/")
-  tab.store(:local, "why-the-signal-stays-red", `{"drill": "no_such_drill"}`)
+  tab.store(:local, storage_key, `{"drill": "no_such_drill"}`)
   tab.reload()
   expect counter(tab) == "Step 8 of 44"
   tab.click("Remove line 1")
-  expect tab.stored(:local, "why-the-signal-stays-red.unread") == `{"drill": "no_such_drill"}`
+  expect tab.stored(:local, "{storage_key}.unread") == `{"drill": "no_such_drill"}`
 }
-
-fn faults(tab: BrowserTab) -> List<Text> { tab.texts(css(".fault .link")) }
 
 // Opens The diamond with this plan saved for it, however its faults are ordered.
 fn open_saved(plan: Plan) -> BrowserTab {
   tab = open_blank_tab()
-  tab.store(:local, "why-the-signal-stays-red", json.encode(Work {
+  tab.store(:local, storage_key, json.encode(Work {
     plans: Map.of([plan], it => (Drill.diamond, it)),
   }))
 

@@ -1,14 +1,12 @@
 import random
 import test_tabs { BrowserTab, css, open_tab, role, wait }
 import ../helpers {
-  choose_section, counter, lines, lit, narration, open_free_play, padlocked, reasons_shown,
+  choose_section, counter, faults, lines, lit, narration, open_free_play, padlocked, reasons_shown,
   signals_showing,
 }
 import ../rules/layout { Section }
 
 with test_tabs
-
-fn faults(tab: BrowserTab) -> List<Text> { tab.texts(css(".fault .link")) }
 
 test "failing a detector in a clear route puts its signal back to red, until it's repaired" {
   tab = open_tab("/")

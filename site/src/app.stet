@@ -11,7 +11,7 @@ import ./rules/drills { Drill }
 import ./saved
 import ./session
 import ./views/brief { Brief }
-import ./views/detectors { Faults }
+import ./views/faults { Faults }
 import ./views/help { Help }
 import ./views/inspector { Inspector }
 import ./views/lanes { Lanes }

@@ -1,6 +1,7 @@
-import test_tabs { BrowserTab, css, open_tab, role }
+import test_tabs { BrowserTab, css, open_tab, role, wait }
 
-// It's written apart from saved.stet's, so that a change of key, which would lose saved work, fails.
+// It's written apart from saved.stet's, so that a change of key, which would lose saved work,
+// fails.
 pub const storage_key = "why-the-signal-stays-red"
 
 // Opens the first drill, rewound to its start.
@@ -51,6 +52,14 @@ pub fn reset(tab: BrowserTab) {
 
 pub fn choose_section(tab: BrowserTab, label: Str) {
   tab.click(css("[data-section='{label}'] .name"))
+}
+
+// Fails or repairs the section's detector, from this step.
+pub fn toggle(tab: BrowserTab, label: Str, from: Int) {
+  tab.type("Step", "{from}")
+  wait(1s)  // Two quick clicks that are close together would zoom the diagram.
+  choose_section(tab, label)
+  tab.click(css(".report header button"))
 }
 
 pub const two_lines: List<Text> = ["Request S4 → PF3", "Move CSMT slow"]

@@ -4,7 +4,7 @@ import ../rules/layout { Section, Signal }
 import ../rules/waits { aspect }
 import ../selection
 import ../session
-import ./detectors { SectionReport }
+import ./section_report { SectionReport }
 import ./why { Why }
 
 pub view Inspector() {

@@ -63,14 +63,14 @@ view Waiting(route: Route, next: Phase) {
   <Phases route={route} next={next}/>
   if @found.is_empty() {
     <p class="verdict">
-      "Nothing on the track is in the way. The interlocking has yet to {work_left(next)}."
+      "Nothing on the track is in the way. The interlocking has yet to {phases_to_come(next)}."
     </p>
   } else {
     <Reasons reasons={@found}/>
   }
 }
 
-table work_left(next: Phase) -> Str {
+table phases_to_come(next: Phase) -> Str {
   :check        => "check the route, lock it and clear the signal"
   :set or :lock => "lock the route and clear the signal"
   :clear        => "clear the signal"

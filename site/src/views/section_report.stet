@@ -1,12 +1,10 @@
-// A section's report, and failing and repairing track detectors.
+// What the interlocking knows about one section, with the buttons for its detector and its switch.
 import icons { Icon }
 import ../rules/layout { Lie, Section, Switch }
-import ../rules/progress { step_of_fault }
 import ../rules/reasons { holder_name, immobility, lock_detail }
 import ../session
 import ./forecast { Forecast }
 
-// What the interlocking knows about one section.
 pub view SectionReport(section: Section) {
   live interlocking = session.now.railway.interlocking
   live has_failed = @interlocking.has_failed(section)
@@ -69,30 +67,4 @@ fn reading(section: Section) -> Text {
     (false, some(train)) => "Occupied by {train.label}."
     (false, none) => "Empty."
   }
-}
-
-// The failures and repairs in this run.
-pub view Faults() {
-  <section class="card faults" aria-label="Detector faults" tabindex="-1">
-    <h3>"Detector faults"</h3>
-    if session.plan.faults.is_empty() {
-      <p class="muted">"There are none. Click any stretch of track to fail its detector."</p>
-    }
-    for index, fault in session.plan.faults key index {
-      step = step_of_fault(session.frames, index)
-      <div class="fault" class.muted={step > session.step}>
-        <Icon name={if fault.has_failed { icons.zap_off } else { icons.wrench }}/>
-        <button class="link" on.click={session.go_to(step)}>
-          "{fault.section.label} {if fault.has_failed { "fails" } else { "is repaired" }} at step {step}"
-        </button>
-        <button
-          class="ghost small icon end"
-          aria-label="Remove the fault at step {step}"
-          on.click={session.remove_fault(index)}
-        >
-          <Icon name={icons.x}/>
-        </button>
-      </div>
-    }
-  </section>
 }
